@@ -1,0 +1,33 @@
+// Cuts time into fixed windows, and decides which one to watch next.
+
+pub type Span = Duration where it > 0s, "must be more than zero"
+
+// Covers `start` up to but not including `end`. Its readings can arrive until `deadline`.
+pub data Window { start: Moment, end: Moment, deadline: Moment }
+
+// Windows are counted from the start of 1970, so every run agrees on where they begin.
+pub data Schedule { length: Span, grace: Span }
+
+pub fn Schedule.window_at(self, moment: Moment) -> Window {
+  start = moment.round_down(@length)
+  end = start + @length
+  Window { start, end, deadline: end + @grace }
+}
+
+// Returns the earliest window whose deadline is still ahead. A run begins there, so that a quick
+// restart leaves no gap.
+pub fn Schedule.first_open(self, now: Moment) -> Window { @window_at(now - @grace) }
+
+pub type Step =
+  | wait(Duration)   // The planned window hasn't ended yet.
+  | gather           // It has ended, and there's still time to ask for its readings.
+  | skip_to(Window)  // Its deadline has gone by, as after a suspend or a jump of the clock.
+  | back_to(Window)  // The clock was set back. Waiting for it to catch up could take any time.
+
+// Says what to do about the window that's planned to be watched next.
+pub fn Schedule.step(self, planned: Window, now: Moment) -> Step {
+  if now >= planned.deadline { return :skip_to(@first_open(now)) }
+  if now >= planned.end { return :gather }
+  if now < planned.start - @grace { return :back_to(@window_at(now)) }
+  :wait(planned.end - now)
+}

@@ -1,0 +1,47 @@
+const schedule = Schedule { length: 10s, grace: 5s }
+
+fn at(seconds: Int) -> Moment { Moment.from_seconds(seconds) }
+
+test "a window holds its start but not its end" {
+  window = Window { start: at(100), end: at(110), deadline: at(115) }
+  expect schedule.window_at(each(at(100), at(110) - 1us)) == window
+  expect schedule.window_at(at(110)).start == at(110)
+}
+
+test "a run begins with a window that has ended, if its deadline is still ahead" {
+  expect schedule.first_open(at(114)).start == at(100)
+  expect schedule.first_open(at(115)).start == at(110)
+}
+
+test "a window is gathered between its end and its deadline" {
+  planned = schedule.window_at(at(100))
+  expect schedule.step(planned, at(103)) == :wait(7s)
+  expect schedule.step(planned, each(at(110), at(115) - 1us)) == :gather
+  expect schedule.step(planned, at(115)) == :skip_to(schedule.window_at(at(110)))
+}
+
+test "the plan follows a clock that jumps, but sits out a small step back" {
+  planned = schedule.window_at(at(100))
+  expect schedule.step(planned, at(1003)) == :skip_to(schedule.window_at(at(990)))
+  expect schedule.step(planned, at(42)) == :back_to(schedule.window_at(at(40)))
+  expect schedule.step(planned, at(99)) == :wait(11s)
+}
+
+type Millis = Int where 1 <= it <= 100_000_000
+
+test "windows leave no gap, and a changed plan can be followed" (
+  length: Millis,
+  grace: Millis,
+  planned_at: u32,
+  now_at: u32,
+) {
+  any_schedule = Schedule { length: 1ms * length, grace: 1ms * grace }
+  planned = any_schedule.window_at(at(planned_at))
+  expect planned.start <= at(planned_at) < planned.end
+  expect any_schedule.window_at(planned.end).start == planned.end
+
+  now = at(now_at)
+  if any_schedule.step(planned, now) is :skip_to(next) | :back_to(next) {
+    expect any_schedule.step(next, now) is :wait(_) | :gather
+  }
+}
