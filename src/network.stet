@@ -1,0 +1,33 @@
+// The operator's list of sites, and of the stations that each one houses.
+import error
+import json { Json }
+import settings
+
+pub type Name = Text where not it.is_blank(), "can't be blank"
+
+pub data Station { id: Text, site: Text }
+
+// Every station is listed once, so that one instrument can't speak for two sites.
+pub type Network {
+  pub readonly name: Text,
+  pub readonly stations: List<Station>,
+  pub readonly site_count: Int,
+}
+
+// The file, as in {"name": "etna", "sites": {"rim": ["R1", "R2"], "flank": ["F1"]}}.
+data NetworkFile is Json { name: Name, sites: Map<Name, List<Name>> }
+
+pub fn read(path: Path) -> Network { from_file(settings.json_file<NetworkFile>(path)) }
+
+fn from_file(file: NetworkFile) -> Network {
+  var stations = List<Station>(), seen = Set<Text>()
+  for site, ids in file.sites {
+    if ids.is_empty() { fail error.other("site {site} has no stations") }
+    for id in ids {
+      if not seen.add(id) { fail error.other("station {id} is listed twice") }
+      stations.push(Station { id, site })
+    }
+  }
+
+  Network { name: file.name, stations, site_count: file.sites.size }
+}
