@@ -1,0 +1,104 @@
+// Counts the sites that shook in one window. Only this module can make an Alert.
+import json { Json }
+import ./network { Station }
+import ./windows { Window }
+
+// The ground's greatest speed in a window, in nanometers a second.
+pub type Peak = Int where it >= 0, "can't be negative"
+pub type Quorum = Int where it >= 1, "must be at least 1"
+
+pub data Rule { threshold: Peak, quorum: Quorum }
+
+// What a station measured from `start` to `end`, as the gateway sends it.
+pub data Packet { station: Text, start: Moment, end: Moment, peak: Peak }
+pub Packet is Json
+
+// A packet that came in the answer to a request for `asked`.
+pub data Reading { asked: Station, packet: Packet, arrived: Moment }
+
+// Whether this is the packet that was asked for, and not another station's or another window's.
+pub fn Reading.answers(self, window: Window) -> Bool {
+  @packet.station == @asked.id and @packet.start == window.start and @packet.end == window.end
+}
+
+// A packet that's left over from an earlier window is judged by that window's deadline.
+fn Reading.is_late(self, window: Window) -> Bool {
+  @arrived > @packet.end + (window.deadline - window.end)
+}
+
+spec fn shows_shaking(reading: Reading, window: Window, rule: Rule) -> Bool {
+  reading.packet.station == reading.asked.id
+    and reading.packet.start == window.start
+    and reading.packet.end == window.end
+    and reading.arrived <= window.deadline
+    and reading.packet.peak > rule.threshold
+}
+
+spec fn has_site(readings: [Reading], site: Str) -> Bool {
+  any reading in readings { reading.asked.site == site }
+}
+
+spec fn are_from_separate_sites(readings: [Reading]) -> Bool {
+  every i in 0..readings.size {
+    every j in 0..i { readings[i].asked.site != readings[j].asked.site }
+  }
+}
+
+pub type Alert {
+  pub readonly window: Window,
+  pub readonly rule: Rule,
+  pub readonly evidence: List<Reading>,
+}
+  // There are no false alarms.
+  claim @evidence.size >= @rule.quorum
+  claim are_from_separate_sites(@evidence)
+  claim every reading in @evidence { shows_shaking(reading, @window, @rule) }
+
+// `shaking` has the first reading that counted from each site.
+pub type Tally {
+  pub readonly window: Window,
+  pub readonly rule: Rule,
+  pub readonly shaking: List<Reading>,
+}
+  claim are_from_separate_sites(@shaking)
+  claim every reading in @shaking { shows_shaking(reading, @window, @rule) }
+
+pub fn Tally.new(window: Window, rule: Rule) -> Tally {
+  claim result.window == window and result.rule == rule and result.shaking.is_empty()
+
+  Tally { window, rule, shaking: [] }
+}
+
+pub type Verdict =
+  | late
+  | stray  // It's in time, but isn't what was asked for.
+  | quiet
+  | already_counted
+  | counted
+  | completes_quorum(Alert)
+
+pub fn Tally.record(edit self, reading: Reading) -> Verdict {
+  spec counts = shows_shaking(reading, old @window, old @rule)
+    and not has_site(old @shaking, reading.asked.site)
+  claim @shaking == if counts { old @shaking + [reading] } else { old @shaking }
+  claim @window == old @window and @rule == old @rule
+
+  // The very reading that completes the quorum raises the alert, and no other does.
+  claim (result is :completes_quorum(_)) == ((old @shaking).size < @rule.quorum <= @shaking.size)
+  claim if result is :completes_quorum(alert) {
+    alert.window == @window and alert.rule == @rule and alert.evidence == @shaking
+  }
+
+  claim if reading.packet.end == @window.end {
+    (result is :late) == (reading.arrived > @window.deadline)
+  }
+
+  if reading.is_late(@window) { return :late }
+  if not reading.answers(@window) { return :stray }
+  if reading.packet.peak <= @rule.threshold { return :quiet }
+  if @shaking.any(earlier => earlier.asked.site == reading.asked.site) { return :already_counted }
+
+  @shaking.push(reading)
+  if @shaking.size != @rule.quorum { return :counted }
+  :completes_quorum(Alert { window: @window, rule: @rule, evidence: @shaking })
+}
