@@ -28,7 +28,7 @@ fn pause_after(failures: Int, time_left: Duration, chance: Int) -> Duration {
   max(min(grown, time_left / 2), shortest_pause)
 }
 
-pub type Outcome = answered | missing(why: LogLine)
+pub type Outcome = in_time | late | missing(why: LogLine)
 
 // Passes every packet that comes to `deliver`. No request starts after the deadline, but one that's
 // under way gets its whole timeout, so that a late reading is seen and can be logged.
@@ -50,7 +50,9 @@ pub fn poll(
     arrived = time.now()
     readings = packets.map(packet => Reading { asked: station, packet, arrived })
     for reading in readings { deliver(reading) }
-    if readings.any(reading => reading.answers(window)) { return :answered }
+    if readings.any(reading => reading.answers(window)) {
+      return if arrived <= window.deadline { :in_time } else { :late }
+    }
 
     failures += 1
     pause = pause_after(failures, window.deadline - arrived, Random.below(1 << 30))

@@ -33,7 +33,7 @@ test "it asks again until the station's own packet comes" {
   replies = [:timed_out, web.reply(500), empty, answer(window, "F1"), answer(window, "R1")]
   with Http = web.FakeHttp { replies } {
     (outcome, ids) = poll_for(window)
-    expect outcome is :answered and ids == ["F1", "R1"]
+    expect outcome is :in_time and ids == ["F1", "R1"]
   }
 }
 

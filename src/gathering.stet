@@ -1,0 +1,69 @@
+// Gathers one window's readings from all the stations, and logs what came of it.
+import queue
+import tasks
+import ./gateway { Gateway }
+import ./network { Network }
+import ./polling { Outcome, SteadyClock }
+import ./quorum { Alert, Reading, Rule, Tally }
+import ./windows { Window }
+
+// Calls `raise` the moment that a quorum has shaken. It mustn't wait, or the count is held up.
+pub fn gather(
+  gateway: Gateway,
+  network: Network,
+  rule: Rule,
+  window: Window,
+  raise: fn(take Alert),
+) {
+  time = SteadyClock.start()
+  var tally = Tally.new(window, rule)
+  (_, outcomes) = queue.Queue<Reading>.new(network.stations.size).with_handle(
+    inbox => tasks.all(
+      () => while queue.pop(inbox) is :ok(reading) { count(edit tally, reading, raise) },
+      () => {
+        // There's no `max_tasks`, since stalled stations would fill the slots and hold up the rest.
+        polled = tasks.map(network.stations, station => {
+          polling.poll(gateway, station, window, time, reading => { _ = queue.put(inbox, reading) })
+        })
+
+        queue.close(inbox)
+        polled
+      },
+    )
+  )
+
+  log_summary(network, tally, outcomes)
+}
+
+fn count(edit tally: Tally, reading: Reading, raise: fn(take Alert)) {
+  match tally.record(reading) {
+    :completes_quorum(alert) => raise(alert)
+    :late => Log.line("late {describe(reading)}")
+    :stray => Log.line("stray {describe(reading)} asked={reading.asked.id}")
+    :quiet | :already_counted | :counted => {}
+  }
+}
+
+fn describe(reading: Reading) -> LogLine {
+  packet = reading.packet
+  "window={packet.start} station={packet.station} peak={packet.peak} arrived={reading.arrived}"
+}
+
+fn log_summary(network: Network, tally: Tally, outcomes: [Outcome]) {
+  start = tally.window.start
+  var reporting = Set<Text>()
+  for index, station in network.stations {
+    match outcomes[index] {
+      :in_time => { reporting.add(station.site) }
+      :late => {}  // It was logged as it came.
+      :missing(why) => Log.line("missing window={start} station={station.id}: {why}")
+    }
+  }
+
+  Log.line(
+    "closed window={start} reporting={reporting.size}/{network.site_count} shaking={tally.shaking.size}"
+  )
+  if reporting.size < tally.rule.quorum {
+    Log.line("blind window={start}: too few sites reported for a quorum to be possible")
+  }
+}

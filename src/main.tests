@@ -1,0 +1,206 @@
+// These tests run the real main against fake services, on a simulated network and clock.
+import json
+import sim
+import time
+import server/scenarios {
+  FakeResponse, HostProcess, PeerRequest, Peers, move_clock, peer_address, run_command, set_peer,
+  start_command, wait,
+}
+import ./quorum { Packet }
+
+with scenarios
+
+// ## The fake services
+
+// Every scene begins at this moment, so its first window ends 10 s in, with a deadline at 15 s.
+const began = time.parse("2027-03-01T09:00:00Z") else panic("that's a time")
+
+// How a station behaves, in every window.
+data Habit {
+  peak: Int = 900,
+  ready_after: Duration = 0s,  // from the window's end until the gateway has the packet
+  delay: Duration = 0s,        // how long each answer takes
+  copies: Size = 1,
+  windows_behind: Int = 0,
+}
+
+const shaking = Habit {}
+const quiet = Habit { peak: 500 }
+const stalled = Habit { delay: 1h }
+
+// A station with no habit is quiet.
+shared type Services { habits: Map<Text, Habit> = Map(), asked: List<PeerRequest> = [] }
+
+Services is Peers {
+  fn respond(edit self, request: PeerRequest) -> FakeResponse {
+    expect request.route == ["GET", "packets"] and request.header("authorization") is none
+    @asked.push(request)
+    station = request.query["station"]
+    packets_for(request, station, @habits.get(station) else quiet)
+  }
+}
+
+with Peers = Services {}
+
+fn moment(text: Str) -> Moment { time.parse(text) else panic("the monitor sent a bad time") }
+
+fn packets_for(request: PeerRequest, station: Str, habit: Habit) -> FakeResponse {
+  start = moment(request.query["start"])
+  end = moment(request.query["end"])
+  lag = (end - start) * habit.windows_behind
+  packet = Packet { station, start: start - lag, end: end - lag, peak: habit.peak }
+  copies = if request.at - end >= habit.ready_after or habit.ready_after == 0s {
+    habit.copies
+  } else {
+    0
+  }
+
+  body = json.object().put("packets", List.filled(copies, packet)).finish()
+  FakeResponse { body, delay_ms: habit.delay.ms() }
+}
+
+// ## Running the monitor
+
+const etna = `{"name": "etna", "sites": {"rim": ["R1", "R2"], "flank": ["F1"], "town": ["T1"]}}`
+
+fn with_stations(habits: List<(Text, Habit)>, scene: fn()) {
+  sim.set_max_delay(0ms)
+  Peers.habits = Map.of_pairs(habits)
+  variables: [Str] = ["GATEWAY_URL={peer_address("gateway")}"]
+  scenarios.run(main, autostart: false, settings: variables, files: [("etna.json", etna)], scene)
+}
+
+// It starts 6 s in, when the deadline of the window before has passed.
+fn start_monitor(options: Str = "") -> HostProcess {
+  wait_until(6s)
+  start_command("etna.json --threshold 500 --quorum 2 {options}")
+}
+
+fn wait_until(elapsed: Duration) { wait(max(began + elapsed - Clock.now(), 0s)) }
+
+// Returns the log's lines of one kind, with the date and the hour left out.
+fn logged(process: HostProcess, kind: Str) -> List<Text> {
+  log = process.stderr().replace("2027-03-01T09:", "").replace(".000Z", "")
+  log.lines().filter(line => line.starts_with("{kind} ")).map(line => copy line)
+}
+
+// ## Gathering
+
+test "each station is asked once for each window, and quiet ground raises no alert" {
+  with_stations([], () => {
+    process = start_monitor()
+    wait_until(29s)
+    expect logged(process, "closed") == [
+      "closed window=00:00 reporting=3/3 shaking=0",
+      "closed window=00:10 reporting=3/3 shaking=0",
+    ]
+    expect Peers.asked.size == 8 and logged(process, "alert").is_empty()
+  })
+}
+
+test "one site is no quorum, with two stations and repeated packets" {
+  with_stations([("R1", Habit { copies: 5 }), ("R2", shaking)], () => {
+    process = start_monitor()
+    wait_until(19s)
+    expect logged(process, "closed") == ["closed window=00:00 reporting=3/3 shaking=1"]
+    expect logged(process, "alert").is_empty()
+  })
+}
+
+test "a packet that reaches the gateway just before the deadline counts" {
+  with_stations([("R1", shaking), ("F1", Habit { ready_after: 4900ms })], () => {
+    process = start_monitor()
+    wait_until(19s)
+    expect logged(process, "alert") == [`alert window=00:00 sites="rim,flank"`]
+  })
+}
+
+test "a reading that arrives after its deadline is logged, and counts in no window" {
+  with_stations([("R1", shaking), ("F1", Habit { delay: 12s })], () => {
+    process = start_monitor("--timeout 20s")
+    wait_until(33s)
+    expect logged(process, "late").size == 2
+    expect logged(process, "late")[0]
+      .starts_with("late window=00:00 station=F1 peak=900 arrived=00:22")
+    expect logged(process, "closed") == [
+      "closed window=00:00 reporting=2/3 shaking=1",
+      "closed window=00:10 reporting=2/3 shaking=1",
+    ]
+    expect logged(process, "alert").is_empty()
+  })
+}
+
+test "a packet left over from the last window is late, and doesn't count in this one" {
+  with_stations([("R1", shaking), ("F1", Habit { windows_behind: 1 })], () => {
+    process = start_monitor()
+    wait_until(29s)
+    expect logged(process, "late").any(line => line.starts_with("late window=00:00 station=F1"))
+    expect logged(process, "alert").is_empty()
+  })
+}
+
+test "a stalled station is retried until the deadline, and then logged as missing" {
+  with_stations([("T1", stalled)], () => {
+    process = start_monitor()
+    wait_until(19s)
+    expect Peers.asked.count(request => request.query["station"] == "T1") == 3
+    expect logged(process, "missing") is [line]
+      and line.contains("station=T1: ")
+      and line.contains("no response arrived in time")
+    expect logged(process, "blind").is_empty()
+  })
+}
+
+test "a window with no gateway is logged as blind, and the next one is watched" {
+  with_stations([], () => {
+    set_peer("gateway", each(:down, :drop, :stall, :status(500)))
+    process = start_monitor()
+    wait_until(19s)
+    set_peer("gateway", :ok)
+    wait_until(29s)
+    expect logged(process, "blind").size == 1 and logged(process, "missing").size == 4
+    expect logged(process, "closed")[1] == "closed window=00:10 reporting=3/3 shaking=0"
+  })
+}
+
+// ## The clock and the settings
+
+test "windows that the clock jumps over are logged as skipped" {
+  with_stations([], () => {
+    process = start_monitor()
+    wait(1s)
+    move_clock(10m)
+    wait(5s)
+    expect logged(process, "skipped")
+      == ["skipped from=00:00 to=10:00: those deadlines have passed"]
+    expect logged(process, "closed") == ["closed window=10:00 reporting=3/3 shaking=0"]
+  })
+}
+
+test "setting the clock back neither puts off a deadline nor stops the watch" {
+  with_stations([("F1", Habit { delay: 6s })], () => {
+    process = start_monitor("--timeout 20s")
+    wait_until(11s)
+    move_clock(-1h)
+    wait(20s)
+    expect logged(process, "rewound").size == 1
+    expect logged(process, "closed") == [
+      "closed window=00:00 reporting=2/3 shaking=0",
+      "closed window=2027-03-01T08:00:10 reporting=2/3 shaking=0",
+    ]
+  })
+}
+
+test "a setting that can't work is refused at the start" {
+  (arguments, message) = each(
+    ("etna.json --threshold 5 --quorum 4", "the number of sites, which is 3"),
+    ("etna.json --threshold 5 --quorum 0", "must be at least 1"),
+    ("etna.json --threshold -5 --quorum 2", "can't be negative"),
+    ("etna.json --threshold 5 --quorum 2 --window 0s", "must be more than zero"),
+    ("fuji.json --threshold 5 --quorum 2", "fuji.json"),
+  )
+  with_stations([], () => {
+    run = run_command(arguments)
+    expect run.exit_code == 2 and run.stderr.contains(message)
+  })
+}

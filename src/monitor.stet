@@ -1,0 +1,61 @@
+// Watches one window after another.
+import tasks
+import ./gateway { Gateway }
+import ./gathering
+import ./network { Network }
+import ./quorum { Alert, Rule }
+import ./windows { Schedule, Window }
+
+// A sleep doesn't notice a suspend or a change of the clock, so the clock is read this often.
+const longest_sleep = 1s
+
+pub data Monitor { network: Network, schedule: Schedule, rule: Rule, gateway: Gateway }
+
+shared port Run = Progress { planned, plan }
+
+type Progress { next_window: Window }
+
+fn Progress.planned(self) -> Window { @next_window }
+fn Progress.plan(edit self, window: Window) { @next_window = window }
+
+// Each window has a task of its own, so one that's still open never holds up the next.
+pub fn Monitor.run(self) {
+  first = @schedule.first_open(Clock.now())
+  Log.line(
+    "started window={first.start} sites={@network.site_count} stations={@network.stations.size}"
+  )
+  with Run = Progress { next_window: first } {
+    tasks.workers(max_tasks: tasks.unlimited, () => @wait_for_window(), window => @watch(window))
+  }
+}
+
+// Returns the next window once it has ended.
+fn Monitor.wait_for_window(self) -> tasks.Next<Window> {
+  loop {
+    planned = Run.planned()
+    match @schedule.step(planned, Clock.now()) {
+      :wait(time) => if tasks.sleep(min(time, longest_sleep)) is not :woke { return :done }
+      :gather => {
+        Run.plan(@schedule.window_at(planned.end))
+        return :ok(planned)
+      }
+      :skip_to(window) => {
+        Log.line("skipped from={planned.start} to={window.start}: those deadlines have passed")
+        Run.plan(window)
+      }
+      :back_to(window) => {
+        Log.line("rewound from={planned.start} to={window.start}: the clock was set back")
+        Run.plan(window)
+      }
+    }
+  }
+}
+
+fn Monitor.watch(self, window: Window) {
+  gathering.gather(@gateway, @network, @rule, window, alert => log_alert(alert))
+}
+
+fn log_alert(alert: Alert) {
+  sites = alert.evidence.map(reading => reading.asked.site).join(",")
+  Log.line("alert window={alert.window.start} sites={sites}")
+}
