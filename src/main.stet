@@ -7,17 +7,19 @@ import web { Http }
 import ./gateway
 import ./monitor { Monitor }
 import ./network
+import ./pager
 import ./quorum { Peak, Quorum, Rule }
 import ./windows { Schedule, Span }
 
 // Watches tremor stations, and pages when enough separate sites shake in the same window.
 data Options {
-  network: cli.File,   // a JSON file of the sites and their stations
-  threshold: Peak,     // a site shook if a station's peak was above this many nm/s
-  quorum: Quorum,      // how many sites have to shake
-  window: Span = 10s,  // the length of a window
-  grace: Span = 5s,    // how long after a window's end its deadline is
-  timeout: Span = 2s,  // how long to wait for each of the gateway's answers
+  network: cli.File,       // a JSON file of the sites and their stations
+  threshold: Peak,         // a site shook if a station's peak was above this many nm/s
+  quorum: Quorum,          // how many sites have to shake
+  window: Span = 10s,      // the length of a window
+  grace: Span = 5s,        // how long after a window's end its deadline is
+  timeout: Span = 2s,      // how long to wait for each of the gateway's answers
+  keep_paging: Span = 1h,  // how long to resend an alert that the pager hasn't confirmed
 }
 
 Options is cli.Cli { network as "NETWORK" }
@@ -29,11 +31,14 @@ fn configure(options: Options) -> Monitor {
   }
 
   gateway_url = settings.url("GATEWAY_URL") else fail error.other("GATEWAY_URL isn't set")
+  pager_url = settings.url("PAGER_URL") else fail error.other("PAGER_URL isn't set")
   Monitor {
     network: watched,
     schedule: Schedule { length: options.window, grace: options.grace },
     rule: Rule { threshold: options.threshold, quorum: options.quorum },
     gateway: gateway.at(gateway_url, options.timeout),
+    pager: pager.at(pager_url),
+    keep_paging: options.keep_paging,
   }
 }
 

@@ -3,8 +3,8 @@ import json
 import sim
 import time
 import server/scenarios {
-  FakeResponse, HostProcess, PeerRequest, Peers, move_clock, peer_address, run_command, set_peer,
-  start_command, wait,
+  Behavior, set_peer_behavior, FakeResponse, HostProcess, PeerRequest, Peers, move_clock,
+  peer_address, run_command, set_peer, start_command, wait,
 }
 import ./quorum { Packet }
 
@@ -28,16 +28,37 @@ const shaking = Habit {}
 const quiet = Habit { peak: 500 }
 const stalled = Habit { delay: 1h }
 
-// A station with no habit is quiet.
-shared type Services { habits: Map<Text, Habit> = Map(), asked: List<PeerRequest> = [] }
+shared type Services {
+  habits: Map<Text, Habit> = Map(),       // A station with no habit is quiet.
+  asked: List<PeerRequest> = [],          // the calls to the gateway
+  posted: List<PeerRequest> = [],         // the calls to the pager
+  pages: Map<Text, PeerRequest> = Map(),  // the first call with each key, which wakes someone
+}
 
 Services is Peers {
   fn respond(edit self, request: PeerRequest) -> FakeResponse {
+    if request.peer == "pager" { return @page(request) }
+
     expect request.route == ["GET", "packets"] and request.header("authorization") is none
     @asked.push(request)
     station = request.query["station"]
     packets_for(request, station, @habits.get(station) else quiet)
   }
+}
+
+fn Services.page(edit self, request: PeerRequest) -> FakeResponse {
+  expect request.route == ["POST", "alerts"]
+  expect request.header("authorization") == "Bearer placeholder-token"
+  @posted.push(request)
+
+  key = request.header("idempotency-key") else panic("an alert has no key")
+  if not @pages.has(key) {
+    // Nobody is paged twice for one window.
+    expect @pages.all((_, earlier) => earlier.text_at("start") != request.text_at("start"))
+    @pages[key] = request
+  }
+
+  FakeResponse { status: 202 }
 }
 
 with Peers = Services {}
@@ -66,7 +87,11 @@ const etna = `{"name": "etna", "sites": {"rim": ["R1", "R2"], "flank": ["F1"], "
 fn with_stations(habits: List<(Text, Habit)>, scene: fn()) {
   sim.set_max_delay(0ms)
   Peers.habits = Map.of_pairs(habits)
-  variables: [Str] = ["GATEWAY_URL={peer_address("gateway")}"]
+  variables: [Str] = [
+    "GATEWAY_URL={peer_address("gateway")}",
+    "PAGER_URL={peer_address("pager")}",
+    "PAGER_TOKEN=placeholder-token",
+  ]
   scenarios.run(main, autostart: false, settings: variables, files: [("etna.json", etna)], scene)
 }
 
@@ -94,7 +119,7 @@ test "each station is asked once for each window, and quiet ground raises no ale
       "closed window=00:00 reporting=3/3 shaking=0",
       "closed window=00:10 reporting=3/3 shaking=0",
     ]
-    expect Peers.asked.size == 8 and logged(process, "alert").is_empty()
+    expect Peers.asked.size == 8 and Peers.posted.is_empty()
   })
 }
 
@@ -103,7 +128,7 @@ test "one site is no quorum, with two stations and repeated packets" {
     process = start_monitor()
     wait_until(19s)
     expect logged(process, "closed") == ["closed window=00:00 reporting=3/3 shaking=1"]
-    expect logged(process, "alert").is_empty()
+    expect Peers.posted.is_empty()
   })
 }
 
@@ -126,7 +151,7 @@ test "a reading that arrives after its deadline is logged, and counts in no wind
       "closed window=00:00 reporting=2/3 shaking=1",
       "closed window=00:10 reporting=2/3 shaking=1",
     ]
-    expect logged(process, "alert").is_empty()
+    expect Peers.posted.is_empty()
   })
 }
 
@@ -135,7 +160,7 @@ test "a packet left over from the last window is late, and doesn't count in this
     process = start_monitor()
     wait_until(29s)
     expect logged(process, "late").any(line => line.starts_with("late window=00:00 station=F1"))
-    expect logged(process, "alert").is_empty()
+    expect Peers.posted.is_empty()
   })
 }
 
@@ -160,6 +185,85 @@ test "a window with no gateway is logged as blind, and the next one is watched" 
     wait_until(29s)
     expect logged(process, "blind").size == 1 and logged(process, "missing").size == 4
     expect logged(process, "closed")[1] == "closed window=00:10 reporting=3/3 shaking=0"
+  })
+}
+
+// ## Paging
+
+const two_sites: List<(Text, Habit)> = [("R1", shaking), ("F1", Habit { peak: 501, delay: 300ms })]
+const first_event = "etna/2027-03-01T09:00:00.000Z/2027-03-01T09:00:10.000Z/2/500"
+
+test "the alert goes out as the quorum completes, while other stations are stalled" {
+  with_stations(two_sites + [("R2", stalled), ("T1", stalled)], () => {
+    process = start_monitor()
+    wait_until(19s)
+    [post] = Peers.posted else panic("there should be one alert")
+    expect 10300ms <= post.at - began < 10350ms
+    expect post.header("idempotency-key") == first_event
+    expect post.body
+      == "\{\"event\":\"{first_event}\","
+        + `"network":"etna","start":"2027-03-01T09:00:00.000Z","end":"2027-03-01T09:00:10.000Z",`
+        + `"threshold":500,"quorum":2,"sites":[{"site":"rim","station":"R1","peak":900},`
+        + `{"site":"flank","station":"F1","peak":501}]}`
+    expect logged(process, "paged").size == 1
+  })
+}
+
+test "a station that's stalled in earlier windows doesn't delay the alerts of later ones" {
+  with_stations(two_sites + [("T1", stalled)], () => {
+    _ = start_monitor("--timeout 5m")
+    wait_until(59s)
+    expect Peers.posted.size == 5
+    expect Peers.posted.all(post => post.at - moment(post.text_at("end")) < 350ms)
+  })
+}
+
+test "an alert whose reply is lost is sent again as the same event" {
+  with_stations(two_sites + [("T1", Habit { delay: 1s })], () => {
+    set_peer_behavior("pager", Behavior { delay: 1m })
+    _ = start_monitor()
+    wait_until(19s)
+    expect Peers.posted.size == 3 and Peers.pages.keys() == [first_event]
+    expect Peers.posted.all(post => post.body == Peers.posted[0].body)
+  })
+}
+
+test "alerts outlast a pager that's out of order, and the watch goes on meanwhile" {
+  with_stations(two_sites, () => {
+    set_peer("pager", each(:down, :stall, :status(401), :status(500)))
+    process = start_monitor()
+    wait_until(39s)
+    expect logged(process, "closed").size == 3 and logged(process, "paged").is_empty()
+
+    Peers.habits = Map()
+    set_peer("pager", :ok)
+    wait(20s)
+    expect Peers.pages.size == 3 and logged(process, "paged").size == 3
+    expect not process.stderr().contains("placeholder-token")
+  })
+}
+
+test "an alert that's never confirmed is given up in the log" {
+  with_stations(two_sites, () => {
+    set_peer("pager", :status(500))
+    process = start_monitor("--keep-paging 5s")
+    wait_until(15s)
+    expect logged(process, "unconfirmed").is_empty()
+    wait_until(16s)
+    expect logged(process, "unconfirmed").size == 1
+  })
+}
+
+test "a restart, or a second monitor, pages nobody twice" {
+  with_stations(two_sites, () => {
+    first = start_monitor()
+    _ = start_monitor()
+    wait_until(12s)
+    first.signal(:kill)
+    Peers.habits = Map.of_pairs([("R2", shaking), ("T1", shaking)])
+    _ = start_monitor()
+    wait_until(19s)
+    expect Peers.posted.size == 3 and Peers.pages.keys() == [first_event]
   })
 }
 

@@ -1,15 +1,24 @@
-// Watches one window after another.
+// Watches one window after another, and pages for those that reach the quorum.
+import queue
 import tasks
 import ./gateway { Gateway }
 import ./gathering
 import ./network { Network }
+import ./pager { Pager }
 import ./quorum { Alert, Rule }
 import ./windows { Schedule, Window }
 
 // A sleep doesn't notice a suspend or a change of the clock, so the clock is read this often.
 const longest_sleep = 1s
 
-pub data Monitor { network: Network, schedule: Schedule, rule: Rule, gateway: Gateway }
+pub data Monitor {
+  network: Network,
+  schedule: Schedule,
+  rule: Rule,
+  gateway: Gateway,
+  pager: Pager,
+  keep_paging: Duration,
+}
 
 shared port Run = Progress { planned, plan }
 
@@ -51,11 +60,29 @@ fn Monitor.wait_for_window(self) -> tasks.Next<Window> {
   }
 }
 
+// The alert has a task of its own, so it doesn't wait for the stations, nor they for the pager.
 fn Monitor.watch(self, window: Window) {
-  gathering.gather(@gateway, @network, @rule, window, alert => log_alert(alert))
+  _ = queue.Queue<Alert>.new(1).with_handle(
+    outbox => tasks.all(
+      () => {
+        gathering.gather(@gateway, @network, @rule, window, alert => {
+          if not queue.try_put(outbox, alert) { panic("a window raises at most one alert") }
+        })
+
+        queue.close(outbox)
+      },
+      () => if queue.pop(outbox) is :ok(alert) { @page(alert) },
+    )
+  )
 }
 
-fn log_alert(alert: Alert) {
+fn Monitor.page(self, alert: Alert) {
+  event = pager.event_id(@network.name, alert)
   sites = alert.evidence.map(reading => reading.asked.site).join(",")
   Log.line("alert window={alert.window.start} sites={sites}")
+  if tasks.limit_waits(@keep_paging, () => @pager.send_until_confirmed(@network.name, alert)) {
+    Log.line("paged event={event}")
+  } else {
+    Log.line("unconfirmed event={event}: gave up, so perhaps nobody was paged")
+  }
 }

@@ -1,0 +1,81 @@
+// The service that pages the people on duty. README.md describes its API.
+import backoff
+import json { Json }
+import tasks
+import web
+import ./quorum { Alert }
+
+const attempt_timeout = 3s
+const first_pause = 250ms
+const longest_pause = 15s
+
+pub type Pager { api: web.Client }
+
+// The token goes only to this URL's host.
+pub fn at(url: Url) -> Pager {
+  auth = web.bearer_from_env("PAGER_TOKEN", url)
+  Pager { api: web.Client { site: web.site(url), auth, timeout: attempt_timeout } }
+}
+
+data Witness { site: Text, station: Text, peak: Int }
+
+data Page is Json {
+  event: Text,
+  network: Text,
+  start: Moment,
+  end: Moment,
+  threshold: Int,
+  quorum: Int,
+  sites: List<Witness>,
+}
+
+// Leaves out which sites answered first, so that a restarted monitor, or a second one, names the
+// event in the same way. The rule is in it, so that a monitor with a lower threshold can't mask one
+// with a higher.
+pub fn event_id(network: Str, alert: Alert) -> Text {
+  (window, rule) = (alert.window, alert.rule)
+  "{network.percent_encode()}/{window.start}/{window.end}/{rule.quorum}/{rule.threshold}"
+}
+
+fn page_for(network: Str, alert: Alert) -> Page {
+  Page {
+    event: event_id(network, alert),
+    network,
+    start: alert.window.start,
+    end: alert.window.end,
+    threshold: alert.rule.threshold,
+    quorum: alert.rule.quorum,
+    sites: alert.evidence.map(reading => Witness {
+      site: reading.asked.site,
+      station: reading.asked.id,
+      peak: reading.packet.peak,
+    }),
+  }
+}
+
+// Sends the alert until the pager confirms it, or returns false once the caller's time is up. Even
+// a refusal is retried, since someone may mend the pager, and a repeat does no harm.
+pub fn Pager.send_until_confirmed(self, network: Str, alert: Alert) -> Bool {
+  page = page_for(network, alert)
+  body = json.encode(page)
+  call = web.Request {
+    method: "POST",
+    headers: [("idempotency-key", page.event)],
+    body: :json(body),
+    status_only: true,
+  }
+
+  var failures = 0
+  while not tasks.is_canceled() {
+    sent = @api.send("/alerts", call)
+    if sent.status() is some(200..=299) { return true }
+    if tasks.is_canceled() { break }
+
+    Log.line("retrying event={page.event}: {sent.describe()}")
+    failures += 1
+    pause = backoff.delay_after(failures, first_pause, longest_pause)
+    _ = tasks.sleep(backoff.with_jitter(pause, Random.below(1 << 30)))
+  }
+
+  false
+}
