@@ -8,6 +8,8 @@ import ./quorum { Alert, Reading, Rule, Tally }
 import ./windows { Window }
 
 // Calls `raise` the moment that a quorum has shaken. It mustn't wait, or the count is held up.
+// The caller has to shield this from cancels, or the window would be judged on part of its
+// readings.
 pub fn gather(
   gateway: Gateway,
   network: Network,
@@ -23,7 +25,9 @@ pub fn gather(
       () => {
         // There's no `max_tasks`, since stalled stations would fill the slots and hold up the rest.
         polled = tasks.map(network.stations, station => {
-          polling.poll(gateway, station, window, time, reading => { _ = queue.put(inbox, reading) })
+          polling.poll(gateway, station, window, time, reading => {
+            if not queue.put(inbox, reading) { panic("gathering is never canceled") }
+          })
         })
 
         queue.close(inbox)

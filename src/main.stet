@@ -3,6 +3,7 @@ import client
 import error
 import io
 import settings
+import sockets
 import web { Http }
 import ./gateway
 import ./monitor { Monitor }
@@ -44,9 +45,14 @@ fn configure(options: Options) -> Monitor {
 
 fn main() -> u8 {
   options = cli.read<Options>("tremor") catch e { return cli.report(e) }
-  monitor = configure(options) catch e { return io.report(2, "tremor: {e}") }
+  watcher = configure(options) catch e { return io.report(2, "tremor: {e}") }
 
-  // The monitor logs a station's trouble once for each window, and not at each retry.
-  with Http = client.new_pool(quiet: true) { monitor.run() }
-  0
+  // A stop ends by itself before this, so the limit only matters if something has hung.
+  longest_stop = options.grace + options.timeout + monitor.last_chance + 5s
+
+  // The pool is quiet because a station's trouble is logged once a window, and not at each retry.
+  with Http = client.new_pool(quiet: true) {
+    (unconfirmed, _) = sockets.until_signal([:int, :term, :hup], longest_stop, () => watcher.run())
+    if unconfirmed == 0 { 0 } else { 1 }
+  }
 }

@@ -267,6 +267,66 @@ test "a restart, or a second monitor, pages nobody twice" {
   })
 }
 
+// ## Stopping
+
+test "a stop between windows is immediate, and says where the watch ends" {
+  with_stations([], () => {
+    process = start_monitor()
+    wait_until(17s)
+    process.signal(each(:term, :int, :hup))
+    expect process.wait_for_exit(100ms) == 0
+    expect logged(process, "stopped") == ["stopped unwatched_from=00:10 unconfirmed=0"]
+  })
+}
+
+test "a stop lets an open window reach its quorum, and opens no other" {
+  with_stations([("R1", shaking), ("F1", Habit { ready_after: 20s }), ("T1", stalled)], () => {
+    process = start_monitor("--grace 25s")
+    wait_until(11s)
+    process.signal(:term)
+    expect process.wait_for_exit(30s) == 0
+
+    // With this grace, the two windows before the start were still open too.
+    expect Peers.pages.size == 3 and Peers.pages.has(first_event)
+    expect logged(process, "closed").size == 3
+    expect logged(process, "stopped") == ["stopped unwatched_from=00:10 unconfirmed=0"]
+  })
+}
+
+test "a stop gives an unconfirmed alert a last chance" {
+  with_stations(two_sites, () => {
+    set_peer("pager", :down)
+    process = start_monitor()
+    wait_until(12s)
+    process.signal(:term)
+    wait(3s)
+    set_peer("pager", :ok)
+    expect process.wait_for_exit(7s) == 0 and Peers.pages.keys() == [first_event]
+  })
+}
+
+test "a stop that leaves an alert unconfirmed names it, and exits with 1" {
+  with_stations(two_sites, () => {
+    set_peer("pager", each(:down, :stall))
+    process = start_monitor()
+    wait_until(each(10100ms, 12s))  // before the quorum, and after it
+    process.signal(:term)
+    expect process.wait_for_exit(11s) == 1
+    expect logged(process, "unconfirmed") is [line] and line.contains("event=etna/00:00/00:10/")
+  })
+}
+
+test "a second Ctrl-C ends it at once" {
+  with_stations([("T1", stalled)], () => {
+    process = start_monitor()
+    wait_until(11s)
+    process.signal(:int)
+    wait(1s)
+    process.signal(:int)
+    expect process.wait_for_exit(100ms) == 130
+  })
+}
+
 // ## The clock and the settings
 
 test "windows that the clock jumps over are logged as skipped" {

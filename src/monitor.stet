@@ -11,6 +11,9 @@ import ./windows { Schedule, Window }
 // A sleep doesn't notice a suspend or a change of the clock, so the clock is read this often.
 const longest_sleep = 1s
 
+// How long an alert is still resent once the monitor is stopping.
+pub const last_chance = 10s
+
 pub data Monitor {
   network: Network,
   schedule: Schedule,
@@ -20,30 +23,40 @@ pub data Monitor {
   keep_paging: Duration,
 }
 
-shared port Run = Progress { planned, plan }
+shared port Run = Progress { planned, plan, note_alert, note_confirmation, unconfirmed }
 
-type Progress { next_window: Window }
+type Progress { next_window: Window, unconfirmed_alerts: Int = 0 }
 
 fn Progress.planned(self) -> Window { @next_window }
 fn Progress.plan(edit self, window: Window) { @next_window = window }
+fn Progress.note_alert(edit self) { @unconfirmed_alerts += 1 }
+fn Progress.note_confirmation(edit self) { @unconfirmed_alerts -= 1 }
+fn Progress.unconfirmed(self) -> Int { @unconfirmed_alerts }
 
-// Each window has a task of its own, so one that's still open never holds up the next.
-pub fn Monitor.run(self) {
+// Runs until it's canceled, finishes the windows that are being gathered, and returns how many
+// alerts the pager never confirmed. Each window has a task of its own, so one that's still open
+// never holds up the next.
+pub fn Monitor.run(self) -> Int {
   first = @schedule.first_open(Clock.now())
   Log.line(
     "started window={first.start} sites={@network.site_count} stations={@network.stations.size}"
   )
   with Run = Progress { next_window: first } {
     tasks.workers(max_tasks: tasks.unlimited, () => @wait_for_window(), window => @watch(window))
+    Log.line("stopped unwatched_from={Run.planned().start} unconfirmed={Run.unconfirmed()}")
+    Run.unconfirmed()
   }
 }
 
-// Returns the next window once it has ended.
+// Returns the next window once it has ended, or :done at a stop.
 fn Monitor.wait_for_window(self) -> tasks.Next<Window> {
   loop {
     planned = Run.planned()
     match @schedule.step(planned, Clock.now()) {
-      :wait(time) => if tasks.sleep(min(time, longest_sleep)) is not :woke { return :done }
+      :wait(time) => if tasks.sleep(min(time, longest_sleep)) is not :woke {
+        Log.line("stopping once the open windows and alerts are done")
+        return :done
+      }
       :gather => {
         Run.plan(@schedule.window_at(planned.end))
         return :ok(planned)
@@ -61,28 +74,44 @@ fn Monitor.wait_for_window(self) -> tasks.Next<Window> {
 }
 
 // The alert has a task of its own, so it doesn't wait for the stations, nor they for the pager.
+// A stop doesn't cut a window short, since its deadline and the gateway's timeout soon end it.
 fn Monitor.watch(self, window: Window) {
   _ = queue.Queue<Alert>.new(1).with_handle(
     outbox => tasks.all(
       () => {
-        gathering.gather(@gateway, @network, @rule, window, alert => {
-          if not queue.try_put(outbox, alert) { panic("a window raises at most one alert") }
+        tasks.uncanceled(forever, () => {
+          gathering.gather(@gateway, @network, @rule, window, alert => {
+            if not queue.try_put(outbox, alert) { panic("a window raises at most one alert") }
+          })
         })
 
         queue.close(outbox)
       },
-      () => if queue.pop(outbox) is :ok(alert) { @page(alert) },
+      () => if tasks.uncanceled(forever, () => queue.pop(outbox)) is :ok(alert) { @page(alert) },
     )
   )
 }
 
 fn Monitor.page(self, alert: Alert) {
-  event = pager.event_id(@network.name, alert)
   sites = alert.evidence.map(reading => reading.asked.site).join(",")
   Log.line("alert window={alert.window.start} sites={sites}")
-  if tasks.limit_waits(@keep_paging, () => @pager.send_until_confirmed(@network.name, alert)) {
+  Run.note_alert()
+
+  event = pager.event_id(@network.name, alert)
+  if @deliver(alert) {
+    Run.note_confirmation()
     Log.line("paged event={event}")
   } else {
     Log.line("unconfirmed event={event}: gave up, so perhaps nobody was paged")
   }
+}
+
+// A stop interrupts the patient attempt, and a short last one takes its place.
+fn Monitor.deliver(self, alert: Alert) -> Bool {
+  if tasks.limit_waits(@keep_paging, () => @pager.send_until_confirmed(@network.name, alert)) {
+    return true
+  }
+
+  tasks.is_canceled()
+    and tasks.uncanceled(last_chance, () => @pager.send_until_confirmed(@network.name, alert))
 }
