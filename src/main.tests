@@ -22,6 +22,7 @@ data Habit {
   delay: Duration = 0s,        // how long each answer takes
   copies: Size = 1,
   windows_behind: Int = 0,
+  only_from: Moment? = none,  // the start of the only window that has this peak
 }
 
 const shaking = Habit {}
@@ -69,7 +70,8 @@ fn packets_for(request: PeerRequest, station: Str, habit: Habit) -> FakeResponse
   start = moment(request.query["start"])
   end = moment(request.query["end"])
   lag = (end - start) * habit.windows_behind
-  packet = Packet { station, start: start - lag, end: end - lag, peak: habit.peak }
+  peak = if (habit.only_from else start) == start { habit.peak } else { 0 }
+  packet = Packet { station, start: start - lag, end: end - lag, peak }
   copies = if request.at - end >= habit.ready_after or habit.ready_after == 0s {
     habit.copies
   } else {
@@ -366,5 +368,80 @@ test "a setting that can't work is refused at the start" {
   with_stations([], () => {
     run = run_command(arguments)
     expect run.exit_code == 2 and run.stderr.contains(message)
+  })
+}
+
+// ## Any mix of stations, and any failure
+
+// `answers_at` is when a station's packet first arrives, counted from the window's end.
+table Character | habit: Habit                   | answers_at: Duration? {
+  calm          | quiet                          | none
+  prompt        | Habit {}                       | 0s
+  repetitive    | Habit { copies: 3, delay: 1s } | 1s
+  slow          | Habit { delay: 4900ms }        | 4900ms
+  too_slow      | Habit { delay: 5100ms }        | 5100ms
+  behind        | Habit { windows_behind: 1 }    | none
+  stuck         | stalled                        | none
+}
+
+type FewSites = Int where 1 <= it <= 3
+
+test "the page is sent when the quorum's last site answers in time, and otherwise never" (
+  r1: Character,
+  r2: Character,
+  f1: Character,
+  t1: Character,
+  needed: FewSites,
+) {
+  set_time_limit(120s)
+  site_times = [[r1, r2][..], [f1][..], [t1][..]]
+    .filter_map(site => site.filter_map(station => station.answers_at).min())
+    .filter(elapsed => elapsed <= 5s)
+    .sorted()
+
+  with_stations([("R1", r1.habit), ("R2", r2.habit), ("F1", f1.habit), ("T1", t1.habit)], () => {
+    wait_until(6s)
+    _ = start_command("etna.json --threshold 500 --quorum {needed} --timeout 6s")
+    wait_until(19s)
+    if site_times.get(needed - 1) is some(due) {
+      expect Peers.posted is [post] and due <= post.at - (began + 10s) < due + 50ms
+    } else {
+      expect Peers.posted.is_empty()
+    }
+  })
+}
+
+test "whatever fails, a window that a quorum reported is paged once, and no other is" {
+  set_time_limit(120s)
+  once = Habit { only_from: began, delay: 300ms }
+  with_stations([("R1", Habit { copies: 2 }), ("R2", shaking), ("F1", once)], () => {
+    process = start_monitor()
+    wait_until(9s)
+    simulate(() => wait_until(19s))
+    wait(1m)
+    expect Peers.pages.keys().all(key => key == first_event)
+
+    // A fault may keep the readings away, or end the process, but can't lose an alert otherwise.
+    was_quorate = logged(process, "closed").any(line => line.ends_with("shaking=2"))
+    if was_quorate and process.exit_code() is none { expect Peers.pages.size == 1 }
+  })
+}
+
+test "with flaky services, each alert that's raised is paged once" {
+  set_time_limit(120s)
+  with_stations(two_sites, () => {
+    set_peer("gateway", :flaky(30))
+    set_peer("pager", :flaky(50))
+    process = start_monitor()
+    wait_until(5m - 1s)
+    set_peer("gateway", :ok)
+    set_peer("pager", :ok)
+    Peers.habits = Map()
+    wait(1m)
+    process.signal(:term)
+    expect process.wait_for_exit(20s) == 0
+
+    quorate = logged(process, "closed").count(line => line.ends_with("shaking=2"))
+    expect quorate >= 25 and Peers.pages.size == quorate and Peers.posted.size > quorate
   })
 }

@@ -56,6 +56,16 @@ fn page_for(network: Str, alert: Alert) -> Page {
 // Sends the alert until the pager confirms it, or returns false once the caller's time is up. Even
 // a refusal is retried, since someone may mend the pager, and a repeat does no harm.
 pub fn Pager.send_until_confirmed(self, network: Str, alert: Alert) -> Bool {
+  claim before web.Client.send(_, _, request) {
+    request.headers is [(name, key)]
+      and name == "idempotency-key"
+      and key == event_id(network, alert)
+  }
+
+  claim if result {
+    any web.Client.send(_, _, _) returned answer { answer.status() is some(200..=299) }
+  }
+
   page = page_for(network, alert)
   body = json.encode(page)
   call = web.Request {
