@@ -4,6 +4,7 @@ import error
 import io
 import settings
 import sockets
+import unix { Process }
 import web { Http }
 import ./gateway
 import ./monitor { Monitor }
@@ -25,17 +26,38 @@ data Options {
 
 Options is cli.Cli { network as "NETWORK" }
 
+// Room for the calls to the pager, and for the runtime's own files.
+const spare_files = 128
+
+// Every station may stall in every window that's open. Two files are allowed for each connection.
+fn files_needed(stations: Size, schedule: Schedule, timeout: Span) -> i128 {
+  open_windows = (schedule.grace + timeout).micros().ceil_div(schedule.length.micros())
+  i128(stations) * open_windows * 2 + spare_files
+}
+
+// Without enough files, stalled stations would take the connections that the others need.
+fn check_file_limit(needed: i128) {
+  :ok(limit, _) =
+    Process.resource_limit(:files) else fail error.other("can't read the limit on open files")
+  if needed > limit {
+    fail error.other("this needs up to {needed} open files, but the limit (ulimit -n) is {limit}")
+  }
+}
+
 fn configure(options: Options) -> Monitor {
   watched = network.read(options.network.path())
   if options.quorum > watched.site_count {
     fail error.other("--quorum is more than the number of sites, which is {watched.site_count}")
   }
 
+  schedule = Schedule { length: options.window, grace: options.grace }
+  check_file_limit(files_needed(watched.stations.size, schedule, options.timeout))
+
   gateway_url = settings.url("GATEWAY_URL") else fail error.other("GATEWAY_URL isn't set")
   pager_url = settings.url("PAGER_URL") else fail error.other("PAGER_URL isn't set")
   Monitor {
     network: watched,
-    schedule: Schedule { length: options.window, grace: options.grace },
+    schedule,
     rule: Rule { threshold: options.threshold, quorum: options.quorum },
     gateway: gateway.at(gateway_url, options.timeout),
     pager: pager.at(pager_url),

@@ -357,12 +357,18 @@ test "setting the clock back neither puts off a deadline nor stops the watch" {
   })
 }
 
+test "the files that are needed grow with the windows that can be open at once" {
+  schedule = Schedule { length: 10s, grace: 5s }
+  expect files_needed(100, schedule, 5s) == 328 and files_needed(100, schedule, 6s) == 528
+}
+
 test "a setting that can't work is refused at the start" {
   (arguments, message) = each(
     ("etna.json --threshold 5 --quorum 4", "the number of sites, which is 3"),
     ("etna.json --threshold 5 --quorum 0", "must be at least 1"),
     ("etna.json --threshold -5 --quorum 2", "can't be negative"),
     ("etna.json --threshold 5 --quorum 2 --window 0s", "must be more than zero"),
+    ("etna.json --threshold 5 --quorum 2 --window 1ms --grace 1000h", "open files"),
     ("fuji.json --threshold 5 --quorum 2", "fuji.json"),
   )
   with_stations([], () => {
