@@ -16,3 +16,25 @@
 4. When a quorum has shaken, the alert goes out at once. No stalled station holds it up.
 5. An alert that's sent again is marked as the same event, so nobody is paged twice for one window.
 6. No alert or window is dropped silently, not even when the monitor is stopped.
+
+## Other rules that a user would notice
+- A peak that equals the threshold is quiet. A reading that arrives exactly at its deadline counts.
+- A reading arrives when the monitor has the gateway's whole answer, by the monitor's own clock.
+- If one answer has packets that disagree about a station's peak, any above the threshold counts.
+- An answer with a damaged packet is dropped whole, and retried.
+- No request starts after a deadline. One that's under way keeps its timeout, and what it brings is
+  logged as late. A station that always takes longer than `--timeout` is logged as missing.
+- Retries to the gateway are 100 ms apart at first, double up to 1 s, and close up to 50 ms as the
+  deadline nears. Those to the pager go from 250 ms to 15 s, with 3 s for each attempt. Pauses are
+  cut by up to half at random, and Retry-After is ignored.
+- Any answer from the pager but a 2xx is retried, even a refusal.
+- An alert lists only the sites that completed the quorum. The `closed` line counts them all.
+- Windows are counted from the start of 1970, in UTC. A run begins with the earliest whose deadline
+  is still ahead, so a restart that's quicker than `--grace` misses none. A window that hasn't ended
+  at a stop is left to the next run.
+- If the clock is set back, the monitor follows it, and may watch a window again as the same event.
+  The deadline of a window that's being gathered is never put off.
+- Site and station names are compared exactly. The monitor refuses to start if a name is blank, a
+  site or station is listed twice, a site has no stations, or there are fewer sites than the quorum.
+- It also refuses to start if the limit on open files is too low for every station to stall at once.
+- The log is written as things happen, so a pipe that nobody reads holds the monitor up once it's full.
