@@ -30,8 +30,8 @@
 - Any answer from the pager but a 2xx is retried, even a refusal.
 - An alert lists only the sites that completed the quorum. The `closed` line counts them all.
 - Windows are counted from the start of 1970, in UTC. A run begins with the earliest whose deadline
-  is still ahead, so a restart that's quicker than `--grace` misses none. A window that hasn't ended
-  at a stop is left to the next run.
+  is still ahead, so none is missed if a new run starts within `--grace` of the signal that stopped
+  the last. A window that hasn't ended at that signal is left to the next run.
 - If the clock is set back, the monitor follows it, and may watch a window again as the same event.
   The deadline of a window that's being gathered is never put off.
 - Site and station names are compared exactly. The monitor refuses to start if a name is blank, a

@@ -295,6 +295,18 @@ test "a stop lets an open window reach its quorum, and opens no other" {
   })
 }
 
+test "a stop just as a window ends either pages for it or says that it wasn't watched" {
+  with_stations(two_sites, () => {
+    process = start_monitor()
+    wait_until(10s + 1ms * each(-2..3))
+    simulate(only: [], () => process.signal(:term))
+    expect process.wait_for_exit(20s) == 0
+
+    unwatched = if Peers.pages.has(first_event) { "00:10" } else { "00:00" }
+    expect logged(process, "stopped") == ["stopped unwatched_from={unwatched} unconfirmed=0"]
+  })
+}
+
 test "a stop gives an unconfirmed alert a last chance" {
   with_stations(two_sites, () => {
     set_peer("pager", :down)
