@@ -15,6 +15,9 @@ with scenarios
 // Every scene begins at this moment, so its first window ends 10 s in, with a deadline at 15 s.
 const began = time.parse("2027-03-01T09:00:00Z") else panic("that's a time")
 
+// A packet that the gateway sends both before and after a station's own.
+type Decoy = last_window | disagreeing
+
 // How a station behaves, in every window.
 data Habit {
   peak: Int = 900,
@@ -23,6 +26,7 @@ data Habit {
   copies: Size = 1,
   windows_behind: Int = 0,
   only_from: Moment? = none,  // the start of the only window that has this peak
+  decoy: Decoy? = none,
 }
 
 const shaking = Habit {}
@@ -78,7 +82,13 @@ fn packets_for(request: PeerRequest, station: Str, habit: Habit) -> FakeResponse
     0
   }
 
-  body = json.object().put("packets", List.filled(copies, packet)).finish()
+  decoys: List<Packet> = match habit.decoy {
+    none => []
+    some(:last_window) => [Packet { ..packet, start: start - (end - start), end: start }]
+    some(:disagreeing) => [Packet { ..packet, peak: 0 }]
+  }
+
+  body = json.object().put("packets", decoys + List.filled(copies, packet) + decoys).finish()
   FakeResponse { body, delay_ms: habit.delay.ms() }
 }
 
@@ -131,6 +141,16 @@ test "one site is no quorum, with two stations and repeated packets" {
     wait_until(19s)
     expect logged(process, "closed") == ["closed window=00:00 reporting=3/3 shaking=1"]
     expect Peers.posted.is_empty()
+  })
+}
+
+test "a station's own packet counts among old ones, or quiet ones that disagree" {
+  crowded = Habit { decoy: each(Decoy.last_window, :disagreeing) }
+  with_stations([("R1", shaking), ("F1", crowded)], () => {
+    process = start_monitor()
+    wait_until(19s)
+    expect logged(process, "closed") == ["closed window=00:00 reporting=3/3 shaking=2"]
+    expect Peers.pages.keys() == [first_event] and Peers.asked.size == 4
   })
 }
 

@@ -30,6 +30,19 @@ fn pause_after(failures: Int, time_left: Duration, chance: Int) -> Duration {
 
 pub type Outcome = in_time | late | missing(why: LogLine)
 
+// A claim can't name the calls of a closure, so they're all made through this.
+fn pass_on(reading: Reading, deliver: fn(take Reading)) { deliver(reading) }
+
+fn pass_on_all(readings: [Reading], deliver: fn(take Reading)) {
+  claim every reading in readings { pass_on(reading, _) called }
+
+  for at, reading in readings {
+    invariant every done in readings[..at] { pass_on(done, _) called }
+
+    pass_on(reading, deliver)
+  }
+}
+
 // Passes every packet that comes to `deliver`. No request starts after the deadline, but one that's
 // under way gets its whole timeout, so that a late reading is seen and can be logged.
 pub fn poll(
@@ -39,6 +52,11 @@ pub fn poll(
   time: SteadyClock,
   deliver: fn(take Reading),
 ) -> Outcome {
+  // No packet is lost, wherever it stands in an answer.
+  claim after Gateway.ask(_, _, _) returned packets {
+    any pass_on_all(readings, _) returned _ { readings.map(reading => reading.packet) == packets }
+  }
+
   var failures = 0, why: LogLine = "there was no time to ask"
   while time.now() < window.deadline {
     why = "the gateway had no packet"
@@ -49,7 +67,7 @@ pub fn poll(
 
     arrived = time.now()
     readings = packets.map(packet => Reading { asked: station, packet, arrived })
-    for reading in readings { deliver(reading) }
+    pass_on_all(readings, deliver)
     if readings.any(reading => reading.answers(window)) {
       return if arrived <= window.deadline { :in_time } else { :late }
     }
