@@ -375,6 +375,20 @@ test "windows that the clock jumps over are logged as skipped" {
   })
 }
 
+test "a jump ahead in the middle of a window brings its deadline nearer" {
+  // F1's answer takes until 12 s, plus the jump, and the deadline is at 15 s.
+  (jump, is_late) = each((2900ms, false), (3100ms, true), (1h, true))
+  with_stations([("R1", shaking), ("F1", Habit { delay: 2s })], () => {
+    process = start_monitor("--timeout 20s")
+    wait_until(11s)
+    move_clock(jump)
+    wait(1500ms)
+    expect logged(process, "late").count(line => line.starts_with("late window=00:00 station=F1"))
+      == Int(is_late)
+    expect Peers.pages.has(first_event) == not is_late
+  })
+}
+
 test "setting the clock back neither puts off a deadline nor stops the watch" {
   with_stations([("F1", Habit { delay: 6s })], () => {
     process = start_monitor("--timeout 20s")

@@ -19,7 +19,12 @@ pub fn SteadyClock.start() -> SteadyClock {
   SteadyClock { started_at: Clock.now(), started: Clock.monotonic() }
 }
 
-pub fn SteadyClock.now(self) -> Moment { max(Clock.now(), @started_at + clock.since(@started)) }
+pub fn SteadyClock.now(self) -> Moment {
+  claim any Clock.now() returned time_of_day { result >= time_of_day }
+  claim any Clock.monotonic() returned ticks { result >= @started_at + (ticks - @started) }
+
+  max(Clock.now(), @started_at + clock.since(@started))
+}
 
 // Pauses grow, to spare a gateway that's struggling. They shrink again near the deadline, so that a
 // packet that reaches the gateway at the last moment is still fetched.
@@ -56,6 +61,18 @@ pub fn poll(
   claim after Gateway.ask(_, _, _) returned packets {
     any pass_on_all(readings, _) returned _ { readings.map(reading => reading.packet) == packets }
   }
+
+  // A reading's stamp is taken once its answer is in, so it's never too early.
+  claim before pass_on_all(_, _) {
+    after Gateway.ask(_, _, _) returned _ { SteadyClock.now called }
+  }
+
+  claim before pass_on_all(readings, _) {
+    last SteadyClock.now returned now
+      and every reading in readings { reading.arrived == now and reading.asked == station }
+  }
+
+  claim before Gateway.ask(_, _, _) { last SteadyClock.now returned now and now < window.deadline }
 
   var failures = 0, why: LogLine = "there was no time to ask"
   while time.now() < window.deadline {
