@@ -350,6 +350,21 @@ test "a stop that leaves an alert unconfirmed names it, and exits with 1" {
   })
 }
 
+test "an alert that was given up makes a later stop exit with 1, even if others were paged" {
+  with_stations(two_sites, () => {
+    set_peer("pager", :status(500))
+    process = start_monitor("--keep-paging 5s")
+    wait_until(19s)
+    set_peer("pager", :ok)
+    wait_until(29s)
+    process.signal(:term)
+    expect process.wait_for_exit(100ms) == 1
+    expect logged(process, "unconfirmed") is [lost] and lost.contains("event=etna/00:00/00:10/")
+    expect logged(process, "paged") is [paged] and paged.contains("event=etna/00:10/00:20/")
+    expect logged(process, "stopped") == ["stopped unwatched_from=00:20 unconfirmed=1"]
+  })
+}
+
 test "a second Ctrl-C ends it at once" {
   with_stations([("T1", stalled)], () => {
     process = start_monitor()

@@ -93,6 +93,14 @@ fn Monitor.watch(self, window: Window) {
 }
 
 fn Monitor.page(self, alert: Alert) {
+  // The alert is counted as unconfirmed from before it's sent until the pager has confirmed it.
+  claim before Pager.send_until_confirmed(_, network, sent) {
+    Run.note_alert called and network == @network.name and sent == alert
+  }
+
+  claim before Run.note_confirmation() { Pager.send_until_confirmed returned true }
+  claim Run.note_alert.calls.size == 1 and Run.note_confirmation.calls.size <= 1
+
   sites = alert.evidence.map(reading => reading.asked.site).join(",")
   Log.line("alert window={alert.window.start} sites={sites}")
   Run.note_alert()
