@@ -27,6 +27,7 @@ test "an error or a damaged answer gives no packets" {
     web.reply(200, "<html>"),
     web.reply(200, answer_with(packet.replace(":7", ":-7"))),
     web.reply(200, answer_with(packet.replace(":7", ":1e99"))),
+    web.reply(200, answer_with(packet + "," + packet.replace(":7", ":null"))),
   )
   with Http = web.FakeHttp { replies: [reply] } {
     expect at("http://gateway.example", 2s).ask("R 1&x", window) fails error.Error { .. }

@@ -27,6 +27,7 @@ data Habit {
   windows_behind: Int = 0,
   only_from: Moment? = none,  // the start of the only window that has this peak
   decoy: Decoy? = none,
+  padded_to: Size = 0,  // the least size of an answer, in bytes
 }
 
 const shaking = Habit {}
@@ -89,7 +90,7 @@ fn packets_for(request: PeerRequest, station: Str, habit: Habit) -> FakeResponse
   }
 
   body = json.object().put("packets", decoys + List.filled(copies, packet) + decoys).finish()
-  FakeResponse { body, delay_ms: habit.delay.ms() }
+  FakeResponse { body: body.pad_end(habit.padded_to), delay_ms: habit.delay.ms() }
 }
 
 // ## Running the monitor
@@ -195,6 +196,17 @@ test "a stalled station is retried until the deadline, and then logged as missin
       and line.contains("station=T1: ")
       and line.contains("no response arrived in time")
     expect logged(process, "blind").is_empty()
+  })
+}
+
+test "an answer of 64 KiB is read, and a longer one is dropped and retried" {
+  with_stations([("R1", Habit { padded_to: 65_536 }), ("F1", Habit { padded_to: 65_537 })], () => {
+    process = start_monitor()
+    wait_until(19s)
+    expect logged(process, "closed") == ["closed window=00:00 reporting=2/3 shaking=1"]
+    expect logged(process, "missing") is [line] and line.contains("station=F1: ")
+    expect Peers.asked.count(request => request.query["station"] == "F1") > 1
+    expect Peers.posted.is_empty()
   })
 }
 
