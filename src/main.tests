@@ -16,7 +16,7 @@ with scenarios
 const began = time.parse("2027-03-01T09:00:00Z") else panic("that's a time")
 
 // A packet that the gateway sends both before and after a station's own.
-type Decoy = last_window | disagreeing
+type Decoy = last_window | next_window | other_station | disagreeing
 
 // How a station behaves, in every window.
 data Habit {
@@ -86,6 +86,8 @@ fn packets_for(request: PeerRequest, station: Str, habit: Habit) -> FakeResponse
   decoys: List<Packet> = match habit.decoy {
     none => []
     some(:last_window) => [Packet { ..packet, start: start - (end - start), end: start }]
+    some(:next_window) => [Packet { ..packet, start: end, end: end + (end - start) }]
+    some(:other_station) => [Packet { ..packet, station: "T1" }]
     some(:disagreeing) => [Packet { ..packet, peak: 0 }]
   }
 
@@ -145,8 +147,8 @@ test "one site is no quorum, with two stations and repeated packets" {
   })
 }
 
-test "a station's own packet counts among old ones, or quiet ones that disagree" {
-  crowded = Habit { decoy: each(Decoy.last_window, :disagreeing) }
+test "a station's own packet counts among old ones, strays, or quiet ones that disagree" {
+  crowded = Habit { decoy: each(Decoy.all) }
   with_stations([("R1", shaking), ("F1", crowded)], () => {
     process = start_monitor()
     wait_until(19s)
@@ -184,6 +186,33 @@ test "a packet left over from the last window is late, and doesn't count in this
     wait_until(29s)
     expect logged(process, "late").any(line => line.starts_with("late window=00:00 station=F1"))
     expect Peers.posted.is_empty()
+  })
+}
+
+test "a packet for another window or station is logged as stray, and doesn't count" {
+  (decoy, expected) = each(
+    (Decoy.next_window, "stray window=00:10 station=F1 peak=900 arrived=00:10"),
+    (Decoy.other_station, "stray window=00:00 station=T1 peak=900 arrived=00:10"),
+  )
+  with_stations([("R1", shaking), ("F1", Habit { decoy, copies: 0 })], () => {
+    process = start_monitor()
+    wait_until(19s)
+    strays = logged(process, "stray")
+    expect strays.size == 2 * Peers.asked.count(request => request.query["station"] == "F1")
+    expect strays[0].starts_with(expected) and strays[0].ends_with(" asked=F1")
+    expect logged(process, "missing")
+      == ["missing window=00:00 station=F1: the gateway had no packet"]
+    expect logged(process, "closed") == ["closed window=00:00 reporting=2/3 shaking=1"]
+    expect logged(process, "late").is_empty() and Peers.posted.is_empty()
+  })
+}
+
+test "a window is blind only if fewer sites than the quorum reported, however many stations did" {
+  is_town_stalled = each(false, true)
+  with_stations([("F1", stalled), ("T1", if is_town_stalled { stalled } else { quiet })], () => {
+    process = start_monitor()
+    wait_until(19s)
+    expect logged(process, "blind").size == Int(is_town_stalled)
   })
 }
 

@@ -26,10 +26,14 @@ fn Reading.is_late(self, window: Window) -> Bool {
   @arrived > @packet.end + (window.deadline - window.end)
 }
 
-spec fn shows_shaking(reading: Reading, window: Window, rule: Rule) -> Bool {
+spec fn is_own(reading: Reading, window: Window) -> Bool {
   reading.packet.station == reading.asked.id
     and reading.packet.start == window.start
     and reading.packet.end == window.end
+}
+
+spec fn shows_shaking(reading: Reading, window: Window, rule: Rule) -> Bool {
+  is_own(reading, window)
     and reading.arrived <= window.deadline
     and reading.packet.peak > rule.threshold
 }
@@ -92,6 +96,9 @@ pub fn Tally.record(edit self, reading: Reading) -> Verdict {
   claim if reading.packet.end == @window.end {
     (result is :late) == (reading.arrived > @window.deadline)
   }
+
+  // A packet that wasn't asked for gets one of the two verdicts that are logged.
+  claim if not is_own(reading, @window) { result is :late | :stray }
 
   if reading.is_late(@window) { return :late }
   if not reading.answers(@window) { return :stray }
