@@ -330,6 +330,18 @@ test "a restart, or a second monitor, pages nobody twice" {
   })
 }
 
+test "the network's name is encoded in the event's id, so that any name can go in a header" {
+  with_stations(two_sites, () => {
+    scenarios.write_file("etna.json", etna.replace("etna", `Etna/süd 100%\n`))
+    _ = start_monitor()
+    wait_until(19s)
+    [post] = Peers.posted else panic("there should be one alert")
+    event = first_event.replace("etna", "Etna%2Fs%C3%BCd%20100%25%0A")
+    expect post.header("idempotency-key") == event and post.text_at("event") == event
+    expect post.text_at("network") == "Etna/süd 100%\n"
+  })
+}
+
 // ## Stopping
 
 test "a stop between windows is immediate, and says where the watch ends" {

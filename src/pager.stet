@@ -1,4 +1,6 @@
 // The service that pages the people on duty. README.md describes its API.
+part event_id_proofs
+
 import backoff
 import json { Json }
 import tasks
