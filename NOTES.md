@@ -8,12 +8,16 @@
 - **Must an alert outlive the process?** The spec asks for no storage, so nothing is saved. An alert
   that's unconfirmed when the process is killed is raised again only if a new run starts before that
   window's deadline.
+- **What should give way when nobody reads the log?** The spec wants every late reading logged and no
+  alert delayed, and memory can't hold lines forever. Alerts come first: once 8 MiB of lines are
+  waiting, some are dropped, as README.md says. The log gives their number, and the exit code isn't 0.
 
 ## Rules that must always hold
 1. Nobody is paged unless a quorum of separate sites shook above the threshold in the same window.
 2. A site counts once in a window, however many stations it has and however often a packet repeats.
 3. A reading that arrives after its deadline is logged as late, and never counts toward any window.
-4. When a quorum has shaken, the alert goes out at once. No stalled station holds it up.
+4. When a quorum has shaken, the alert goes out at once. No stalled station holds it up, and nor
+   does the log.
 5. An alert that's sent again is marked as the same event, so nobody is paged twice for one window.
 6. No alert or window is dropped silently, not even when the monitor is stopped.
 
@@ -37,4 +41,5 @@
 - Site and station names are compared exactly. The monitor refuses to start if a name is blank, a
   site or station is listed twice, a site has no stations, or there are fewer sites than the quorum.
 - It also refuses to start if the limit on open files is too low for every station to stall at once.
-- The log is written as things happen, so a pipe that nobody reads holds the monitor up once it's full.
+- A log that's closed, or whose disk is full, doesn't stop the monitor. Its lines count as dropped.
+- Lines that are still waiting to be written are lost at a kill or a second Ctrl-C.

@@ -29,8 +29,8 @@ The pager's address has to be https, unless it's on this machine.
 
 Ctrl-C, SIGTERM or SIGHUP stops it cleanly. Windows that are being gathered run to their end, each
 unconfirmed alert is resent for 10 s more, and no new window is opened. A second Ctrl-C ends it at
-once. It exits with 0, with 1 if any alert of the run was never confirmed, or with 2 for a bad
-setting.
+once. It exits with 0, with 1 if any alert of the run was never confirmed, with 2 for a bad setting,
+or with 3 if every alert was confirmed but part of the log was lost.
 
 The log goes to standard error, and each line's first word says what happened:
 
@@ -44,6 +44,12 @@ The log goes to standard error, and each line's first word says what happened:
 | `blind` | Too few sites reported for a quorum to be possible |
 | `skipped`, `rewound` | The clock jumped ahead or back, or the machine was suspended |
 | `started`, `stopping`, `stopped` | The run, with its first window and the first that it didn't watch |
+| `dropped` | How many lines were lost, because the log was too far behind or couldn't be written |
+| `blocking` | The system wouldn't open standard error again, so in this run a full log does hold the monitor up |
+
+The monitor doesn't wait for the log's reader. Lines wait in memory, and at a stop the reader has 5 s
+to take them. Once 8 MiB are waiting, new `late`, `stray`, `missing` and `retrying` lines are dropped,
+and at 16 MiB the others are too. A log file on a disk that hangs can still hold the monitor up.
 
 ## The two services
 **The gateway** takes `GET /packets?station=R1&start=…&end=…`, with times in RFC 3339, and answers

@@ -2,6 +2,7 @@
 import queue
 import tasks
 import ./gateway { Gateway }
+import ./log
 import ./network { Network }
 import ./polling { Outcome, SteadyClock }
 import ./quorum { Alert, Reading, Rule, Tally }
@@ -42,8 +43,8 @@ pub fn gather(
 fn count(edit tally: Tally, reading: Reading, raise: fn(take Alert)) {
   match tally.record(reading) {
     :completes_quorum(alert) => raise(alert)
-    :late => Log.line("late {describe(reading)}")
-    :stray => Log.line("stray {describe(reading)} asked={reading.asked.id}")
+    :late => log.detail("late {describe(reading)}")
+    :stray => log.detail("stray {describe(reading)} asked={reading.asked.id}")
     :quiet | :already_counted | :counted => {}
   }
 }
@@ -60,14 +61,14 @@ fn log_summary(network: Network, tally: Tally, outcomes: [Outcome]) {
     match outcomes[index] {
       :in_time => { reporting.add(station.site) }
       :late => {}  // It was logged as it came.
-      :missing(why) => Log.line("missing window={start} station={station.id}: {why}")
+      :missing(why) => log.detail("missing window={start} station={station.id}: {why}")
     }
   }
 
-  Log.line(
+  log.event(
     "closed window={start} reporting={reporting.size}/{network.site_count} shaking={tally.shaking.size}"
   )
   if reporting.size < tally.rule.quorum {
-    Log.line("blind window={start}: too few sites reported for a quorum to be possible")
+    log.event("blind window={start}: too few sites reported for a quorum to be possible")
   }
 }

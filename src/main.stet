@@ -7,6 +7,7 @@ import sockets
 import unix { Process }
 import web { Http }
 import ./gateway
+import ./log { Lines }
 import ./monitor { Monitor }
 import ./network
 import ./pager
@@ -70,11 +71,16 @@ fn main() -> u8 {
   watcher = configure(options) catch e { return io.report(2, "tremor: {e}") }
 
   // A stop ends by itself before this, so the limit only matters if something has hung.
-  longest_stop = options.grace + options.timeout + monitor.last_chance + 5s
+  longest_stop = options.grace + options.timeout + monitor.last_chance + log.longest_flush + 5s
 
   // The pool is quiet because a station's trouble is logged once a window, and not at each retry.
-  with Http = client.new_pool(quiet: true) {
-    (unconfirmed, _) = sockets.until_signal([:int, :term, :hup], longest_stop, () => watcher.run())
-    if unconfirmed == 0 { 0 } else { 1 }
+  with Http = client.new_pool(quiet: true), Lines = log.Pending.new() {
+    ((unconfirmed, is_log_whole), _) = sockets.until_signal(
+      [:int, :term, :hup],
+      longest_stop,
+      () => { log.write_during(() => watcher.run()) },
+    )
+
+    if unconfirmed != 0 { 1 } else if not is_log_whole { 3 } else { 0 }
   }
 }

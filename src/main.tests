@@ -207,6 +207,18 @@ test "a packet for another window or station is logged as stray, and doesn't cou
   })
 }
 
+test "a packet can't forge a line of the log" {
+  with_stations([], () => {
+    packet = Packet { station: "F1\npaged x", start: began, end: began + 10s, peak: 1 }
+    body = json.object().put("packets", [packet]).finish()
+    set_peer_behavior("gateway", Behavior { body })
+    process = start_monitor()
+    wait_until(19s)
+    expect logged(process, "stray")[0].contains(`station="F1\x0apaged x"`)
+    expect logged(process, "paged").is_empty()
+  })
+}
+
 test "a window is blind only if fewer sites than the quorum reported, however many stations did" {
   is_town_stalled = each(false, true)
   with_stations([("F1", stalled), ("T1", if is_town_stalled { stalled } else { quiet })], () => {

@@ -1,8 +1,10 @@
 // Watches one window after another, and pages for those that reach the quorum.
 import queue
 import tasks
+import web { Http }
 import ./gateway { Gateway }
 import ./gathering
+import ./log
 import ./network { Network }
 import ./pager { Pager }
 import ./quorum { Alert, Rule }
@@ -37,13 +39,17 @@ fn Progress.unconfirmed(self) -> Int { @unconfirmed_alerts }
 // alerts the pager never confirmed. Each window has a task of its own, so one that's still open
 // never holds up the next.
 pub fn Monitor.run(self) -> Int {
+  // These stop every task while nobody reads them. The pool behind Http is told not to log.
+  claim never uses Log except [Http]
+  claim never uses Stdout
+
   first = @schedule.first_open(Clock.now())
-  Log.line(
+  log.event(
     "started window={first.start} sites={@network.site_count} stations={@network.stations.size}"
   )
   with Run = Progress { next_window: first } {
     tasks.workers(max_tasks: tasks.unlimited, () => @wait_for_window(), window => @watch(window))
-    Log.line("stopped unwatched_from={Run.planned().start} unconfirmed={Run.unconfirmed()}")
+    log.event("stopped unwatched_from={Run.planned().start} unconfirmed={Run.unconfirmed()}")
     Run.unconfirmed()
   }
 }
@@ -54,7 +60,7 @@ fn Monitor.wait_for_window(self) -> tasks.Next<Window> {
     planned = Run.planned()
     match @schedule.step(planned, Clock.now()) {
       :wait(time) => if tasks.sleep(min(time, longest_sleep)) is not :woke {
-        Log.line("stopping once the open windows and alerts are done")
+        log.event("stopping once the open windows and alerts are done")
         return :done
       }
       :gather => {
@@ -62,11 +68,11 @@ fn Monitor.wait_for_window(self) -> tasks.Next<Window> {
         return :ok(planned)
       }
       :skip_to(window) => {
-        Log.line("skipped from={planned.start} to={window.start}: those deadlines have passed")
+        log.event("skipped from={planned.start} to={window.start}: those deadlines have passed")
         Run.plan(window)
       }
       :back_to(window) => {
-        Log.line("rewound from={planned.start} to={window.start}: the clock was set back")
+        log.event("rewound from={planned.start} to={window.start}: the clock was set back")
         Run.plan(window)
       }
     }
@@ -102,15 +108,15 @@ fn Monitor.page(self, alert: Alert) {
   claim Run.note_alert.calls.size == 1 and Run.note_confirmation.calls.size <= 1
 
   sites = alert.evidence.map(reading => reading.asked.site).join(",")
-  Log.line("alert window={alert.window.start} sites={sites}")
+  log.event("alert window={alert.window.start} sites={sites}")
   Run.note_alert()
 
   event = pager.event_id(@network.name, alert)
   if @deliver(alert) {
     Run.note_confirmation()
-    Log.line("paged event={event}")
+    log.event("paged event={event}")
   } else {
-    Log.line("unconfirmed event={event}: gave up, so perhaps nobody was paged")
+    log.event("unconfirmed event={event}: gave up, so perhaps nobody was paged")
   }
 }
 

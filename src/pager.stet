@@ -5,6 +5,7 @@ import backoff
 import json { Json }
 import tasks
 import web
+import ./log
 import ./quorum { Alert }
 
 const attempt_timeout = 3s
@@ -83,7 +84,7 @@ pub fn Pager.send_until_confirmed(self, network: Str, alert: Alert) -> Bool {
     if sent.status() is some(200..=299) { return true }
     if tasks.is_canceled() { break }
 
-    Log.line("retrying event={page.event}: {sent.describe()}")
+    log.detail("retrying event={page.event}: {sent.describe()}")
     failures += 1
     pause = backoff.delay_after(failures, first_pause, longest_pause)
     _ = tasks.sleep(backoff.with_jitter(pause, Random.below(1 << 30)))

@@ -1,0 +1,91 @@
+import exec { FakeExec }
+import system
+
+shared port Output = Reader { receive, text, set_broken }
+
+type Reader { received: Text = "", is_broken: Bool = false }
+
+fn Reader.receive(edit self, text: Str) -> Bool {
+  if not @is_broken { @received.add(text) }
+  not @is_broken
+}
+
+fn Reader.text(self) -> Text { @received }
+fn Reader.set_broken(edit self, is_broken: Bool) { @is_broken = is_broken }
+
+with Lines = Pending.new(), Output = Reader {}
+
+// Runs `work` with a reader that takes `delay` over each write. Returns whether the log was whole.
+fn with_reader(delay: Duration, work: fn()) -> Bool {
+  write_beside(work, text => tasks.sleep(delay) is :woke and Output.receive(text)).1
+}
+
+test "lines from several tasks all reach a slow reader, each task's in order" {
+  simulate(only: [], () => {
+    expect with_reader(25ms, () => {
+      _ = tasks.map_index(
+        3,
+        task => for n in 0..4 {
+          if n % 2 == 0 { event("{task} {n}") } else { detail("{task} {n}") }
+          _ = tasks.sleep(10ms)
+        },
+      )
+    })
+  })
+
+  lines = Output.text().lines().map(line => copy line)
+  for task in 0..3 {
+    expect lines.filter(line => line.starts_with("{task} ")) == List.filled_by(4, n => "{task} {n}")
+  }
+}
+
+test "a reader that's stuck holds up no work, and the end for 5 s" {
+  began = Clock.now()
+  is_whole = with_reader(forever, () => {
+    for _ in 0..10 {
+      event("closed")
+      _ = tasks.sleep(1s)
+    }
+
+    expect Clock.now() - began == 10s
+  })
+
+  expect not is_whole and Clock.now() - began == 15s
+}
+
+test "the lines that a flood pushed out are counted, and an event after it is kept" {
+  // With its newline, this takes 1 KiB.
+  noise = system.unquoted_line("x".repeat(511))
+  is_whole = with_reader(1s, () => {
+    for _ in 0..8200 { detail("{noise} {noise}") }
+    event("alert")
+  })
+
+  expect not is_whole
+  expect Output.text().ends_with("x\nalert\ndropped lines=8: the log couldn't take them\n")
+}
+
+test "the lines of a write that failed are counted once the log works again" {
+  is_whole = with_reader(0s, () => {
+    Output.set_broken(true)
+    event("first")
+    event("second")
+    _ = tasks.sleep(1s)
+    Output.set_broken(false)
+    event("third")
+    _ = tasks.sleep(1s)
+    event("fourth")
+  })
+
+  expect not is_whole
+  expect Output.text() == "third\ndropped lines=2: the log couldn't take them\nfourth\n"
+}
+
+test "a log that can't be opened again is written directly, and says so" with Exec = FakeExec() {
+  Exec.standard_stream.answer_next(:failed(:denied))
+  for _ in 0..2 { Stderr.write.answer_next(:done) }
+  expect write_during(() => event("started")).1
+  expect Stderr.write.calls is [warning, line]
+    and warning.args.bytes.starts_with("blocking ")
+    and line.args.bytes == "started\n"
+}
