@@ -13,6 +13,13 @@ pub type Network {
   pub readonly stations: List<Station>,
   pub readonly site_count: Int,
 }
+  claim are_distinct(@stations)
+
+spec fn are_distinct(stations: [Station]) -> Bool {
+  every i in 0..stations.size {
+    every j in 0..i { stations[i].id != stations[j].id }
+  }
+}
 
 // The file, as in {"name": "etna", "sites": {"rim": ["R1", "R2"], "flank": ["F1"]}}.
 data NetworkFile is Json { name: Name, sites: Map<Name, List<Name>> }
@@ -22,8 +29,12 @@ pub fn read(path: Path) -> Network { from_file(settings.json_file<NetworkFile>(p
 fn from_file(file: NetworkFile) -> Network {
   var stations = List<Station>(), seen = Set<Text>()
   for site, ids in file.sites {
+    invariant are_distinct(stations) and every station in stations { seen.has(station.id) }
+
     if ids.is_empty() { fail error.other("site {site} has no stations") }
     for id in ids {
+      invariant are_distinct(stations) and every station in stations { seen.has(station.id) }
+
       if not seen.add(id) { fail error.other("station {id} is listed twice") }
       stations.push(Station { id, site })
     }

@@ -8,7 +8,22 @@ pub data Window { start: Moment, end: Moment, deadline: Moment }
 // Windows are counted from the start of 1970, so every run agrees on where they begin.
 pub data Schedule { length: Span, grace: Span }
 
+// Arithmetic on a Moment is clamped, 18,000 years from 1970. This keeps well clear of that.
+spec fn Schedule.is_in_range(self, moment: Moment) -> Bool {
+  spec years = 365 * 24 * 3600 * 1_000_000
+  -10_000 * years <= moment.micros() <= 10_000 * years
+    and @length.micros() <= 1000 * years
+    and @grace.micros() <= 1000 * years
+}
+
 pub fn Schedule.window_at(self, moment: Moment) -> Window {
+  claim if @is_in_range(moment) {
+    result.start <= moment < result.end
+      and result.start.micros().floor_mod(@length.micros()) == 0
+      and result.end - result.start == @length
+      and result.deadline - result.end == @grace
+  }
+
   start = moment.round_down(@length)
   end = start + @length
   Window { start, end, deadline: end + @grace }
@@ -26,6 +41,17 @@ pub type Step =
 
 // Says what to do about the window that's planned to be watched next.
 pub fn Schedule.step(self, planned: Window, now: Moment) -> Step {
+  claim (result is :gather) == (planned.end <= now < planned.deadline)
+
+  // Only windows whose deadlines have passed are skipped. The last of them ends at `next.start`.
+  claim if result is :skip_to(next) and @is_in_range(now) {
+    planned.deadline <= now and next.start + @grace <= now < next.deadline
+  }
+
+  // Going back or waiting passes over nothing.
+  claim if result is :back_to(next) and @is_in_range(now) { next.start < planned.start }
+  claim if result is :wait(time) { time > 0s and now + time <= planned.end }
+
   if now >= planned.deadline { return :skip_to(@first_open(now)) }
   if now >= planned.end { return :gather }
   if now < planned.start - @grace { return :back_to(@window_at(now)) }
