@@ -318,6 +318,40 @@ test "alerts outlast a pager that's out of order, and the watch goes on meanwhil
   })
 }
 
+test "resends go from 250 ms to 15 s apart for an hour, whatever the pager's refusal says" {
+  set_time_limit(120s)
+  (status, header) = each((429, ("retry-after", "600")), (302, ("location", "/alerts")))
+  with_stations([("R1", shaking), ("F1", Habit { only_from: began })], () => {
+    set_peer_behavior("pager", Behavior { response: :status(status), headers: [header] })
+    calls = scenarios.checkpoint()
+    process = start_monitor("--window 10m")
+
+    // The alert is raised at 10 m. A wait of over ten minutes would move the clock in jumps.
+    for step in 1..=7 { wait_until(10m * step - 1s) }
+    expect logged(process, "unconfirmed").is_empty()
+    wait(2s)
+    expect logged(process, "unconfirmed").size == 1
+
+    times = calls.outgoing_calls("POST /alerts").map(call => call.at)
+    expect times.size > 240 and logged(process, "retrying").size == times.size
+    var pause_ms = 250
+    for at in 1..times.size {
+      expect pause_ms / 2 <= times[at] - times[at - 1] <= pause_ms + 10
+      pause_ms = min(pause_ms * 2, 15_000)
+    }
+  })
+}
+
+test "however many alerts are waiting for the pager, new windows are watched" {
+  set_time_limit(120s)
+  with_stations(two_sites, () => {
+    set_peer("pager", :down)
+    process = start_monitor("--window 1s --grace 1s")
+    wait_until(105500ms)
+    expect logged(process, "alert").size == 100 and logged(process, "skipped").is_empty()
+  })
+}
+
 test "an alert that's never confirmed is given up in the log" {
   with_stations(two_sites, () => {
     set_peer("pager", :status(500))
@@ -415,6 +449,43 @@ test "a stop that leaves an alert unconfirmed names it, and exits with 1" {
   })
 }
 
+test "an alert's last chance lasts 10 s, and the log tells all that happened" {
+  with_stations(two_sites + [("T1", stalled)], () => {
+    set_peer("pager", :down)
+    process = start_monitor()
+    wait_until(17s)
+    process.signal(:term)
+    expect process.wait_for_exit(9900ms) is none and process.wait_for_exit(200ms) == 1
+
+    // The simulated machine can't open standard error again, so its log begins with `blocking`.
+    words = process.stderr().lines().map(line => copy line.cut(' ').0)
+    expect words.filter(word => word != "retrying").join(" ")
+      == "blocking started alert missing closed stopping unconfirmed stopped"
+  })
+}
+
+test "a stop waits for a request that's under way, however long its timeout is" {
+  with_stations([("T1", Habit { delay: 50s })], () => {
+    process = start_monitor("--timeout 1m")
+    wait_until(11s)
+    process.signal(:term)
+    expect process.wait_for_exit(50s) == 0 and logged(process, "late").size == 1
+  })
+}
+
+test "a run that starts within the grace of a stop watches the window that was left" {
+  with_stations(two_sites, () => {
+    first = start_monitor()
+    wait_until(9900ms)
+    first.signal(:term)
+    wait(4500ms)
+    expect first.exit_code() == 0 and Peers.posted.is_empty()
+    _ = start_monitor()
+    wait_until(19s)
+    expect Peers.pages.keys() == [first_event]
+  })
+}
+
 test "an alert that was given up makes a later stop exit with 1, even if others were paged" {
   with_stations(two_sites, () => {
     set_peer("pager", :status(500))
@@ -466,6 +537,8 @@ test "a jump ahead in the middle of a window brings its deadline nearer" {
     expect logged(process, "late").count(line => line.starts_with("late window=00:00 station=F1"))
       == Int(is_late)
     expect Peers.pages.has(first_event) == not is_late
+    expect logged(process, "closed")[0]
+      .contains(if is_late { "reporting=2/3" } else { "reporting=3/3" })
   })
 }
 
