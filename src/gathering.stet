@@ -41,6 +41,10 @@ pub fn gather(
 }
 
 fn count(edit tally: Tally, reading: Reading, raise: fn(take Alert)) {
+  // A late or stray reading is logged, but not in the room that's kept for alerts and windows.
+  claim after Tally.record(_, _) returned :late | :stray { log.detail called }
+  claim never uses log.event except [raise]
+
   match tally.record(reading) {
     :completes_quorum(alert) => raise(alert)
     :late => log.detail("late {describe(reading)}")
@@ -55,6 +59,9 @@ fn describe(reading: Reading) -> LogLine {
 }
 
 fn log_summary(network: Network, tally: Tally, outcomes: [Outcome]) {
+  // However many stations are missing, only `closed` and `blind` are events.
+  claim 1 <= log.event.calls.size <= 2
+
   start = tally.window.start
   var reporting = Set<Text>()
   for index, station in network.stations {

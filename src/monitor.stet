@@ -107,6 +107,9 @@ fn Monitor.page(self, alert: Alert) {
   claim before Run.note_confirmation() { Pager.send_until_confirmed returned true }
   claim Run.note_alert.calls.size == 1 and Run.note_confirmation.calls.size <= 1
 
+  // It's logged as it's raised and as it ends, in lines that no flood can crowd out.
+  claim log.event.calls.size == 2
+
   sites = alert.evidence.map(reading => reading.asked.site).join(",")
   log.event("alert window={alert.window.start} sites={sites}")
   Run.note_alert()

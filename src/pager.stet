@@ -69,6 +69,9 @@ pub fn Pager.send_until_confirmed(self, network: Str, alert: Alert) -> Bool {
     any web.Client.send(_, _, _) returned answer { answer.status() is some(200..=299) }
   }
 
+  // Resends can flood the log.
+  claim never uses log.event
+
   page = page_for(network, alert)
   body = json.encode(page)
   call = web.Request {
