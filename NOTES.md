@@ -31,6 +31,7 @@
 - Retries to the gateway are 100 ms apart at first, double up to 1 s, and close up to 50 ms as the
   deadline nears. Those to the pager go from 250 ms to 15 s, with 3 s for each attempt. Pauses are
   cut by up to half at random, and Retry-After is ignored.
+- Resends wait their turn if they'd otherwise take open files that the stations or a new alert need.
 - Any answer from the pager but a 2xx is retried, even a refusal.
 - An alert lists only the sites that completed the quorum. The `closed` line counts them all.
 - Windows are counted from the start of 1970, in UTC. A run begins with the earliest whose deadline

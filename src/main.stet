@@ -27,22 +27,29 @@ data Options {
 
 Options is cli.Cli { network as "NETWORK" }
 
-// Room for the calls to the pager, and for the runtime's own files.
+// Room for the runtime's own files, and for `least_resends` calls to the pager.
 const spare_files = 128
+const least_resends = 32
+const files_per_connection = 2
 
-// Every station may stall in every window that's open. Two files are allowed for each connection.
+// Every station may stall in every window that's open, and so may the first attempt at each alert.
 fn files_needed(stations: Size, schedule: Schedule, timeout: Span) -> i128 {
-  open_windows = (schedule.grace + timeout).micros().ceil_div(schedule.length.micros())
-  i128(stations) * open_windows * 2 + spare_files
+  length = schedule.length.micros()
+  open_windows = (schedule.grace + timeout).micros().ceil_div(length)
+  new_alerts = (schedule.grace + pager.attempt_timeout).micros().ceil_div(length)
+  (i128(stations) * open_windows + new_alerts) * files_per_connection + spare_files
 }
 
-// Without enough files, stalled stations would take the connections that the others need.
-fn check_file_limit(needed: i128) {
+// Returns how many files are left over. Without enough, stalled stations would take the connections
+// that the others need.
+fn check_file_limit(needed: i128) -> Int {
   :ok(limit, _) =
     Process.resource_limit(:files) else fail error.other("can't read the limit on open files")
   if needed > limit {
     fail error.other("this needs up to {needed} open files, but the limit (ulimit -n) is {limit}")
   }
+
+  Int(limit - needed)
 }
 
 fn configure(options: Options) -> Monitor {
@@ -52,7 +59,7 @@ fn configure(options: Options) -> Monitor {
   }
 
   schedule = Schedule { length: options.window, grace: options.grace }
-  check_file_limit(files_needed(watched.stations.size, schedule, options.timeout))
+  files_left = check_file_limit(files_needed(watched.stations.size, schedule, options.timeout))
 
   gateway_url = settings.url("GATEWAY_URL") else fail error.other("GATEWAY_URL isn't set")
   pager_url = settings.url("PAGER_URL") else fail error.other("PAGER_URL isn't set")
@@ -63,6 +70,7 @@ fn configure(options: Options) -> Monitor {
     gateway: gateway.at(gateway_url, options.timeout),
     pager: pager.at(pager_url),
     keep_paging: options.keep_paging,
+    max_resends: min(least_resends + files_left / files_per_connection, Size.max_items()),
   }
 }
 

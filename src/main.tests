@@ -558,7 +558,8 @@ test "setting the clock back neither puts off a deadline nor stops the watch" {
 
 test "the files that are needed grow with the windows that can be open at once" {
   schedule = Schedule { length: 10s, grace: 5s }
-  expect files_needed(100, schedule, 5s) == 328 and files_needed(100, schedule, 6s) == 528
+  expect files_needed(100, schedule, 5s) == 330 and files_needed(100, schedule, 6s) == 530
+  expect files_needed(100, Schedule { length: 1s, grace: 1s }, 1s) == 536
 }
 
 test "a setting that can't work is refused at the start" {

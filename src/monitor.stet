@@ -1,12 +1,13 @@
 // Watches one window after another, and pages for those that reach the quorum.
 import queue
+import semaphore { Semaphore }
 import tasks
 import web { Http }
 import ./gateway { Gateway }
 import ./gathering
 import ./log
 import ./network { Network }
-import ./pager { Pager }
+import ./pager { Pager, Resends }
 import ./quorum { Alert, Rule }
 import ./windows { Schedule, Window }
 
@@ -23,6 +24,7 @@ pub data Monitor {
   gateway: Gateway,
   pager: Pager,
   keep_paging: Duration,
+  max_resends: Size,  // at one time
 }
 
 shared port Run = Progress { planned, plan, note_alert, note_confirmation, unconfirmed }
@@ -47,7 +49,7 @@ pub fn Monitor.run(self) -> Int {
   log.event(
     "started window={first.start} sites={@network.site_count} stations={@network.stations.size}"
   )
-  with Run = Progress { next_window: first } {
+  with Run = Progress { next_window: first }, Resends = Semaphore.new(@max_resends) {
     tasks.workers(max_tasks: tasks.unlimited, () => @wait_for_window(), window => @watch(window))
     log.event("stopped unwatched_from={Run.planned().start} unconfirmed={Run.unconfirmed()}")
     Run.unconfirmed()
@@ -100,7 +102,7 @@ fn Monitor.watch(self, window: Window) {
 
 fn Monitor.page(self, alert: Alert) {
   // The alert is counted as unconfirmed from before it's sent until the pager has confirmed it.
-  claim before Pager.send_until_confirmed(_, network, sent) {
+  claim before Pager.send_until_confirmed(_, network, sent, _) {
     Run.note_alert called and network == @network.name and sent == alert
   }
 
@@ -125,10 +127,17 @@ fn Monitor.page(self, alert: Alert) {
 
 // A stop interrupts the patient attempt, and a short last one takes its place.
 fn Monitor.deliver(self, alert: Alert) -> Bool {
-  if tasks.limit_waits(@keep_paging, () => @pager.send_until_confirmed(@network.name, alert)) {
+  var was_sent = false
+  if tasks.limit_waits(
+    @keep_paging,
+    () => @pager.send_until_confirmed(@network.name, alert, edit was_sent),
+  ) {
     return true
   }
 
   tasks.is_canceled()
-    and tasks.uncanceled(last_chance, () => @pager.send_until_confirmed(@network.name, alert))
+    and tasks.uncanceled(
+      last_chance,
+      () => @pager.send_until_confirmed(@network.name, alert, edit was_sent),
+    )
 }

@@ -3,14 +3,19 @@ part event_id_proofs
 
 import backoff
 import json { Json }
+import semaphore
 import tasks
 import web
 import ./log
 import ./quorum { Alert }
 
-const attempt_timeout = 3s
+pub const attempt_timeout = 3s
 const first_pause = 250ms
 const longest_pause = 15s
+
+// Alerts pile up while the pager is stalled, and their resends could take every connection that the
+// process may open. So they take turns. An alert's first attempt never waits for one.
+pub shared port Resends = semaphore.Semaphore
 
 pub type Pager { api: web.Client }
 
@@ -57,8 +62,9 @@ fn page_for(network: Str, alert: Alert) -> Page {
 }
 
 // Sends the alert until the pager confirms it, or returns false once the caller's time is up. Even
-// a refusal is retried, since someone may mend the pager, and a repeat does no harm.
-pub fn Pager.send_until_confirmed(self, network: Str, alert: Alert) -> Bool {
+// a refusal is retried, since someone may mend the pager, and a repeat does no harm. `was_sent`
+// carries over from one call to the next for the same alert.
+pub fn Pager.send_until_confirmed(self, network: Str, alert: Alert, edit was_sent: Bool) -> Bool {
   claim before web.Client.send(_, _, request) {
     request.headers is [(name, key)]
       and name == "idempotency-key"
@@ -83,7 +89,13 @@ pub fn Pager.send_until_confirmed(self, network: Str, alert: Alert) -> Bool {
 
   var failures = 0
   while not tasks.is_canceled() {
-    sent = @api.send("/alerts", call)
+    sent = if was_sent {
+      semaphore.with_permit(Resends, () => @api.send("/alerts", call)) catch _ { return false }
+    } else {
+      @api.send("/alerts", call)
+    }
+
+    was_sent = true
     if sent.status() is some(200..=299) { return true }
     if tasks.is_canceled() { break }
 
