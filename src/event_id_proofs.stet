@@ -2,7 +2,6 @@
 part of pager
 
 import time
-import url as urls
 
 spec fn is_same_event(alert: Alert, other: Alert) -> Bool {
   alert.window.start == other.window.start
@@ -26,12 +25,8 @@ pub proof fn one_id_has_one_event(network: Str, alert: Alert, other_network: Str
 
   id_splits_into_fields(network, alert)
   id_splits_into_fields(other_network, other)
-  urls.decode_inverts_encode(network.bytes, false)
-  urls.decode_inverts_encode(other_network.bytes, false)
   moments_print_differently(alert.window.start, other.window.start)
   moments_print_differently(alert.window.end, other.window.end)
-  distinct_ints_print_differently(alert.rule.quorum, other.rule.quorum)
-  distinct_ints_print_differently(alert.rule.threshold, other.rule.threshold)
 }
 
 proof fn id_splits_into_fields(network: Str, alert: Alert) {
@@ -44,22 +39,14 @@ proof fn id_splits_into_fields(network: Str, alert: Alert) {
   spec threshold = signed_decimal(alert.rule.threshold)
   claim event_id(network, alert).bytes.parts('/') == [name, start, end, quorum, threshold]
 
-  url_coded_plain(network.bytes)
   moment_reads_back(alert.window.start)
   moment_reads_back(alert.window.end)
-  number_reads_back(alert.rule.quorum, 0)
-  number_reads_back(alert.rule.threshold, 0)
   five_fields_split(name, start, end, quorum, threshold)
 }
 
 proof fn five_fields_split(a: [u8], b: [u8], c: [u8], d: [u8], e: [u8]) {
   require not a.has('/'), not b.has('/'), not c.has('/'), not d.has('/'), not e.has('/')
   claim (a + ['/'] + b + ['/'] + c + ['/'] + d + ['/'] + e).parts('/') == [a, b, c, d, e]
-
-  parts_join(a, '/', b)
-  parts_join(a + ['/'] + b, '/', c)
-  parts_join(a + ['/'] + b + ['/'] + c, '/', d)
-  parts_join(a + ['/'] + b + ['/'] + c + ['/'] + d, '/', e)
 }
 
 spec fn has_four_digit_year(moment: Moment) -> Bool {

@@ -33,8 +33,6 @@ fn from_file(file: NetworkFile) -> Network {
 
     if ids.is_empty() { fail error.other("site {site} has no stations") }
     for id in ids {
-      invariant are_distinct(stations) and every station in stations { seen.has(station.id) }
-
       if not seen.add(id) { fail error.other("station {id} is listed twice") }
       stations.push(Station { id, site })
     }

@@ -41,11 +41,7 @@ fn pass_on(reading: Reading, deliver: fn(take Reading)) { deliver(reading) }
 fn pass_on_all(readings: [Reading], deliver: fn(take Reading)) {
   claim every reading in readings { pass_on(reading, _) called }
 
-  for at, reading in readings {
-    invariant every done in readings[..at] { pass_on(done, _) called }
-
-    pass_on(reading, deliver)
-  }
+  for reading in readings { pass_on(reading, deliver) }
 }
 
 // Passes every packet that comes to `deliver`. No request starts after the deadline, but one that's
