@@ -41,6 +41,7 @@
   The deadline of a window that's being gathered is never put off.
 - Site and station names are compared exactly. The monitor refuses to start if a name is blank, a
   site or station is listed twice, a site has no stations, or there are fewer sites than the quorum.
-- It also refuses to start if the limit on open files is too low for every station to stall at once.
+- It also refuses to start if the limit on open files is too low for every station and the
+  pager to stall at once.
 - A log that's closed, or whose disk is full, doesn't stop the monitor. Its lines count as dropped.
 - Lines that are still waiting to be written are lost at a kill or a second Ctrl-C.

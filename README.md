@@ -71,17 +71,52 @@ the quorum and the threshold, so it's the same after a restart or from a second 
 has to wake people only once for each event, and confirm a repeat even if its `sites` differ.
 
 ## What's proved, and what's tested
-Proved, in src/quorum.stet, for any readings in any order:
+**Counting** (src/quorum.stet, src/network.stet). Proved, for any readings in any order:
 - Every alert rests on at least a quorum of readings, each from a different site, for that window,
-  above the threshold and stamped as arriving by the deadline.
+  above the threshold and stamped as arriving by the deadline. No station belongs to two sites.
 - Every such reading counts unless its site already has, and no other reading changes the count.
 - The reading that completes the quorum raises the alert, and no other does.
-- A window's own reading is judged late exactly when it's stamped after the deadline.
+- A window's own reading is judged late exactly when it's stamped after the deadline. Any other
+  packet is judged late or stray.
 
-Proved, in src/pager.stet: every attempt to send an alert has its event's id as its key, and sending
-only reports success if the pager answered with a 2xx.
+Reading the network's file and the options, and carrying a reading to the count and an alert to the
+pager, are only tested. Two things are checked at run time: that the count takes every reading, and
+that there's room to hand over the window's alert. If either failed, that window's task would panic.
 
-The rest is only tested, mostly by running the whole program against fake services with simulated
-faults. That covers reading the network's file, cutting windows, stamping arrivals, retrying, the
-log, the alert's JSON, that an event's id stays the same across runs, that stalled stations delay no
-alert, and stopping. test/large_network.py runs the built program with 2,000 stalled stations.
+**Asking** (src/polling.stet). Proved:
+- Every packet that's read from an answer is passed on, wherever it stands in that answer.
+- It's stamped by a reading of the clock that's taken after the answer came. That reading is never
+  behind the time of day, nor behind the time that has elapsed since the window's gathering began.
+- A station is only asked if the latest reading of that clock was before the deadline.
+
+That a station is asked and retried at all, the pauses, and reading an answer, with its limit of
+64 KiB, are only tested.
+
+**Windows** (src/windows.stet). Proved, within 10,000 years of 1970 and for a window and a grace of up
+to 1,000 years: a window has the set length and grace, and starts a multiple of that length from 1970.
+The schedule says to gather it exactly between its end and its deadline, and only skips windows whose
+deadlines have passed. The loop that follows the schedule is only tested.
+
+**Paging** (src/pager.stet, src/event_id_proofs.stet, src/monitor.stet). Proved:
+- Every attempt to send an alert has its event's id as its key.
+- The id is the same for one network, window and rule, whatever the evidence. If any of those three
+  differs, so does the id, for windows in the years 0 to 9999.
+- An alert is noted as unconfirmed before it's sent, and as confirmed only after a 2xx from the pager.
+
+The alert's JSON, that it's sent at once and resent, and the exit code that follows are only tested.
+
+**The log** (src/backlog.stet, src/monitor.stet, src/gathering.stet). Proved, or checked by the compiler:
+- The code that watches and pages makes none of the calls that block on a full standard error or
+  output. The pool of HTTP connections is left out of that, and is only tested to log nothing.
+- A reading that's judged late or stray is given to the log, as a line that can be dropped at 8 MiB.
+- The backlog keeps each line whole and in order, or counts it as dropped. It drops none within 8 MiB,
+  none but the four kinds above within 16 MiB, and holds no more than that.
+
+What the lines say, the task that writes them, and its report of lost ones are only tested.
+
+**Only tested,** besides: that no stalled station delays an alert, and stopping. Most tests run the
+whole program against fake services with simulated faults. That machine can't open standard error
+again, so the real log is only tried by the scripts, which run the built program over plain http:
+- test/large_network.py stalls 2,000 stations.
+- test/unread_log.py floods a log that nobody reads, in a pipe, a socket and a terminal.
+- test/stalled_pager.py piles up alerts under a low limit on open files.
