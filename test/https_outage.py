@@ -1,0 +1,122 @@
+#!/usr/bin/env python3
+# Runs the built monitor over https. The gateway is at the end of a slow link, and is out of order for
+# the first second after a window's end. Most stations are stalled, and two shake.
+import datetime
+import http.server
+import json
+import os
+import resource
+import shutil
+import ssl
+import subprocess
+import sys
+import threading
+import time
+import urllib.parse
+
+WINDOW, GRACE, TIMEOUT = 10, 8, 3
+STALLED = [f"stalled{n}" for n in range(100)]
+
+if not shutil.which("openssl"):
+    with open(os.environ["SKIP_FILE"], "w") as file:
+        file.write("it needs openssl to make a certificate")
+    sys.exit()
+
+_, most_files = resource.getrlimit(resource.RLIMIT_NOFILE)
+resource.setrlimit(resource.RLIMIT_NOFILE, (most_files, most_files))
+
+subprocess.run(
+    "openssl req -x509 -newkey ec -pkeyopt ec_paramgen_curve:P-256 -nodes -keyout key.pem -out cert.pem"
+    " -subj /CN=test -addext subjectAltName=IP:127.0.0.1 -addext basicConstraints=critical,CA:FALSE".split(),
+    check=True,
+    capture_output=True,
+)
+tls = ssl.SSLContext(ssl.PROTOCOL_TLS_SERVER)
+tls.load_cert_chain("cert.pem", "key.pem")
+
+
+def seconds(text):
+    return datetime.datetime.fromisoformat(text.replace("Z", "+00:00")).timestamp()
+
+
+def wait_for_hang_up(connection):
+    while connection.recv(4096):
+        pass
+
+
+class Handler(http.server.BaseHTTPRequestHandler):
+    protocol_version = "HTTP/1.1"
+
+    def do_GET(self):
+        query = dict(urllib.parse.parse_qsl(urllib.parse.urlsplit(self.path).query))
+        if query["station"] in STALLED:
+            return wait_for_hang_up(self.connection)
+        self.answer(json.dumps({"packets": [{**query, "peak": 900}]}).encode())
+
+    def do_POST(self):
+        self.server.calls.append((time.time(), json.loads(self.rfile.read(int(self.headers["content-length"])))))
+        self.answer(b"")
+
+    def answer(self, body):
+        self.wfile.write(b"HTTP/1.1 200 OK\r\nContent-Length: %d\r\n\r\n%s" % (len(body), body))
+
+
+# `admits` is called before each handshake, and says whether to go on with it.
+class Service(http.server.ThreadingHTTPServer):
+    request_queue_size = 4096
+
+    def __init__(self, admits):
+        super().__init__(("127.0.0.1", 0), Handler)
+        self.admits, self.calls, self.url = admits, [], f"https://127.0.0.1:{self.server_port}"
+        threading.Thread(target=self.serve_forever, daemon=True).start()
+
+    def finish_request(self, connection, address):
+        try:
+            if self.admits(connection):
+                with tls.wrap_socket(connection, server_side=True) as secured:
+                    super().finish_request(secured, address)
+        except OSError:
+            pass  # The monitor timed out first.
+
+
+# Watches the window that ends at `end`, and returns how long after that each page for it came.
+def watch(name, stations, gateway):
+    with open(f"{name}.json", "w") as file:
+        json.dump({"name": name, "sites": {station: [station] for station in stations}}, file)
+
+    pager = Service(lambda _: True)
+    options = f"--threshold 500 --quorum 2 --window {WINDOW}s --grace {GRACE}s --timeout {TIMEOUT}s"
+    settings = {"GATEWAY_URL": gateway.url, "PAGER_URL": pager.url, "PAGER_TOKEN": "placeholder-token"}
+    with open(f"{name}.log", "w") as log:
+        monitor = subprocess.Popen(
+            [os.environ["PROGRAM"], f"{name}.json", *options.split()],
+            env={**os.environ, **settings, "SSL_CERT_FILE": "cert.pem"},
+            stderr=log,
+        )
+    try:
+        time.sleep(end + GRACE - time.time())
+        monitor.terminate()
+        assert monitor.wait(30) == 0, name
+    finally:
+        monitor.kill()
+
+    return [at - end for at, page in pager.calls if seconds(page["end"]) == end]
+
+
+def admits_after_outage(connection):
+    if time.time() < end + 1:
+        wait_for_hang_up(connection)
+        return False
+
+    time.sleep(1)
+    return True
+
+
+# Start when the last window's deadline has passed, so that the first one is watched in full.
+time.sleep((GRACE + 0.1 - time.time()) % WINDOW)
+end = (time.time() // WINDOW + 1) * WINDOW
+
+# The first requests time out. The alert comes before any of the second ones could.
+delays = watch("etna", STALLED + ["R1", "F1"], Service(admits_after_outage))
+assert len(delays) == 1 and delays[0] < 2 * TIMEOUT, delays
+print(f"the alert came {delays[0]:.3f} s after the window's end")
