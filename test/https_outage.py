@@ -1,6 +1,8 @@
 #!/usr/bin/env python3
 # Runs the built monitor over https. The gateway is at the end of a slow link, and is out of order for
-# the first second after a window's end. Most stations are stalled, and two shake.
+# the first second after a window's end, in each of several ways. Most stations are stalled, and two
+# shake. Beside those, a network that's too large for its gateway has to be paged for too.
+import concurrent.futures
 import datetime
 import http.server
 import json
@@ -49,6 +51,7 @@ class Handler(http.server.BaseHTTPRequestHandler):
 
     def do_GET(self):
         query = dict(urllib.parse.parse_qsl(urllib.parse.urlsplit(self.path).query))
+        self.server.calls.append((time.time(), query))
         if query["station"] in STALLED:
             return wait_for_hang_up(self.connection)
         self.answer(json.dumps({"packets": [{**query, "peak": 900}]}).encode())
@@ -103,20 +106,64 @@ def watch(name, stations, gateway):
     return [at - end for at, page in pager.calls if seconds(page["end"]) == end]
 
 
-def admits_after_outage(connection):
-    if time.time() < end + 1:
-        wait_for_hang_up(connection)
-        return False
+def stall_after_handshake(connection):
+    with tls.wrap_socket(connection, server_side=True) as secured:
+        wait_for_hang_up(secured)
 
-    time.sleep(1)
-    return True
+
+OUTAGES = {
+    "stalls_in_handshake": wait_for_hang_up,
+    "stalls_after_handshake": stall_after_handshake,
+    "hangs_up": lambda _: None,
+    "answers_in_plain_http": lambda connection: connection.sendall(b"HTTP/1.1 400 Bad Request\r\n\r\n"),
+}
+
+
+def check_outage(name):
+    def admits(connection):
+        if time.time() < end + 1:
+            OUTAGES[name](connection)
+            return False
+
+        time.sleep(1)
+        return True
+
+    stations, gateway = STALLED + ["R1", "F1"], Service(admits)
+    delays = watch(name, stations, gateway)
+
+    # The first requests may time out. No station waits for another, so all are asked again, and the
+    # alert comes, before any of the second ones could.
+    asked = {query["station"] for at, query in gateway.calls if at - end < 2 * TIMEOUT}
+    assert asked == set(stations), f"{name}: only {len(asked)} of {len(stations)} stations were asked in time"
+    assert len(delays) == 1 and delays[0] < 2 * TIMEOUT, (name, delays)
+    print(f"{name}: the alert came {delays[0]:.3f} s after the window's end")
+
+
+# This gateway finishes no handshake while over 100 are waiting, so asking everyone at once never works.
+def check_overload():
+    waiting = set()
+
+    def admits(connection):
+        waiting.add(connection)
+        try:
+            time.sleep(0.5)
+            is_overloaded = len(waiting) > 100
+            if is_overloaded:
+                wait_for_hang_up(connection)
+            return not is_overloaded
+        finally:
+            waiting.remove(connection)
+
+    delays = watch("overload", [f"S{n}" for n in range(400)], Service(admits))
+    assert len(delays) == 1, ("overload", delays)
 
 
 # Start when the last window's deadline has passed, so that the first one is watched in full.
 time.sleep((GRACE + 0.1 - time.time()) % WINDOW)
 end = (time.time() // WINDOW + 1) * WINDOW
 
-# The first requests time out. The alert comes before any of the second ones could.
-delays = watch("etna", STALLED + ["R1", "F1"], Service(admits_after_outage))
-assert len(delays) == 1 and delays[0] < 2 * TIMEOUT, delays
-print(f"the alert came {delays[0]:.3f} s after the window's end")
+with concurrent.futures.ThreadPoolExecutor(len(OUTAGES) + 1) as pool:
+    checks = [pool.submit(check_outage, name) for name in OUTAGES] + [pool.submit(check_overload)]
+
+for check in checks:
+    check.result()
