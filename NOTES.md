@@ -11,6 +11,10 @@
 - **What should give way when nobody reads the log?** The spec wants every late reading logged and no
   alert delayed, and memory can't hold lines forever. Alerts come first: once 8 MiB of lines are
   waiting, some are dropped, as README.md says. The log gives their number, and the exit code isn't 0.
+- **How many TLS handshakes a second can the gateway do?** It's taken to manage 250, which is 500
+  stations with the default options. Up to there, every station is retried at once, and a much slower
+  https gateway might never catch up. In a larger network, new connections are rationed once ten
+  handshakes in a row have timed out, so just after an outage stalled stations can delay or cost an alert.
 
 ## Rules that must always hold
 1. Nobody is paged unless a quorum of separate sites shook above the threshold in the same window.

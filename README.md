@@ -116,7 +116,8 @@ What the lines say, the task that writes them, and its report of lost ones are o
 
 **Only tested,** besides: that no stalled station delays an alert, and stopping. Most tests run the
 whole program against fake services with simulated faults. That machine can't open standard error
-again, so the real log is only tried by the scripts, which run the built program over plain http:
+again, so the real log is only tried by the scripts, which run the built program:
 - test/large_network.py stalls 2,000 stations.
 - test/unread_log.py floods a log that nobody reads, in a pipe, a socket and a terminal.
 - test/stalled_pager.py piles up alerts under a low limit on open files.
+- test/https_outage.py breaks an https gateway for a moment, or swamps it. The others use plain http.

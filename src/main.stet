@@ -32,12 +32,28 @@ const spare_files = 128
 const least_resends = 32
 const files_per_connection = 2
 
-// Every station may stall in every window that's open, and so may the first attempt at each alert.
+// What any https gateway is taken to manage. One core usually does several times as many.
+const handshakes_per_second = 250
+
+// Every station may stall in every window that's open.
+fn most_gateway_calls(stations: Size, schedule: Schedule, timeout: Span) -> i128 {
+  open_windows = (schedule.grace + timeout).micros().ceil_div(schedule.length.micros())
+  i128(stations) * open_windows
+}
+
+// The first attempt at each alert may stall too.
 fn files_needed(stations: Size, schedule: Schedule, timeout: Span) -> i128 {
-  length = schedule.length.micros()
-  open_windows = (schedule.grace + timeout).micros().ceil_div(length)
-  new_alerts = (schedule.grace + pager.attempt_timeout).micros().ceil_div(length)
-  (i128(stations) * open_windows + new_alerts) * files_per_connection + spare_files
+  new_alerts = (schedule.grace + pager.attempt_timeout).micros().ceil_div(schedule.length.micros())
+  (most_gateway_calls(stations, schedule, timeout) + new_alerts) * files_per_connection
+    + spare_files
+}
+
+// The pool can ration new connections once TLS handshakes have timed out. Stalled stations then
+// take turns from the ones that shook, so that's only worth it if asking them all at once might
+// never work.
+fn could_swamp_gateway(stations: Size, schedule: Schedule, timeout: Span) -> Bool {
+  most_gateway_calls(stations, schedule, timeout)
+    > i128(timeout.ms()) * handshakes_per_second / 1000
 }
 
 // Returns how many files are left over. Without enough, stalled stations would take the connections
@@ -82,7 +98,8 @@ fn main() -> u8 {
   longest_stop = options.grace + options.timeout + monitor.last_chance + log.longest_flush + 5s
 
   // The pool is quiet because a station's trouble is logged once a window, and not at each retry.
-  with Http = client.new_pool(quiet: true), Lines = log.Pending.new() {
+  is_large = could_swamp_gateway(watcher.network.stations.size, watcher.schedule, options.timeout)
+  with Http = client.new_pool(handshake_limit: is_large, quiet: true), Lines = log.Pending.new() {
     ((unconfirmed, is_log_whole), _) = sockets.until_signal(
       [:int, :term, :hup],
       longest_stop,
