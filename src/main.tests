@@ -363,6 +363,15 @@ test "an alert that's never confirmed is given up in the log" {
   })
 }
 
+test "a short --keep-paging doesn't cut off an alert's first attempt" {
+  with_stations(two_sites, () => {
+    set_peer_behavior("pager", Behavior { delay: 2s })
+    process = start_monitor("--keep-paging 1ms")
+    wait_until(19s)
+    expect logged(process, "paged").size == 1 and Peers.posted.size == 1
+  })
+}
+
 test "a restart, or a second monitor, pages nobody twice" {
   with_stations(two_sites, () => {
     first = start_monitor()
