@@ -633,6 +633,25 @@ test "the page is sent when the quorum's last site answers in time, and otherwis
   })
 }
 
+type Millis = Int where 1 <= it <= 5000
+type PagerMillis = Int where 0 <= it <= 2900
+
+test "a pager that answers within 3 s confirms the alert, whatever the limit on resends or the stop" (
+  keep_paging: Millis,
+  answers_in: PagerMillis,
+  stop_after: Millis,
+) {
+  set_time_limit(120s)
+  with_stations(two_sites, () => {
+    set_peer_behavior("pager", Behavior { delay: 1ms * answers_in })
+    process = start_monitor("--keep-paging {keep_paging}ms")
+    wait_until(10050ms + 1ms * stop_after)
+    process.signal(:term)
+    expect process.wait_for_exit(20s) == 0
+    expect Peers.pages.keys() == [first_event] and logged(process, "paged").size == 1
+  })
+}
+
 test "whatever fails, a window that a quorum reported is paged once, and no other is" {
   set_time_limit(120s)
   once = Habit { only_from: began, delay: 300ms }
