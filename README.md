@@ -25,7 +25,7 @@ The pager's address has to be https, unless it's on this machine.
 | `--window` | 10s | The length of a window |
 | `--grace` | 5s | How long after a window's end its deadline is |
 | `--timeout` | 2s | How long to wait for each of the gateway's answers |
-| `--keep-paging` | 1h | How long to resend an alert that the pager hasn't confirmed |
+| `--keep-paging` | 1h | How long to resend an alert that the pager hasn't confirmed. Less than 3s counts as 3s |
 
 Ctrl-C, SIGTERM or SIGHUP stops it cleanly. Windows that are being gathered run to their end, each
 unconfirmed alert is resent for 10 s more, and no new window is opened. A second Ctrl-C ends it at

@@ -127,9 +127,11 @@ fn Monitor.page(self, alert: Alert) {
 
 // A stop interrupts the patient attempt, and a short last one takes its place.
 fn Monitor.deliver(self, alert: Alert) -> Bool {
+  // However few resends are wanted, the first attempt gets its whole time.
+  patience = max(@keep_paging, pager.attempt_timeout)
   var was_sent = false
   if tasks.limit_waits(
-    @keep_paging,
+    patience,
     () => @pager.send_until_confirmed(@network.name, alert, edit was_sent),
   ) {
     return true
