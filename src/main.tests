@@ -565,6 +565,18 @@ test "setting the clock back neither puts off a deadline nor stops the watch" {
   })
 }
 
+test "a clock that's put right is followed to a window that can still be gathered" {
+  (corrected_at, was_ahead, start) = each((11s, 1h, "08:00:00"), (19s, 11s, "09:00:00"))
+  with_stations([], () => {
+    _ = start_monitor()
+    wait_until(corrected_at)
+    move_clock(0s - was_ahead)
+    Peers.habits = Map.of_pairs(two_sites)
+    wait(4s)
+    expect Peers.posted is [post] and post.text_at("start") == "2027-03-01T{start}.000Z"
+  })
+}
+
 test "the files that are needed grow with the windows that can be open at once" {
   schedule = Schedule { length: 10s, grace: 5s }
   expect files_needed(100, schedule, 5s) == 330 and files_needed(100, schedule, 6s) == 530
