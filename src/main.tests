@@ -664,6 +664,37 @@ test "a pager that answers within 3 s confirms the alert, whatever the limit on 
   })
 }
 
+type Tenths = Int where 0 <= it <= 400
+
+// The clock is read once a second, so a step has to be longer than that, and takes as long to
+// notice.
+test "after any jump of the clock, each window that's open or still to come is paged" (
+  jump_after: Tenths,
+  jump_size: Tenths,
+  is_back: Bool,
+  has_long_grace: Bool,
+) {
+  set_time_limit(120s)
+  grace = if has_long_grace { 25s } else { 5s }
+  with_stations([], () => {
+    _ = start_monitor("--grace {grace}")
+    wait(50ms + 100ms * jump_after)
+    jump = 1100ms + 100ms * jump_size
+    move_clock(if is_back { 0s - jump } else { jump })
+    jumped_to = Clock.now()
+    Peers.habits = Map.of_pairs(two_sites)
+    wait(20s)
+
+    // A jump ahead leaves alone the windows that were gathered before it.
+    earliest_end = if is_back { jumped_to + 1500ms - grace } else { jumped_to }
+    paged = Peers.posted.map(post => moment(post.text_at("end")))
+    for n in -10..12 {
+      end = began + 10s * n
+      if earliest_end < end < jumped_to + 19s { expect paged.has(end) }
+    }
+  })
+}
+
 test "whatever fails, a window that a quorum reported is paged once, and no other is" {
   set_time_limit(120s)
   once = Habit { only_from: began, delay: 300ms }

@@ -48,8 +48,12 @@ pub fn Schedule.step(self, planned: Window, now: Moment) -> Step {
     planned.deadline <= now and next.start + @grace <= now < next.deadline
   }
 
-  // Going back or waiting passes over nothing.
-  claim if result is :back_to(next) and @is_in_range(now) { next.start < planned.start }
+  // Going back passes over no window that's still open, and waiting over none that has yet to end.
+  claim if result is :back_to(next) and @is_in_range(now) {
+    next.start < planned.start and next.start + @grace <= now < next.deadline
+  }
+
+  claim if result is :wait(_) and @is_in_range(now) { planned.start <= now }
   claim if result is :wait(time) { time > 0s and now + time <= planned.end }
 
   if now >= planned.deadline { return :skip_to(@first_open(now)) }
