@@ -41,11 +41,11 @@
 - Windows are counted from the start of 1970, in UTC. A run begins with the earliest whose deadline
   is still ahead, so none is missed if a new run starts within `--grace` of the signal that stopped
   the last. A window that hasn't ended at that signal is left to the next run.
-- If the clock is set back, the monitor follows it, and may watch a window again as the same event.
-  The deadline of a window that's being gathered is never put off.
+- If the clock is set back by over a second, the monitor begins again as a new run would, and may
+  watch a window again as the same event. The deadline of one that's being gathered is never put off.
 - Site and station names are compared exactly. The monitor refuses to start if a name is blank, a
   site or station is listed twice, a site has no stations, or there are fewer sites than the quorum.
 - It also refuses to start if the limit on open files is too low for every station and the
-  pager to stall at once.
+  pager to stall at once. That doesn't allow for the extra windows that a jump of the clock opens.
 - A log that's closed, or whose disk is full, doesn't stop the monitor. Its lines count as dropped.
 - Lines that are still waiting to be written are lost at a kill or a second Ctrl-C.

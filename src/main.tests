@@ -560,6 +560,7 @@ test "setting the clock back neither puts off a deadline nor stops the watch" {
     expect logged(process, "rewound").size == 1
     expect logged(process, "closed") == [
       "closed window=00:00 reporting=2/3 shaking=0",
+      "closed window=2027-03-01T08:00:00 reporting=2/3 shaking=0",
       "closed window=2027-03-01T08:00:10 reporting=2/3 shaking=0",
     ]
   })

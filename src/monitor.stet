@@ -58,9 +58,11 @@ pub fn Monitor.run(self) -> Int {
 
 // Returns the next window once it has ended, or :done at a stop.
 fn Monitor.wait_for_window(self) -> tasks.Next<Window> {
+  var now = Clock.now()
   loop {
     planned = Run.planned()
-    match @schedule.step(planned, Clock.now()) {
+    last_seen = replace(edit now, Clock.now())
+    match @schedule.step(planned, last_seen, now) {
       :wait(time) => if tasks.sleep(min(time, longest_sleep)) is not :woke {
         log.event("stopping once the open windows and alerts are done")
         return :done

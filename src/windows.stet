@@ -37,10 +37,11 @@ pub type Step =
   | wait(Duration)   // The planned window hasn't ended yet.
   | gather           // It has ended, and there's still time to ask for its readings.
   | skip_to(Window)  // Its deadline has gone by, as after a suspend or a jump of the clock.
-  | back_to(Window)  // The clock was set back. Waiting for it to catch up could take any time.
+  | back_to(Window)  // The clock was set back, so the plan begins again as a new run's would.
 
-// Says what to do about the window that's planned to be watched next.
-pub fn Schedule.step(self, planned: Window, now: Moment) -> Step {
+// Says what to do about the window that's planned to be watched next. `last_seen` is the reading of
+// the clock before `now`.
+pub fn Schedule.step(self, planned: Window, last_seen: Moment, now: Moment) -> Step {
   claim (result is :gather) == (planned.end <= now < planned.deadline)
 
   // Only windows whose deadlines have passed are skipped. The last of them ends at `next.start`.
@@ -56,8 +57,16 @@ pub fn Schedule.step(self, planned: Window, now: Moment) -> Step {
   claim if result is :wait(_) and @is_in_range(now) { planned.start <= now }
   claim if result is :wait(time) { time > 0s and now + time <= planned.end }
 
+  // Once the clock has gone back, any open window may have been asked for too early.
+  claim if result is :wait(_) and now < last_seen and @is_in_range(now) {
+    planned.start + @grace <= now
+  }
+
   if now >= planned.deadline { return :skip_to(@first_open(now)) }
   if now >= planned.end { return :gather }
-  if now < planned.start - @grace { return :back_to(@window_at(now)) }
+
+  was_set_back = now < max(last_seen, planned.start)
+  first = @first_open(now)
+  if was_set_back and first.start < planned.start { return :back_to(first) }
   :wait(planned.end - now)
 }
