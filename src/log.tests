@@ -1,17 +1,20 @@
 import exec { FakeExec }
 import system
 
-shared port Output = Reader { receive, text, set_broken }
+shared port Output = Reader { receive, text, set_room }
 
-type Reader { received: Text = "", is_broken: Bool = false }
+// Like a disk, it keeps the part of a write that fits.
+type Reader { received: Text = "", room: Size = Size.max_items() }
 
 fn Reader.receive(edit self, text: Str) -> Bool {
-  if not @is_broken { @received.add(text) }
-  not @is_broken
+  kept = text.first_bytes(@room)
+  @received.add(kept)
+  @room -= kept.size
+  kept == text
 }
 
 fn Reader.text(self) -> Text { @received }
-fn Reader.set_broken(edit self, is_broken: Bool) { @is_broken = is_broken }
+fn Reader.set_room(edit self, room: Size) { @room = room }
 
 with Lines = Pending.new(), Output = Reader {}
 
@@ -67,11 +70,11 @@ test "the lines that a flood pushed out are counted, and an event after it is ke
 
 test "the lines of a write that failed are counted once the log works again" {
   is_whole = with_reader(0s, () => {
-    Output.set_broken(true)
+    Output.set_room(0)
     event("first")
     event("second")
     _ = tasks.sleep(1s)
-    Output.set_broken(false)
+    Output.set_room(1000)
     event("third")
     _ = tasks.sleep(1s)
     event("fourth")
@@ -79,6 +82,18 @@ test "the lines of a write that failed are counted once the log works again" {
 
   expect not is_whole
   expect Output.text() == "third\ndropped lines=2: the log couldn't take them\nfourth\n"
+}
+
+test "a line that a full disk cut short doesn't swallow the next" {
+  _ = with_reader(0s, () => {
+    Output.set_room(3)
+    event("closed")
+    _ = tasks.sleep(1s)
+    Output.set_room(1000)
+    event("alert")
+  })
+
+  expect Output.text() == "clo\nalert\ndropped lines=1: the log couldn't take them\n"
 }
 
 test "a log that can't be opened again is written directly, and says so" with Exec = FakeExec() {
