@@ -96,6 +96,32 @@ test "a line that a full disk cut short doesn't swallow the next" {
   expect Output.text() == "clo\nalert\ndropped lines=1: the log couldn't take them\n"
 }
 
+type Room = Int where 0 <= it <= 80
+
+test "however writes are cut short, each line can be found whole or is counted as dropped" (
+  rooms: List<Room>,
+) {
+  _ = with_reader(0s, () => {
+    for n, room in rooms + [80] {
+      Output.set_room(room)
+      event("alert {n}.")
+      _ = tasks.sleep(1s)
+    }
+  })
+
+  text = Output.text()
+  lines = text.lines()
+  dropped = lines
+    .filter_map(
+      line => line.strip_prefix("dropped lines=")
+        ?.strip_suffix(": the log couldn't take them")
+        ?.to_int()
+    )
+    .sum()
+  found = List.filled_by(rooms.size + 1, n => "alert {n}.").count(line => lines.has(line))
+  expect found + dropped >= rooms.size + 1
+}
+
 test "a log that can't be opened again is written directly, and says so" with Exec = FakeExec() {
   Exec.standard_stream.answer_next(:failed(:denied))
   for _ in 0..2 { Stderr.write.answer_next(:done) }
