@@ -47,5 +47,6 @@
   site or station is listed twice, a site has no stations, or there are fewer sites than the quorum.
 - It also refuses to start if the limit on open files is too low for every station and the
   pager to stall at once. That doesn't allow for the extra windows that a jump of the clock opens.
-- A log that's closed, or whose disk is full, doesn't stop the monitor. Its lines count as dropped.
+- A log that's closed, or whose disk is full, doesn't stop the monitor. Its lines count as dropped,
+  and one may be cut short. The log resumes on a new line, which can leave a blank one.
 - Lines that are still waiting to be written are lost at a kill or a second Ctrl-C.

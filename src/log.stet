@@ -84,7 +84,7 @@ fn write_to(stream: ConnId?, text: Str) -> Bool {
 // Returns whether every line was written. A write that fails doesn't end it, since a disk can be
 // cleared and a named pipe can get a new reader.
 fn write_until_closed(write: fn(Str) -> Bool) -> Bool {
-  var is_whole = true, unreported = 0
+  var is_whole = true, is_written = true, unreported = 0
   while changed.wait_for_item(() => Lines.next_batch()) is :ok(batch) {
     unreported += batch.lines.dropped
     notice = if unreported > 0 {
@@ -93,7 +93,9 @@ fn write_until_closed(write: fn(Str) -> Bool) -> Bool {
       ""
     }
 
-    is_written = write(batch.lines.text + notice)
+    // A write that failed may have left part of a line.
+    fresh_line = if is_written { "" } else { "\n" }
+    is_written = write(fresh_line + batch.lines.text + notice)
     is_whole = is_whole and is_written and unreported == 0
     unreported = if is_written { 0 } else { unreported + batch.lines.kept }
     if batch.is_last { return is_whole }

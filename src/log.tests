@@ -81,7 +81,7 @@ test "the lines of a write that failed are counted once the log works again" {
   })
 
   expect not is_whole
-  expect Output.text() == "third\ndropped lines=2: the log couldn't take them\nfourth\n"
+  expect Output.text() == "\nthird\ndropped lines=2: the log couldn't take them\nfourth\n"
 }
 
 test "a line that a full disk cut short doesn't swallow the next" {
