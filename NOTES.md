@@ -15,6 +15,20 @@
   stations with the default options. Up to there, every station is retried at once, and a much slower
   https gateway might never catch up. In a larger network, new connections are rationed once ten
   handshakes in a row have timed out, so just after an outage stalled stations can delay or cost an alert.
+- **Should a service that's slow every time be waited for?** Each attempt is cut off, and the limit
+  never grows. A gateway that always takes longer than `--timeout` leaves every window blind, even if
+  it would have met the deadline. A pager that always takes over 3 s never confirms an alert, and no
+  option changes that. Later attempts could be given longer.
+- **Should a good packet count if its answer has a damaged one, or is over 64 KiB?** The answer is
+  dropped whole and retried, so one bad old packet can silence a station, which is logged as missing.
+  The good packets could be picked out instead.
+- **Should the monitor go looking for late readings?** No request starts after a deadline, so a packet
+  that only reaches the gateway after it is logged as `missing`, and never as `late`.
+- **Should the watch go on during a stop?** It opens no new window, and can take 10 s or more if the
+  pager is down. A restart that waits for it to exit then leaves windows unwatched. The `stopped` and
+  `started` lines show which.
+- **Should names that look alike be refused?** They're compared exactly, so a slip such as "rim" and
+  "rim " makes two sites of one, which could then reach a quorum alone.
 
 ## Rules that must always hold
 1. Nobody is paged unless a quorum of separate sites shook above the threshold in the same window.
@@ -29,9 +43,7 @@
 - A peak that equals the threshold is quiet. A reading that arrives exactly at its deadline counts.
 - A reading arrives when the monitor has the gateway's whole answer, by the monitor's own clock.
 - If one answer has packets that disagree about a station's peak, any above the threshold counts.
-- An answer with a damaged packet is dropped whole, and retried.
-- No request starts after a deadline. One that's under way keeps its timeout, and what it brings is
-  logged as late. A station that always takes longer than `--timeout` is logged as missing.
+- A request that's under way at the deadline keeps its timeout, and what it brings is logged as late.
 - Retries to the gateway are 100 ms apart at first, double up to 1 s, and close up to 50 ms as the
   deadline nears. Those to the pager go from 250 ms to 15 s, with 3 s for each attempt. Pauses are
   cut by up to half at random, and Retry-After is ignored.
@@ -43,8 +55,8 @@
   the last. A window that hasn't ended at that signal is left to the next run.
 - If the clock is set back by over a second, the monitor begins again as a new run would, and may
   watch a window again as the same event. The deadline of one that's being gathered is never put off.
-- Site and station names are compared exactly. The monitor refuses to start if a name is blank, a
-  site or station is listed twice, a site has no stations, or there are fewer sites than the quorum.
+- The monitor refuses to start if a name is blank, a site or station is listed twice, a site has no
+  stations, or there are fewer sites than the quorum.
 - It also refuses to start if the limit on open files is too low for every station and the
   pager to stall at once. That doesn't allow for the extra windows that a jump of the clock opens.
 - A log that's closed, or whose disk is full, doesn't stop the monitor. Its lines count as dropped,

@@ -38,7 +38,7 @@ The log goes to standard error, and each line's first word says what happened:
 |-|-|
 | `alert`, `retrying`, `paged`, `unconfirmed` | A quorum shook, and how paging for it went |
 | `closed` | A window is done, with how many sites reported in time and how many shook |
-| `late` | A reading arrived after its deadline, and wasn't counted |
+| `late` | A reading arrived after its deadline, and wasn't counted. An earlier copy of it may have been |
 | `stray` | A packet that isn't late was for the wrong station or window, and wasn't counted |
 | `missing` | A station's reading never came, with what went wrong last |
 | `blind` | Too few sites reported for a quorum to be possible |
@@ -46,6 +46,7 @@ The log goes to standard error, and each line's first word says what happened:
 | `started`, `stopping`, `stopped` | The run, with its first window and the first that it didn't watch |
 | `dropped` | How many lines were lost, because the log was too far behind or couldn't be written |
 | `blocking` | The system wouldn't open standard error again, so in this run a full log does hold the monitor up |
+| `Tls.connect` | Why an https handshake failed. These come from Stet's runtime, and aren't counted if they're lost |
 
 The monitor doesn't wait for the log's reader. Lines wait in memory, and at a stop the reader has 5 s
 to take them. Once 8 MiB are waiting, new `late`, `stray`, `missing` and `retrying` lines are dropped,
@@ -94,8 +95,9 @@ That a station is asked and retried at all, the pauses, and reading an answer, w
 
 **Windows** (src/windows.stet). Proved, within 10,000 years of 1970 and for a window and a grace of up
 to 1,000 years: a window has the set length and grace, and starts a multiple of that length from 1970.
-The schedule says to gather it exactly between its end and its deadline, and only skips windows whose
-deadlines have passed. The loop that follows the schedule is only tested.
+The schedule says to gather it exactly between its end and its deadline. When the clock is seen to jump
+ahead or back, it only passes over windows whose deadlines have passed. Where a run begins, and the
+loop that reads the clock and follows the schedule, are only tested.
 
 **Paging** (src/pager.stet, src/event_id_proofs.stet, src/monitor.stet). Proved:
 - Every attempt to send an alert has its event's id as its key.
@@ -107,16 +109,20 @@ The alert's JSON, that it's sent at once and resent, and the exit code that foll
 
 **The log** (src/backlog.stet, src/monitor.stet, src/gathering.stet). Proved, or checked by the compiler:
 - The code that watches and pages makes none of the calls that block on a full standard error or
-  output. The pool of HTTP connections is left out of that, and is only tested to log nothing.
+  output. That leaves out the pool of HTTP connections, which is only tested to log nothing, and the
+  runtime's own lines.
 - A reading that's judged late or stray is given to the log, as a line that can be dropped at 8 MiB.
 - The backlog keeps each line whole and in order, or counts it as dropped. It drops none within 8 MiB,
-  none but the four kinds above within 16 MiB, and holds no more than that.
+  and holds no more than 16 MiB. The second 8 MiB are kept for the lines that are marked as events.
 
-What the lines say, the task that writes them, and its report of lost ones are only tested.
+What the lines say, and so which are marked as events, is only tested. So are the task that writes
+them, and its report of lost ones.
 
-**Only tested,** besides: that no stalled station delays an alert, and stopping. Most tests run the
-whole program against fake services with simulated faults. That machine can't open standard error
-again, so the real log is only tried by the scripts, which run the built program:
+**Only tested,** besides: that no stalled station delays an alert, and stopping. NOTES.md has the one
+known exception to the first, in a large network just after an https outage.
+
+Most tests run the whole program against fake services with simulated faults. That machine can't open
+standard error again, so the real log is only tried by the scripts, which run the built program:
 - test/large_network.py stalls 2,000 stations.
 - test/unread_log.py floods a log that nobody reads, in a pipe, a socket and a terminal.
 - test/stalled_pager.py piles up alerts under a low limit on open files.
