@@ -240,6 +240,30 @@ test "a stalled station is retried until the deadline, and then logged as missin
   })
 }
 
+fn all_stations(habit: Habit) -> List<(Text, Habit)> {
+  [("R1", habit), ("R2", habit), ("F1", habit), ("T1", habit)]
+}
+
+test "a gateway that's slower than the timeout is heard, if it meets the deadline" {
+  delay = each(2200ms, 4s)
+  with_stations(all_stations(Habit { delay }), () => {
+    process = start_monitor()
+    wait_until(19s)
+    expect Peers.posted is [post] and delay <= post.at - (began + 10s) < delay + 50ms
+    expect logged(process, "closed") == ["closed window=00:00 reporting=3/3 shaking=3"]
+  })
+}
+
+test "a gateway that's slower than the grace has its readings logged as late" {
+  with_stations(all_stations(Habit { delay: 5500ms }), () => {
+    process = start_monitor()
+    wait_until(19s)
+    expect logged(process, "late").map(line => copy line.words().list()[2]).sorted()
+      == ["station=F1", "station=R1", "station=R2", "station=T1"]
+    expect logged(process, "blind").size == 1 and Peers.posted.is_empty()
+  })
+}
+
 test "an answer of 64 KiB is read, and a longer one is dropped and retried" {
   with_stations([("R1", Habit { padded_to: 65_536 }), ("F1", Habit { padded_to: 65_537 })], () => {
     process = start_monitor()
