@@ -1,5 +1,6 @@
 import json
-import web
+import sim
+import web { Http }
 import ./gateway { at }
 import ./quorum { Packet }
 
@@ -54,4 +55,121 @@ test "pauses double up to a second, less up to half, and shrink near the deadlin
   expect 500ms <= pause_after(1000, 1m, chance) <= 1s
   expect pause_after(1000, 300ms, chance) == 150ms
   expect pause_after(1000, each(10ms, -1s), chance) == 50ms
+}
+
+// ## A gateway that takes any time over each request
+
+type Reply = own_packet | no_packet | refusal | silence
+type Tenths = Int where 0 <= it <= 75
+
+data Handling { reply: Reply, tenths: Tenths }
+
+// A request as the gateway saw it. It `ended` when it was answered, or when the monitor hung up.
+data Seen { began: Moment, ended: Moment, reply: Reply, was_answered: Bool }
+
+shared port Visits = VisitLog { next_handling, note, seen }
+
+// Requests beyond the plan are never answered.
+type VisitLog { plan: List<Handling>, requests: List<Seen> = [] }
+
+fn VisitLog.next_handling(edit self) -> Handling {
+  if @plan.is_empty() { Handling { reply: :silence, tenths: 0 } } else { @plan.remove(0) }
+}
+
+fn VisitLog.note(edit self, request: Seen) { @requests.push(request) }
+fn VisitLog.seen(self) -> List<Seen> { @requests.sorted_by(request => request.began) }
+
+type SlowGateway { window: Window }
+
+SlowGateway is Http {
+  fn send(self, _url: Url, _via: web.Route, request: web.Request) -> Http.send {
+    Handling { reply, tenths } = Visits.next_handling()
+    began = Clock.now()
+    delay = if reply is :silence { 1h } else { 100ms * tenths }
+    end = tasks.limit_waits(request.timeout else 10s, () => tasks.sleep(delay))
+    Visits.note(Seen { began, ended: Clock.now(), reply, was_answered: end is :woke })
+    if end is not :woke {
+      return if tasks.is_canceled() { :canceled } else { :timed_out }
+    }
+
+    :ok(match reply {
+      :own_packet => answer(@window, "R1")
+      :no_packet => web.reply(200, `{"packets":[]}`)
+      :refusal | :silence => web.reply(503)
+    })
+  }
+
+  forward send_listed,
+    send_public,
+    count_try,
+    new_call,
+    read,
+    write,
+    finish,
+    close,
+    socket_headers,
+    accept_socket,
+    run_socket,
+    receive,
+    send_message,
+    unsent_bytes,
+    wait_until_sent,
+    close_socket,
+    wait_to_retry
+}
+
+// The timeout is 2 s.
+fn check_requests(plan: List<Handling>) {
+  sim.set_max_delay(0ms)
+  window = window_ending_now()
+  with Visits = VisitLog { plan }, Http = web.FakeHttp {} {
+    (outcome, ids) = with Http = SlowGateway { window } { poll_for(window) }
+    seen = Visits.seen()
+
+    // Every packet that came was passed on, and the first decides the outcome.
+    arrivals = seen
+      .filter(request => request.was_answered and request.reply is :own_packet)
+      .map(request => request.ended)
+    expect ids.size == arrivals.size
+    match arrivals.min() {
+      some(first) => expect outcome == if first <= window.deadline { :in_time } else { :late }
+      none => expect outcome is :missing(why) and not why.contains("cancel")
+    }
+
+    over = arrivals.min() else window.deadline + 2s
+    for index, request in seen {
+      earlier = seen[..index]
+      expect request.began < window.deadline and request.began <= over and request.ended <= over
+      expect earlier.count(other => other.ended > request.began) <= 1
+
+      // A request is given up at its timeout if an older one is open, and otherwise only at the
+      // end.
+      due = request.began + 2s
+      if earlier.any(other => other.ended > due) { expect request.ended <= due }
+      if not request.was_answered and request.ended < over {
+        expect request.ended == due and earlier.any(other => other.ended >= due)
+      }
+
+      // The next follows this one's answer or its timeout, after a pause.
+      free = min(request.ended, due)
+      if seen.get(index + 1) is some(next) {
+        expect free + 50ms <= next.began <= free + 1s
+      } else {
+        expect min(over, window.deadline) <= free + 1s
+      }
+    }
+  }
+}
+
+test "however long answers take, the oldest request is heard out while the station is asked again" (
+  plan: List<Handling>,
+) {
+  check_requests(plan)
+}
+
+test "a request that becomes the oldest is heard out too" {
+  check_requests([
+    Handling { reply: each(Reply.no_packet, :refusal), tenths: 25 },
+    Handling { reply: each(Reply.own_packet, :no_packet, :silence), tenths: 26 },
+  ])
 }
