@@ -15,9 +15,8 @@
   stations with the default options. Up to there, every station is retried at once, and a much slower
   https gateway might never catch up. In a larger network, new connections are rationed once ten
   handshakes in a row have timed out, so just after an outage stalled stations can delay or cost an alert.
-- **Should a service that's slow every time be waited for?** Each attempt is cut off, and the limit
-  never grows. A gateway that always takes longer than `--timeout` leaves every window blind, even if
-  it would have met the deadline. A pager that always takes over 3 s never confirms an alert, and no
+- **Should a pager that's slow every time be waited for?** Each attempt is cut off, and the limit
+  never grows. A pager that always takes over 3 s never confirms an alert, and no
   option changes that. Later attempts could be given longer.
 - **Should a good packet count if its answer has a damaged one, or is over 64 KiB?** The answer is
   dropped whole and retried, so one bad old packet can silence a station, which is logged as missing.
@@ -43,7 +42,10 @@
 - A peak that equals the threshold is quiet. A reading that arrives exactly at its deadline counts.
 - A reading arrives when the monitor has the gateway's whole answer, by the monitor's own clock.
 - If one answer has packets that disagree about a station's peak, any above the threshold counts.
-- A request that's under way at the deadline keeps its timeout, and what it brings is logged as late.
+- What a request brings after the deadline is logged as late. So a window with a stalled station is
+  only closed, and a stop only ends, `--timeout` after the deadline.
+- A request becomes the oldest, and stays open, if the one before it ends before its own timeout.
+- Connecting to the gateway gets `--timeout`, and so does the TLS handshake, even for the oldest request.
 - Retries to the gateway are 100 ms apart at first, double up to 1 s, and close up to 50 ms as the
   deadline nears. Those to the pager go from 250 ms to 15 s, with 3 s for each attempt. Pauses are
   cut by up to half at random, and Retry-After is ignored.
@@ -57,8 +59,9 @@
   watch a window again as the same event. The deadline of one that's being gathered is never put off.
 - The monitor refuses to start if a name is blank, a site or station is listed twice, a site has no
   stations, or there are fewer sites than the quorum.
-- It also refuses to start if the limit on open files is too low for every station and the
-  pager to stall at once. That doesn't allow for the extra windows that a jump of the clock opens.
+- It also refuses to start if the limit on open files is too low for every station, with two
+  requests each, and the pager to stall at once. That doesn't allow for the extra windows that a jump
+  of the clock opens.
 - A log that's closed, or whose disk is full, doesn't stop the monitor. Its lines count as dropped,
   and one may be cut short. The log resumes on a new line, which can leave a blank one.
 - Lines that are still waiting to be written are lost at a kill or a second Ctrl-C.

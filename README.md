@@ -24,7 +24,7 @@ The pager's address has to be https, unless it's on this machine.
 | `--quorum` | required | How many sites have to shake |
 | `--window` | 10s | The length of a window |
 | `--grace` | 5s | How long after a window's end its deadline is |
-| `--timeout` | 2s | How long to wait for each of the gateway's answers |
+| `--timeout` | 2s | How long to wait for the gateway's answer before asking again |
 | `--keep-paging` | 1h | How long to resend an alert that the pager hasn't confirmed. Less than 3s counts as 3s |
 
 Ctrl-C, SIGTERM or SIGHUP stops it cleanly. Windows that are being gathered run to their end, each
@@ -61,6 +61,11 @@ with up to 64 KiB of JSON. `peak` is the ground's greatest speed, as a whole num
 The list is empty until the station has reported. It may repeat a packet, or have old ones. Asking
 changes nothing, and any answer without the packet is retried.
 
+A station is also asked again when an answer takes longer than `--timeout`. Its oldest unanswered
+request for the window stays open meanwhile, until `--timeout` after the deadline, so a slow gateway
+is still heard. A newer one is dropped at `--timeout`, so a station has at most two open for a window.
+Once its packet has come, the other is dropped.
+
 **The pager** takes `POST /alerts`, with the token as a bearer token, and confirms with any 2xx.
 
     {"event": "etna/2027-03-01T09:00:00.000Z/2027-03-01T09:00:10.000Z/2/500", "network": "etna",
@@ -90,8 +95,8 @@ that there's room to hand over the window's alert. If either failed, that window
   behind the time of day, nor behind the time that has elapsed since the window's gathering began.
 - A station is only asked if the latest reading of that clock was before the deadline.
 
-That a station is asked and retried at all, the pauses, and reading an answer, with its limit of
-64 KiB, are only tested.
+That a station is asked and retried at all, the pauses, which requests stay open and for how long, and
+reading an answer, with its limit of 64 KiB, are only tested.
 
 **Windows** (src/windows.stet). Proved, within 10,000 years of 1970 and for a window and a grace of up
 to 1,000 years: a window has the set length and grace, and starts a multiple of that length from 1970.
@@ -124,6 +129,7 @@ known exception to the first, in a large network just after an https outage.
 Most tests run the whole program against fake services with simulated faults. That machine can't open
 standard error again, so the real log is only tried by the scripts, which run the built program:
 - test/large_network.py stalls 2,000 stations.
+- test/slow_gateway.py counts the requests that are open at a gateway that's slower than `--timeout`.
 - test/unread_log.py floods a log that nobody reads, in a pipe, a socket and a terminal.
 - test/stalled_pager.py piles up alerts under a low limit on open files.
 - test/https_outage.py breaks an https gateway for a moment, or swamps it. The others use plain http.

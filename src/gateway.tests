@@ -14,7 +14,7 @@ fn answer_with(packet_json: Str) -> Text { "\{\"packets\":[{packet_json}]\}" }
 test "the request names the station and the window, and the packets are read" {
   var http = web.FakeHttp { replies: [web.reply(200, answer_with(packet))] }
   with Http = edit http {
-    expect at("http://gateway.example", 2s).ask("R 1&x", window)
+    expect at("http://gateway.example", 2s).ask("R 1&x", window, 7s)
       == [Packet { station: "R 1&x", start: window.start, end: window.end, peak: 7 }]
   }
 
@@ -30,6 +30,6 @@ test "an error or a damaged answer gives no packets" {
     web.reply(200, answer_with(packet + "," + packet.replace(":7", ":null"))),
   )
   with Http = web.FakeHttp { replies: [reply] } {
-    expect at("http://gateway.example", 2s).ask("R 1&x", window) fails error.Error { .. }
+    expect at("http://gateway.example", 2s).ask("R 1&x", window, 7s) fails error.Error { .. }
   }
 }

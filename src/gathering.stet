@@ -4,8 +4,9 @@ import tasks
 import ./gateway { Gateway }
 import ./log
 import ./network { Network }
-import ./polling { Outcome, SteadyClock }
+import ./polling { SteadyClock }
 import ./quorum { Alert, Reading, Rule, Tally }
+import ./turns { Outcome }
 import ./windows { Window }
 
 // Calls `raise` the moment that a quorum has shaken. It mustn't wait, or the count is held up.

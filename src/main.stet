@@ -1,5 +1,5 @@
 import cli
-import client
+import client { Pools }
 import error
 import io
 import settings
@@ -12,6 +12,7 @@ import ./monitor { Monitor }
 import ./network
 import ./pager
 import ./quorum { Peak, Quorum, Rule }
+import ./turns { Asker }
 import ./windows { Schedule, Span }
 
 // Watches tremor stations, and pages when enough separate sites shake in the same window.
@@ -21,7 +22,7 @@ data Options {
   quorum: Quorum,          // how many sites have to shake
   window: Span = 10s,      // the length of a window
   grace: Span = 5s,        // how long after a window's end its deadline is
-  timeout: Span = 2s,      // how long to wait for each of the gateway's answers
+  timeout: Span = 2s,      // how long to wait for the gateway's answer before asking again
   keep_paging: Span = 1h,  // how long to resend an alert that the pager hasn't confirmed
 }
 
@@ -36,7 +37,7 @@ const files_per_connection = 2
 const handshakes_per_second = 250
 
 // Every station may stall in every window that's open.
-fn most_gateway_calls(stations: Size, schedule: Schedule, timeout: Span) -> i128 {
+fn most_polls(stations: Size, schedule: Schedule, timeout: Span) -> i128 {
   open_windows = (schedule.grace + timeout).micros().ceil_div(schedule.length.micros())
   i128(stations) * open_windows
 }
@@ -44,16 +45,15 @@ fn most_gateway_calls(stations: Size, schedule: Schedule, timeout: Span) -> i128
 // The first attempt at each alert may stall too.
 fn files_needed(stations: Size, schedule: Schedule, timeout: Span) -> i128 {
   new_alerts = (schedule.grace + pager.attempt_timeout).micros().ceil_div(schedule.length.micros())
-  (most_gateway_calls(stations, schedule, timeout) + new_alerts) * files_per_connection
-    + spare_files
+  gateway_calls = most_polls(stations, schedule, timeout) * Asker.all.size
+  (gateway_calls + new_alerts) * files_per_connection + spare_files
 }
 
 // The pool can ration new connections once TLS handshakes have timed out. Stalled stations then
 // take turns from the ones that shook, so that's only worth it if asking them all at once might
-// never work.
+// never work. A station that's stalled makes one new connection in each timeout.
 fn could_swamp_gateway(stations: Size, schedule: Schedule, timeout: Span) -> Bool {
-  most_gateway_calls(stations, schedule, timeout)
-    > i128(timeout.ms()) * handshakes_per_second / 1000
+  most_polls(stations, schedule, timeout) > i128(timeout.ms()) * handshakes_per_second / 1000
 }
 
 // Returns how many files are left over. Without enough, stalled stations would take the connections
@@ -99,7 +99,8 @@ fn main() -> u8 {
 
   // The pool is quiet because a station's trouble is logged once a window, and not at each retry.
   is_large = could_swamp_gateway(watcher.network.stations.size, watcher.schedule, options.timeout)
-  with Http = client.new_pool(handshake_limit: is_large, quiet: true), Lines = log.Pending.new() {
+  var connections = client.new_pool(handshake_limit: is_large, quiet: true)
+  with Pools = edit connections.pool, Http = client.Sender {}, Lines = log.Pending.new() {
     ((unconfirmed, is_log_whole), _) = sockets.until_signal(
       [:int, :term, :hup],
       longest_stop,

@@ -486,7 +486,7 @@ test "an alert's last chance lasts 10 s, and the log tells all that happened" {
   with_stations(two_sites + [("T1", stalled)], () => {
     set_peer("pager", :down)
     process = start_monitor()
-    wait_until(17s)
+    wait_until(18s)
     process.signal(:term)
     expect process.wait_for_exit(9900ms) is none and process.wait_for_exit(200ms) == 1
 
@@ -604,8 +604,8 @@ test "a clock that's put right is followed to a window that can still be gathere
 
 test "the files that are needed grow with the windows that can be open at once" {
   schedule = Schedule { length: 10s, grace: 5s }
-  expect files_needed(100, schedule, 5s) == 330 and files_needed(100, schedule, 6s) == 530
-  expect files_needed(100, Schedule { length: 1s, grace: 1s }, 1s) == 536
+  expect files_needed(100, schedule, 5s) == 530 and files_needed(100, schedule, 6s) == 930
+  expect files_needed(100, Schedule { length: 1s, grace: 1s }, 1s) == 936
 }
 
 test "connections are only rationed if the stations could need over 250 handshakes a second" {

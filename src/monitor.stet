@@ -1,10 +1,13 @@
 // Watches one window after another, and pages for those that reach the quorum.
+import client
 import queue
 import semaphore { Semaphore }
 import tasks
+import tls { Tls }
 import web { Http }
 import ./gateway { Gateway }
 import ./gathering
+import ./handshakes
 import ./log
 import ./network { Network }
 import ./pager { Pager, Resends }
@@ -89,11 +92,14 @@ fn Monitor.watch(self, window: Window) {
   _ = queue.Queue<Alert>.new(1).with_handle(
     outbox => tasks.all(
       () => {
-        tasks.uncanceled(forever, () => {
-          gathering.gather(@gateway, @network, @rule, window, alert => {
-            if not queue.try_put(outbox, alert) { panic("a window raises at most one alert") }
+        // This shares the pager's pool, but only the gateway's handshakes get the limit.
+        with Tls = handshakes.Limit { timeout: @gateway.timeout }, Http = client.Sender {} {
+          tasks.uncanceled(forever, () => {
+            gathering.gather(@gateway, @network, @rule, window, alert => {
+              if not queue.try_put(outbox, alert) { panic("a window raises at most one alert") }
+            })
           })
-        })
+        }
 
         queue.close(outbox)
       },

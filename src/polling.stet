@@ -5,6 +5,7 @@ import tasks
 import ./gateway { Gateway }
 import ./network { Station }
 import ./quorum { Reading }
+import ./turns { Asker, Outcome, Turns }
 import ./windows { Window }
 
 const first_pause = 100ms
@@ -33,8 +34,6 @@ fn pause_after(failures: Int, time_left: Duration, chance: Int) -> Duration {
   max(min(grown, time_left / 2), shortest_pause)
 }
 
-pub type Outcome = in_time | late | missing(why: LogLine)
-
 // A claim can't name the calls of a closure, so they're all made through this.
 fn pass_on(reading: Reading, deliver: fn(take Reading)) { deliver(reading) }
 
@@ -44,23 +43,68 @@ fn pass_on_all(readings: [Reading], deliver: fn(take Reading)) {
   for reading in readings { pass_on(reading, deliver) }
 }
 
-// Passes every packet that comes to `deliver`. No request starts after the deadline, but one that's
-// under way gets its whole timeout, so that a late reading is seen and can be logged.
+// Passes every packet that comes to `deliver`. No request starts after the deadline, but the oldest
+// that's under way has until a timeout after it, so that a late reading is seen and can be logged.
 pub fn poll(
   gateway: Gateway,
   station: Station,
   window: Window,
   time: SteadyClock,
-  deliver: fn(take Reading),
+  deliver: concurrent fn(take Reading),
 ) -> Outcome {
+  claim never uses Gateway.ask except [ask_once]
+
+  changed = tasks.Notify.new()
+  with Turns = turns.Rota.new(changed) {
+    _ = tasks.map(
+      Asker.all,
+      asker => while wait_for_turn(asker, changed, window, time) {
+        tasks.cancel_when(
+          () => ask_once(gateway, station, window, time, deliver),
+          () => wait_until_unwanted(changed, gateway.timeout),
+        )
+      },
+    )
+
+    Turns.outcome()
+  }
+}
+
+// Returns true when it's time for this asker's next request, or false if there are to be no more.
+fn wait_for_turn(asker: Asker, changed: tasks.Notify, window: Window, time: SteadyClock) -> Bool {
+  Turns.stand_by(asker)
+  if not changed.wait_until(forever, () => Turns.is_up(asker) or Turns.is_over()) { return false }
+
+  failures = Turns.take_turn()
+  if failures > 0 {
+    pause = pause_after(failures, window.deadline - time.now(), Random.below(1 << 30))
+    _ = changed.wait_until(pause, () => Turns.is_over())
+  }
+
+  not Turns.is_over() and not tasks.is_canceled()
+}
+
+// Returns when the request that has just begun is to be dropped.
+fn wait_until_unwanted(changed: tasks.Notify, timeout: Duration) {
+  if changed.wait_until(timeout, () => Turns.has_packet()) or tasks.is_canceled() { return }
+  if Turns.hand_over() { _ = changed.wait_until(forever, () => Turns.has_packet()) }
+}
+
+fn ask_once(
+  gateway: Gateway,
+  station: Station,
+  window: Window,
+  time: SteadyClock,
+  deliver: fn(take Reading),
+) {
   // No packet is lost, wherever it stands in an answer.
-  claim after Gateway.ask(_, _, _) returned packets {
+  claim after Gateway.ask(_, _, _, _) returned packets {
     any pass_on_all(readings, _) returned _ { readings.map(reading => reading.packet) == packets }
   }
 
   // A reading's stamp is taken once its answer is in, so it's never too early.
   claim before pass_on_all(_, _) {
-    after Gateway.ask(_, _, _) returned _ { SteadyClock.now called }
+    after Gateway.ask(_, _, _, _) returned _ { SteadyClock.now called }
   }
 
   claim before pass_on_all(readings, _) {
@@ -68,27 +112,30 @@ pub fn poll(
       and every reading in readings { reading.arrived == now and reading.asked == station }
   }
 
-  claim before Gateway.ask(_, _, _) { last SteadyClock.now returned now and now < window.deadline }
-
-  var failures = 0, why: LogLine = "there was no time to ask"
-  while time.now() < window.deadline {
-    why = "the gateway had no packet"
-    packets = gateway.ask(station.id, window) catch e {
-      why = "{e}"
-      []
-    }
-
-    arrived = time.now()
-    readings = packets.map(packet => Reading { asked: station, packet, arrived })
-    pass_on_all(readings, deliver)
-    if readings.any(reading => reading.answers(window)) {
-      return if arrived <= window.deadline { :in_time } else { :late }
-    }
-
-    failures += 1
-    pause = pause_after(failures, window.deadline - arrived, Random.below(1 << 30))
-    if tasks.sleep(pause) is not :woke { break }
+  claim before Gateway.ask(_, _, _, _) {
+    last SteadyClock.now returned now and now < window.deadline
   }
 
-  :missing(why)
+  began = time.now()
+  if began >= window.deadline { return Turns.close() }
+
+  packets = gateway.ask(station.id, window, window.deadline + gateway.timeout - began) catch e {
+    if not tasks.is_canceled() { Turns.note(:missing("{e}")) }
+    return
+  }
+
+  arrived = time.now()
+  readings = packets.map(packet => Reading { asked: station, packet, arrived })
+  Turns.note(
+    if not readings.any(reading => reading.answers(window)) {
+      :missing("the gateway had no packet")
+    } else if arrived <= window.deadline {
+      :in_time
+    } else {
+      :late
+    }
+  )
+
+  // The request may be dropped from here on, but what it brought mustn't be.
+  tasks.uncanceled(forever, () => pass_on_all(readings, deliver))
 }

@@ -1,4 +1,5 @@
 import json
+import queue
 import sim
 import web { Http }
 import ./gateway { at }
@@ -16,16 +17,21 @@ fn answer(window: Window, id: Str) -> web.SendResult {
   web.reply(200, json.object().put("packets", [packet]).finish())
 }
 
-fn poll_for(window: Window) -> (Outcome, List<Text>) {
-  var ids = List<Text>()
-  outcome = poll(
-    at("http://gateway.example", 2s),
-    station,
-    window,
-    SteadyClock.start(),
-    reading => { ids.push(reading.packet.station) },
-  )
-  (outcome, ids)
+// Returns the outcome, and the station of each packet that was passed on.
+fn poll_for(window: Window, delivery_time: Duration = 0s) -> (Outcome, List<Text>) {
+  queue.Queue<Text>.new(100).with_handle(ids => {
+    outcome = poll(
+      at("http://gateway.example", 2s),
+      station,
+      window,
+      SteadyClock.start(),
+      reading => {
+        if delivery_time > 0s { expect tasks.sleep(delivery_time) is :woke }
+        expect queue.put(ids, reading.packet.station)
+      },
+    )
+    (outcome, queue.drain(ids))
+  })
 }
 
 test "it asks again until the station's own packet comes" {
@@ -172,4 +178,16 @@ test "a request that becomes the oldest is heard out too" {
     Handling { reply: each(Reply.no_packet, :refusal), tenths: 25 },
     Handling { reply: each(Reply.own_packet, :no_packet, :silence), tenths: 26 },
   ])
+}
+
+test "a packet that's being passed on isn't lost when the other request is dropped" {
+  window = window_ending_now()
+  plan = [Handling { reply: :own_packet, tenths: 25 }, Handling { reply: :own_packet, tenths: 4 }]
+  with Visits = VisitLog { plan }, Http = web.FakeHttp {} {
+    (outcome, ids) = with Http = SlowGateway { window } {
+      simulate(only: [], () => poll_for(window, delivery_time: 3s))
+    }
+
+    expect outcome is :in_time and ids.size == Visits.seen().count(request => request.was_answered)
+  }
 }

@@ -83,12 +83,12 @@ class Service(http.server.ThreadingHTTPServer):
 
 
 # Watches the window that ends at `end`, and returns how long after that each page for it came.
-def watch(name, stations, gateway):
+def watch(name, stations, gateway, pager=None, options=f"--grace {GRACE}s --timeout {TIMEOUT}s"):
     with open(f"{name}.json", "w") as file:
         json.dump({"name": name, "sites": {station: [station] for station in stations}}, file)
 
-    pager = Service(lambda _: True)
-    options = f"--threshold 500 --quorum 2 --window {WINDOW}s --grace {GRACE}s --timeout {TIMEOUT}s"
+    pager = pager or Service(lambda _: True)
+    options = f"--threshold 500 --quorum 2 --window {WINDOW}s {options}"
     settings = {"GATEWAY_URL": gateway.url, "PAGER_URL": pager.url, "PAGER_TOKEN": "placeholder-token"}
     with open(f"{name}.log", "w") as log:
         monitor = subprocess.Popen(
@@ -158,12 +158,23 @@ def check_overload():
     assert len(delays) == 1, ("overload", delays)
 
 
+# The gateway's handshakes are limited by --timeout, but the pager's have the whole of an attempt.
+def check_slow_pager():
+    def admits(_):
+        time.sleep(1.5)
+        return True
+
+    delays = watch("slow_pager", ["R1", "F1"], Service(lambda _: True), Service(admits), "--timeout 1s")
+    assert len(delays) == 1, ("slow_pager", delays)
+
+
 # Start when the last window's deadline has passed, so that the first one is watched in full.
 time.sleep((GRACE + 0.1 - time.time()) % WINDOW)
 end = (time.time() // WINDOW + 1) * WINDOW
 
-with concurrent.futures.ThreadPoolExecutor(len(OUTAGES) + 1) as pool:
-    checks = [pool.submit(check_outage, name) for name in OUTAGES] + [pool.submit(check_overload)]
+OTHERS = [check_overload, check_slow_pager]
+with concurrent.futures.ThreadPoolExecutor(len(OUTAGES) + len(OTHERS)) as pool:
+    checks = [pool.submit(check_outage, name) for name in OUTAGES] + [pool.submit(check) for check in OTHERS]
 
 for check in checks:
     check.result()

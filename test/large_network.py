@@ -14,8 +14,8 @@ import urllib.parse
 _, most_files = resource.getrlimit(resource.RLIMIT_NOFILE)
 resource.setrlimit(resource.RLIMIT_NOFILE, (most_files, most_files))
 
-# The monitor asks for four files a station here, so a machine with a low limit gets fewer stations.
-STALLED = min(2000, (most_files - 200) // 4)
+# The monitor asks for eight files a station here, so a machine with a low limit gets fewer stations.
+STALLED = min(2000, (most_files - 200) // 8)
 
 sites = {f"site{n}": [f"stalled{n}"] for n in range(STALLED)}
 sites.update({"rim": ["R1", "R2"], "flank": ["F1"]})

@@ -8,7 +8,7 @@ import os
 import resource
 import urllib.parse
 
-FILES = 480
+FILES = 520
 
 _, most_files = resource.getrlimit(resource.RLIMIT_NOFILE)
 resource.setrlimit(resource.RLIMIT_NOFILE, (most_files, most_files))
