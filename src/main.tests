@@ -27,7 +27,9 @@ data Habit {
   windows_behind: Int = 0,
   only_from: Moment? = none,  // the start of the only window that has this peak
   decoy: Decoy? = none,
-  padded_to: Size = 0,  // the least size of an answer, in bytes
+  padded_to: Size = 0,             // the least size of an answer, in bytes
+  first_entries: List<Text> = [],  // JSON that comes before the packets in every answer
+  first_peak: Int? = none,         // the peak in the first answer alone
 }
 
 const shaking = Habit {}
@@ -48,8 +50,17 @@ Services is Peers {
     expect request.route == ["GET", "packets"] and request.header("authorization") is none
     @asked.push(request)
     station = request.query["station"]
-    packets_for(request, station, @habits.get(station) else quiet)
+    habit = @habits.get(station) else quiet
+    if habit.first_peak is some(peak) and @asked_for(station).size == 1 {
+      return packets_for(request, station, Habit { ..habit, peak })
+    }
+
+    packets_for(request, station, habit)
   }
+}
+
+fn Services.asked_for(self, station: Str) -> List<PeerRequest> {
+  @asked.filter(request => request.query["station"] == station)
 }
 
 fn Services.page(edit self, request: PeerRequest) -> FakeResponse {
@@ -71,27 +82,31 @@ with Peers = Services {}
 
 fn moment(text: Str) -> Moment { time.parse(text) else panic("the monitor sent a bad time") }
 
+// Unlike a Packet, this can have any peak.
+data Entry is json.Json { station: Text, start: Moment, end: Moment, peak: Int }
+
 fn packets_for(request: PeerRequest, station: Str, habit: Habit) -> FakeResponse {
   start = moment(request.query["start"])
   end = moment(request.query["end"])
   lag = (end - start) * habit.windows_behind
   peak = if (habit.only_from else start) == start { habit.peak } else { 0 }
-  packet = Packet { station, start: start - lag, end: end - lag, peak }
+  packet = Entry { station, start: start - lag, end: end - lag, peak }
   copies = if request.at - end >= habit.ready_after or habit.ready_after == 0s {
     habit.copies
   } else {
     0
   }
 
-  decoys: List<Packet> = match habit.decoy {
+  decoys: List<Entry> = match habit.decoy {
     none => []
-    some(:last_window) => [Packet { ..packet, start: start - (end - start), end: start }]
-    some(:next_window) => [Packet { ..packet, start: end, end: end + (end - start) }]
-    some(:other_station) => [Packet { ..packet, station: "T1" }]
-    some(:disagreeing) => [Packet { ..packet, peak: 0 }]
+    some(:last_window) => [Entry { ..packet, start: start - (end - start), end: start }]
+    some(:next_window) => [Entry { ..packet, start: end, end: end + (end - start) }]
+    some(:other_station) => [Entry { ..packet, station: "T1" }]
+    some(:disagreeing) => [Entry { ..packet, peak: 0 }]
   }
 
-  body = json.object().put("packets", decoys + List.filled(copies, packet) + decoys).finish()
+  packets = (decoys + List.filled(copies, packet) + decoys).map(entry => json.encode(entry))
+  body = "\{\"packets\":[{(habit.first_entries + packets).join(",")}]\}"
   FakeResponse { body: body.pad_end(habit.padded_to), delay_ms: habit.delay.ms() }
 }
 
@@ -204,6 +219,28 @@ test "a packet for another window or station is logged as stray, and doesn't cou
       == ["missing window=00:00 station=F1: the gateway had no packet"]
     expect logged(process, "closed") == ["closed window=00:00 reporting=2/3 shaking=1"]
     expect logged(process, "late").is_empty() and Peers.posted.is_empty()
+  })
+}
+
+test "a damaged entry is logged, and neither counts nor costs the packet beside it" {
+  old_packet =
+    `{"station":"R1","start":"2027-03-01T08:59:50Z","end":"2027-03-01T09:00:00Z","peak":null}`
+  habits: List<(Text, Habit)> = [
+    ("R1", Habit { first_entries: ["7", old_packet] }),
+    ("F1", Habit { first_peak: -1, peak: 501 }),
+    ("R2", Habit { peak: 10 }),
+    ("T1", Habit { peak: 10 }),
+  ]
+  with_stations(habits, () => {
+    process = start_monitor()
+    wait_until(19s)
+    [post] = Peers.posted else panic("there should be one alert")
+    expect Peers.asked_for("F1") is [_, second] and 0s <= post.at - second.at < 50ms
+    expect post.body.ends_with(
+      `[{"site":"rim","station":"R1","peak":900},{"site":"flank","station":"F1","peak":501}]}`
+    )
+    expect logged(process, "damaged").map(line => copy line.cut_text(": ").0).sorted()
+      == ["damaged window=00:00 station=F1", "damaged window=00:00 station=R1"]
   })
 }
 
