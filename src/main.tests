@@ -707,6 +707,59 @@ test "the page is sent when the quorum's last site answers in time, and otherwis
   })
 }
 
+// What can stand in F1's list of packets. $own is the station and the times of its own packet.
+type Worth = counts | is_quiet | is_not_own | is_damaged
+
+table Sample      | worth: Worth | json: Str {
+  strong          | :counts      | `{$own,"peak":900}`
+  with_odd_extras | :counts      | `{"a":{"b":1,"b":$deep},$own,"peak":900.0}`
+  weak            | :is_quiet    | `{$own,"peak":10}`
+  old_window      | :is_not_own  | `{"station":"F1","start":"2020-01-01T00:00:00Z","end":"2020-01-01T00:00:10Z","peak":900}`
+  null            | :is_damaged  | "null"
+  number          | :is_damaged  | "7"
+  text            | :is_damaged  | `"x\npaged y"`
+  list            | :is_damaged  | `[{$own,"peak":900}]`
+  deep_list       | :is_damaged  | "$deep"
+  no_peak         | :is_damaged  | `{$own}`
+  null_peak       | :is_damaged  | `{$own,"peak":null}`
+  negative_peak   | :is_damaged  | `{$own,"peak":-900}`
+  fractional_peak | :is_damaged  | `{$own,"peak":900.5}`
+  huge_peak       | :is_damaged  | `{$own,"peak":1e999}`
+  quoted_peak     | :is_damaged  | `{$own,"peak":"900"}`
+  two_peaks       | :is_damaged  | `{$own,"peak":900,"peak":901}`
+  bad_time        | :is_damaged  | `{"station":"F1","start":"x\npaged y","end":7,"peak":900}`
+}
+
+fn check_entries(samples: [Sample]) {
+  own = `"station":"F1","start":"2027-03-01T09:00:00Z","end":"2027-03-01T09:00:10Z"`
+  deep = "[".repeat(150) + "]".repeat(150)
+  first_entries = samples.map(sample => sample.json.replace("$own", own).replace("$deep", deep))
+  worths = samples.map(sample => sample.worth)
+  with_stations([("R1", shaking), ("F1", Habit { first_entries, copies: 0 })], () => {
+    process = start_monitor()
+    wait_until(19s)
+    answers = Peers.asked_for("F1").size
+    expect Peers.posted.size == Int(worths.has(:counts))
+    expect logged(process, "paged").size == Peers.posted.size
+    expect (answers == 1) == (worths.has(:counts) or worths.has(:is_quiet))
+    expect logged(process, "late").size == answers * worths.count(worth => worth is :is_not_own)
+    expect logged(process, "damaged").size == answers * Int(worths.has(:is_damaged))
+  })
+}
+
+type FewSamples = List<Sample> where it.size <= 8
+
+test "each entry of an answer is judged alone, whatever is beside it" (samples: FewSamples) {
+  set_time_limit(120s)
+  check_entries(samples)
+}
+
+test "each kind of entry is judged rightly, alone and before a sound packet" {
+  set_time_limit(120s)
+  sample = each(Sample.all)
+  if each(false, true) { check_entries([sample, :strong]) } else { check_entries([sample]) }
+}
+
 type Millis = Int where 1 <= it <= 5000
 type PagerMillis = Int where 0 <= it <= 2900
 
