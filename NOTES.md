@@ -18,9 +18,6 @@
 - **Should a pager that's slow every time be waited for?** Each attempt is cut off, and the limit
   never grows. A pager that always takes over 3 s never confirms an alert, and no
   option changes that. Later attempts could be given longer.
-- **Should a good packet count if its answer has a damaged one, or is over 64 KiB?** The answer is
-  dropped whole and retried, so one bad old packet can silence a station, which is logged as missing.
-  The good packets could be picked out instead.
 - **Should the monitor go looking for late readings?** No request starts after a deadline, so a packet
   that only reaches the gateway after it is logged as `missing`, and never as `late`.
 - **Should the watch go on during a stop?** It opens no new window, and can take 10 s or more if the
@@ -37,10 +34,14 @@
    does the log.
 5. An alert that's sent again is marked as the same event, so nobody is paged twice for one window.
 6. No alert or window is dropped silently, not even when the monitor is stopped.
+7. A sound reading that arrives by its deadline counts, whatever is beside it in the answer. A late
+   or damaged one never does.
 
 ## Other rules that a user would notice
 - A peak that equals the threshold is quiet. A reading that arrives exactly at its deadline counts.
 - A reading arrives when the monitor has the gateway's whole answer, by the monitor's own clock.
+- An entry is damaged unless it has a station, two times and a whole peak of 0 or more, each just
+  once. Other fields are ignored.
 - If one answer has packets that disagree about a station's peak, any above the threshold counts.
 - What a request brings after the deadline is logged as late. So a window with a stalled station is
   only closed, and a stop only ends, `--timeout` after the deadline.

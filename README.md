@@ -40,6 +40,7 @@ The log goes to standard error, and each line's first word says what happened:
 | `closed` | A window is done, with how many sites reported in time and how many shook |
 | `late` | A reading arrived after its deadline, and wasn't counted. An earlier copy of it may have been |
 | `stray` | A packet that isn't late was for the wrong station or window, and wasn't counted |
+| `damaged` | An answer had entries that aren't packets, which weren't counted. It says what's wrong with the first |
 | `missing` | A station's reading never came, with what went wrong last |
 | `blind` | Too few sites reported for a quorum to be possible |
 | `skipped`, `rewound` | The clock jumped ahead or back, or the machine was suspended |
@@ -49,8 +50,8 @@ The log goes to standard error, and each line's first word says what happened:
 | `Tls.connect` | Why an https handshake failed. These come from Stet's runtime, and aren't counted if they're lost |
 
 The monitor doesn't wait for the log's reader. Lines wait in memory, and at a stop the reader has 5 s
-to take them. Once 8 MiB are waiting, new `late`, `stray`, `missing` and `retrying` lines are dropped,
-and at 16 MiB the others are too. A log file on a disk that hangs can still hold the monitor up.
+to take them. Once 8 MiB are waiting, new `late`, `stray`, `damaged`, `missing` and `retrying` lines
+are dropped, and at 16 MiB the others are too. A log file on a disk that hangs can still hold the monitor up.
 
 ## The two services
 **The gateway** takes `GET /packets?station=R1&start=…&end=…`, with times in RFC 3339, and answers
@@ -59,7 +60,9 @@ with up to 64 KiB of JSON. `peak` is the ground's greatest speed, as a whole num
     {"packets": [{"station": "R1", "start": "2027-03-01T09:00:00Z", "end": "2027-03-01T09:00:10Z", "peak": 900}]}
 
 The list is empty until the station has reported. It may repeat a packet, or have old ones. Asking
-changes nothing, and any answer without the packet is retried.
+changes nothing, and any answer without the packet is retried. Each entry of the list is judged alone,
+so a damaged one never counts and doesn't spoil the others. An answer that's over 64 KiB, or isn't
+whole JSON with a `packets` list, is dropped whole.
 
 A station is also asked again when an answer takes longer than `--timeout`. Its oldest unanswered
 request for the window stays open meanwhile, until `--timeout` after the deadline, so a slow gateway
@@ -93,10 +96,11 @@ that there's room to hand over the window's alert. If either failed, that window
 - Every packet that's read from an answer is passed on, wherever it stands in that answer.
 - It's stamped by a reading of the clock that's taken after the answer came. That reading is never
   behind the time of day, nor behind the time that has elapsed since the window's gathering began.
+- An answer that's found to have damage is given to the log once, as a line that can be dropped at 8 MiB.
 - A station is only asked if the latest reading of that clock was before the deadline.
 
 That a station is asked and retried at all, the pauses, which requests stay open and for how long, and
-reading an answer, with its limit of 64 KiB, are only tested.
+reading an answer, which includes its limit of 64 KiB and telling packets from damage, are only tested.
 
 **Windows** (src/windows.stet). Proved, within 10,000 years of 1970 and for a window and a grace of up
 to 1,000 years: a window has the set length and grace, and starts a multiple of that length from 1970.

@@ -7,6 +7,8 @@ import ./windows { Window }
 // Room for hundreds of packets. It keeps one babbling station from taking the others' time.
 const max_answer_bytes = 64 << 10
 
+const emptiest_packet = `{"station":"","start":"","end":"","peak":0}`
+
 // `timeout` is how long an answer has before the station is asked again.
 pub type Gateway { api: web.Client, pub readonly timeout: Duration }
 
@@ -16,12 +18,30 @@ pub fn at(url: Url, timeout: Duration) -> Gateway {
   Gateway { api: web.Client { site: web.site(url), network }, timeout }
 }
 
-data Answer is Json { packets: List<Packet> }
+// The entries are left unread here, so that nothing inside one can spoil the others.
+data Body is Json { packets: List<json.RawJson> }
+
+// `damage` says what's wrong with the first entry that isn't a packet.
+pub data Answer { packets: List<Packet>, damage: LogLine? }
 
 // Asks once for a station's packet. The answer may lack it, repeat it or have others too.
-pub fn Gateway.ask(self, station: Str, window: Window, time_limit: Duration) -> List<Packet> {
-  @api.request("/packets?station={station}&start={window.start}&end={window.end}", web.Request {
-    timeout: time_limit,
-    max_body: max_answer_bytes,
-  }).parse_json<Answer>().packets
+pub fn Gateway.ask(self, station: Str, window: Window, time_limit: Duration) -> Answer {
+  call = web.Request { timeout: time_limit, max_body: max_answer_bytes }
+  response = @api.request("/packets?station={station}&start={window.start}&end={window.end}", call)
+  read_entries(response.parse_json<Body>().packets)
+}
+
+fn read_entries(entries: [json.RawJson]) -> Answer {
+  var answer = Answer { packets: [], damage: none }
+  for index, entry in entries {
+    // An answer can have 32,000 scraps, and finding the fault in each would hold up other stations.
+    if answer.damage is not none and entry.text().size < emptiest_packet.size { continue }
+
+    answer.packets.push(entry.decode<Packet>() catch e {
+      if answer.damage is none { answer.damage = "packets[{index}]: {e}" }
+      continue
+    })
+  }
+
+  answer
 }

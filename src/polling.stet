@@ -3,6 +3,7 @@ import backoff
 import clock
 import tasks
 import ./gateway { Gateway }
+import ./log
 import ./network { Station }
 import ./quorum { Reading }
 import ./turns { Asker, Outcome, Turns }
@@ -98,9 +99,16 @@ fn ask_once(
   deliver: fn(take Reading),
 ) {
   // No packet is lost, wherever it stands in an answer.
-  claim after Gateway.ask(_, _, _, _) returned packets {
-    any pass_on_all(readings, _) returned _ { readings.map(reading => reading.packet) == packets }
+  claim after Gateway.ask(_, _, _, _) returned answer {
+    any pass_on_all(readings, _) returned _ {
+      readings.map(reading => reading.packet) == answer.packets
+    }
   }
+
+  // An answer with damage is logged once, but not in the room that's kept for alerts and windows.
+  claim after Gateway.ask(_, _, _, _) returned answer { answer.damage is none or log.detail called }
+  claim log.detail.calls.size <= 1 except [deliver]
+  claim never uses log.event except [deliver]
 
   // A reading's stamp is taken once its answer is in, so it's never too early.
   claim before pass_on_all(_, _) {
@@ -119,16 +127,20 @@ fn ask_once(
   began = time.now()
   if began >= window.deadline { return Turns.close() }
 
-  packets = gateway.ask(station.id, window, window.deadline + gateway.timeout - began) catch e {
+  answer = gateway.ask(station.id, window, window.deadline + gateway.timeout - began) catch e {
     if not tasks.is_canceled() { Turns.note(:missing("{e}")) }
     return
   }
 
   arrived = time.now()
-  readings = packets.map(packet => Reading { asked: station, packet, arrived })
+  if answer.damage is some(why) {
+    log.detail("damaged window={window.start} station={station.id}: {why}")
+  }
+
+  readings = answer.packets.map(packet => Reading { asked: station, packet, arrived })
   Turns.note(
     if not readings.any(reading => reading.answers(window)) {
-      :missing("the gateway had no packet")
+      :missing(answer.damage else "the gateway had no packet")
     } else if arrived <= window.deadline {
       :in_time
     } else {

@@ -3,7 +3,10 @@ import queue
 import sim
 import web { Http }
 import ./gateway { at }
+import ./log { Lines }
 import ./quorum { Packet }
+
+with Lines = log.Pending.new()
 
 const station = Station { id: "R1", site: "rim" }
 
