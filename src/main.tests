@@ -433,6 +433,20 @@ test "a short --keep-paging doesn't cut off an alert's first attempt" {
   })
 }
 
+test "a pager that takes 3.3 s confirms the second attempt" {
+  with_stations([("R1", shaking), ("F1", Habit { only_from: began })], () => {
+    set_peer_behavior("pager", Behavior { delay: 3300ms })
+    process = start_monitor()
+    wait_until(39s)
+    expect Peers.posted.size == 2 and Peers.pages.keys() == [first_event]
+
+    words = process.stderr().lines().map(line => copy line.cut(' ').0)
+    expect words.filter(word => word is "retrying" | "paged") == ["retrying", "paged"]
+    process.signal(:term)
+    expect process.wait_for_exit(100ms) == 0
+  })
+}
+
 test "a restart, or a second monitor, pages nobody twice" {
   with_stations(two_sites, () => {
     first = start_monitor()
