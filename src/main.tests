@@ -40,6 +40,7 @@ shared type Services {
   habits: Map<Text, Habit> = Map(),       // A station with no habit is quiet.
   asked: List<PeerRequest> = [],          // the calls to the gateway
   posted: List<PeerRequest> = [],         // the calls to the pager
+  replies: List<FakeResponse> = [],       // the pager's next ones, after which it confirms at once
   pages: Map<Text, PeerRequest> = Map(),  // the first call with each key, which wakes someone
 }
 
@@ -75,7 +76,7 @@ fn Services.page(edit self, request: PeerRequest) -> FakeResponse {
     @pages[key] = request
   }
 
-  FakeResponse { status: 202 }
+  if @replies.is_empty() { FakeResponse { status: 202 } } else { @replies.remove(0) }
 }
 
 with Peers = Services {}
@@ -790,6 +791,60 @@ test "a pager that answers within 3 s confirms the alert, whatever the limit on 
     process.signal(:term)
     expect process.wait_for_exit(20s) == 0
     expect Peers.pages.keys() == [first_event] and logged(process, "paged").size == 1
+  })
+}
+
+table Speed | ms: Int {
+  instant   | 0
+  under_3s  | 2900
+  over_3s   | 3100
+  under_10s | 9900
+  over_10s  | 10_100
+}
+
+data Handling { speed: Speed, confirms: Bool }
+
+type FewHandlings = List<Handling> where it.size <= 5
+
+fn check_attempts(plan: [Handling]) {
+  var posts = 1, limit_ms = 3000
+  for handling in plan {
+    if handling.speed.ms > limit_ms { limit_ms = 10_000 } else if handling.confirms { break }
+    posts += 1
+  }
+
+  with_stations([("R1", shaking), ("F1", Habit { only_from: began })], () => {
+    Peers.replies = plan.map(handling => FakeResponse {
+      status: if handling.confirms { 202 } else { 500 },
+      delay_ms: handling.speed.ms,
+    })
+
+    process = start_monitor()
+    wait_until(70s)
+    expect Peers.posted.size == posts and Peers.pages.keys() == [first_event]
+    expect logged(process, "retrying").size == posts - 1 and logged(process, "paged").size == 1
+  })
+}
+
+test "an attempt has 3 s until one has timed out, and 10 s from then on" (plan: FewHandlings) {
+  set_time_limit(120s)
+  check_attempts(plan)
+}
+
+test "a refusal neither lengthens nor shortens the attempts after it" {
+  refusal = Handling { speed: :instant, confirms: false }
+  slow = Handling { speed: :under_10s, confirms: true }
+  check_attempts([refusal, slow, refusal, Handling { ..slow, speed: :over_10s }, slow])
+}
+
+test "a slow pager confirms during a stop, whenever that comes" {
+  (answers_in, stop_at) = each((3300ms, 11s), (3300ms, 13400ms), (9s, 13400ms), (9s, 19s))
+  with_stations(two_sites, () => {
+    set_peer_behavior("pager", Behavior { delay: answers_in })
+    process = start_monitor()
+    wait_until(stop_at)
+    process.signal(:term)
+    expect process.wait_for_exit(10s) == 0 and logged(process, "paged").size == 1
   })
 }
 
