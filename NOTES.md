@@ -15,9 +15,6 @@
   stations with the default options. Up to there, every station is retried at once, and a much slower
   https gateway might never catch up. In a larger network, new connections are rationed once ten
   handshakes in a row have timed out, so just after an outage stalled stations can delay or cost an alert.
-- **Should a pager that's slow every time be waited for?** Each attempt is cut off, and the limit
-  never grows. A pager that always takes over 3 s never confirms an alert, and no
-  option changes that. Later attempts could be given longer.
 - **Should the monitor go looking for late readings?** No request starts after a deadline, so a packet
   that only reaches the gateway after it is logged as `missing`, and never as `late`.
 - **Should the watch go on during a stop?** It opens no new window, and can take 10 s or more if the
@@ -48,8 +45,10 @@
 - A request becomes the oldest, and stays open, if the one before it ends before its own timeout.
 - Connecting to the gateway gets `--timeout`, and so does the TLS handshake, even for the oldest request.
 - Retries to the gateway are 100 ms apart at first, double up to 1 s, and close up to 50 ms as the
-  deadline nears. Those to the pager go from 250 ms to 15 s, with 3 s for each attempt. Pauses are
-  cut by up to half at random, and Retry-After is ignored.
+  deadline nears. Those to the pager go from 250 ms to 15 s. Pauses are cut by up to half at random,
+  and Retry-After is ignored.
+- An attempt at the pager that runs out of time while it connects has timed out too. One that's refused,
+  or that a stop interrupts, hasn't. `--keep-paging` and a stop can cut a 10 s attempt short.
 - Resends wait their turn if they'd otherwise take open files that the stations or a new alert need.
 - Any answer from the pager but a 2xx is retried, even a refusal.
 - An alert lists only the sites that completed the quorum. The `closed` line counts them all.

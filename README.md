@@ -78,6 +78,7 @@ Once its packet has come, the other is dropped.
 `event` is also sent as the `Idempotency-Key` header. It's made of the network's name, the window,
 the quorum and the threshold, so it's the same after a restart or from a second monitor. The pager
 has to wake people only once for each event, and confirm a repeat even if its `sites` differ.
+An attempt gets 3 s. Once one has timed out, that alert's later ones get 10 s each.
 
 ## What's proved, and what's tested
 **Counting** (src/quorum.stet, src/network.stet). Proved, for any readings in any order:
@@ -114,7 +115,8 @@ loop that reads the clock and follows the schedule, are only tested.
   differs, so does the id, for windows in the years 0 to 9999.
 - An alert is noted as unconfirmed before it's sent, and as confirmed only after a 2xx from the pager.
 
-The alert's JSON, that it's sent at once and resent, and the exit code that follows are only tested.
+The alert's JSON, that it's sent at once and resent, how long each attempt gets, and the exit code that
+follows are only tested.
 
 **The log** (src/backlog.stet, src/monitor.stet, src/gathering.stet). Proved, or checked by the compiler:
 - The code that watches and pages makes none of the calls that block on a full standard error or

@@ -360,6 +360,8 @@ test "an alert whose reply is lost is sent again as the same event" {
     set_peer_behavior("pager", Behavior { delay: 1m })
     _ = start_monitor()
     wait_until(19s)
+    Peers.habits = Map()
+    wait_until(29s)
     expect Peers.posted.size == 3 and Peers.pages.keys() == [first_event]
     expect Peers.posted.all(post => post.body == Peers.posted[0].body)
   })

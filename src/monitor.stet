@@ -10,7 +10,7 @@ import ./gathering
 import ./handshakes
 import ./log
 import ./network { Network }
-import ./pager { Pager, Resends }
+import ./pager { History, Pager, Resends }
 import ./quorum { Alert, Rule }
 import ./windows { Schedule, Window }
 
@@ -137,10 +137,10 @@ fn Monitor.page(self, alert: Alert) {
 fn Monitor.deliver(self, alert: Alert) -> Bool {
   // However few resends are wanted, the first attempt gets its whole time.
   patience = max(@keep_paging, pager.attempt_timeout)
-  var was_sent = false
+  var history = History.unsent
   if tasks.limit_waits(
     patience,
-    () => @pager.send_until_confirmed(@network.name, alert, edit was_sent),
+    () => @pager.send_until_confirmed(@network.name, alert, edit history),
   ) {
     return true
   }
@@ -148,6 +148,6 @@ fn Monitor.deliver(self, alert: Alert) -> Bool {
   tasks.is_canceled()
     and tasks.uncanceled(
       last_chance,
-      () => @pager.send_until_confirmed(@network.name, alert, edit was_sent),
+      () => @pager.send_until_confirmed(@network.name, alert, edit history),
     )
 }

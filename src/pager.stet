@@ -10,6 +10,7 @@ import ./log
 import ./quorum { Alert }
 
 pub const attempt_timeout = 3s
+const slow_attempt_timeout = 10s
 const first_pause = 250ms
 const longest_pause = 15s
 
@@ -17,12 +18,27 @@ const longest_pause = 15s
 // process may open. So they take turns. An alert's first attempt never waits for one.
 pub shared port Resends = semaphore.Semaphore
 
+// What has become of an alert's attempts, and so how long the next one gets.
+pub table History | next_timeout: Duration {
+  unsent          | attempt_timeout
+  sent            | attempt_timeout
+  timed_out       | slow_attempt_timeout
+}
+
+fn History.after(self, attempt: web.SendResult) -> History {
+  if self is :timed_out or attempt is :timed_out | :not_sent(:timed_out) {
+    :timed_out
+  } else {
+    :sent
+  }
+}
+
 pub type Pager { api: web.Client }
 
 // The token goes only to this URL's host.
 pub fn at(url: Url) -> Pager {
   auth = web.bearer_from_env("PAGER_TOKEN", url)
-  Pager { api: web.Client { site: web.site(url), auth, timeout: attempt_timeout } }
+  Pager { api: web.Client { site: web.site(url), auth } }
 }
 
 data Witness { site: Text, station: Text, peak: Int }
@@ -62,9 +78,9 @@ fn page_for(network: Str, alert: Alert) -> Page {
 }
 
 // Sends the alert until the pager confirms it, or returns false once the caller's time is up. Even
-// a refusal is retried, since someone may mend the pager, and a repeat does no harm. `was_sent`
+// a refusal is retried, since someone may mend the pager, and a repeat does no harm. `history`
 // carries over from one call to the next for the same alert.
-pub fn Pager.send_until_confirmed(self, network: Str, alert: Alert, edit was_sent: Bool) -> Bool {
+pub fn Pager.send_until_confirmed(self, network: Str, alert: Alert, edit history: History) -> Bool {
   claim before web.Client.send(_, _, request) {
     request.headers is [(name, key)]
       and name == "idempotency-key"
@@ -80,22 +96,23 @@ pub fn Pager.send_until_confirmed(self, network: Str, alert: Alert, edit was_sen
 
   page = page_for(network, alert)
   body = json.encode(page)
-  call = web.Request {
-    method: "POST",
-    headers: [("idempotency-key", page.event)],
-    body: :json(body),
-    status_only: true,
-  }
-
   var failures = 0
   while not tasks.is_canceled() {
-    sent = if was_sent {
-      semaphore.with_permit(Resends, () => @api.send("/alerts", call)) catch _ { return false }
-    } else {
-      @api.send("/alerts", call)
+    call = web.Request {
+      method: "POST",
+      headers: [("idempotency-key", page.event)],
+      body: :json(body),
+      timeout: history.next_timeout,
+      status_only: true,
     }
 
-    was_sent = true
+    sent = if history is :unsent {
+      @api.send("/alerts", call)
+    } else {
+      semaphore.with_permit(Resends, () => @api.send("/alerts", call)) catch _ { return false }
+    }
+
+    history = history.after(sent)
     if sent.status() is some(200..=299) { return true }
     if tasks.is_canceled() { break }
 

@@ -16,16 +16,25 @@ fn an_alert() -> Alert {
 with Lines = log.Pending.new()
 
 test "a resend waits for a turn, but an alert's first attempt doesn't" {
-  (turns, was_sent_before, attempts) =
-    each((0, false, 1), (0, true, 0), (1, false, 2), (1, true, 2))
+  (turns, earlier, attempts) = each(
+    (0, History.unsent, 1),
+    (0, History.sent, 0),
+    (0, History.timed_out, 0),
+    (1, History.unsent, 2),
+    (1, History.sent, 2),
+  )
   pager = Pager { api: web.Client { site: web.site("http://pager.example") } }
-  var http = web.FakeHttp { replies: [web.reply(500), web.reply(202)] }, was_sent = was_sent_before
+  var http = web.FakeHttp { replies: [web.reply(500), web.reply(202)] }, history = copy earlier
   with Http = edit http, Resends = semaphore.Semaphore.new(turns) {
-    expect tasks.limit_waits(
-      1m,
-      () => pager.send_until_confirmed("etna", an_alert(), edit was_sent),
-    ) == (turns > 0)
+    expect tasks.limit_waits(1m, () => pager.send_until_confirmed("etna", an_alert(), edit history))
+      == (turns > 0)
   }
 
-  expect was_sent and http.sent.size == attempts
+  expect history is not :unsent and http.sent.size == attempts
+}
+
+test "a connection or a handshake that runs out of time is a timeout too" {
+  expect History.unsent.after(:not_sent(:timed_out)).next_timeout == 10s
+  expect History.unsent.after(:not_sent(:refused(:not_listening))).next_timeout == 3s
+  expect History.unsent.after(:canceled(none)).next_timeout == 3s
 }
