@@ -676,6 +676,7 @@ test "a setting that can't work is refused at the start" {
     ("etna.json --threshold -5 --quorum 2", "can't be negative"),
     ("etna.json --threshold 5 --quorum 2 --window 0s", "must be more than zero"),
     ("etna.json --threshold 5 --quorum 2 --window 1ms --grace 1000h", "open files"),
+    ("etna.json --threshold 500 --quorum 2 --handshakes 0", "must be at least 1"),
     ("fuji.json --threshold 5 --quorum 2", "fuji.json"),
   )
   with_stations([], () => {

@@ -4,6 +4,7 @@
 # shake. Beside those, a network that's too large for its gateway has to be paged for too.
 import concurrent.futures
 import datetime
+import functools
 import http.server
 import json
 import os
@@ -52,7 +53,7 @@ class Handler(http.server.BaseHTTPRequestHandler):
     def do_GET(self):
         query = dict(urllib.parse.parse_qsl(urllib.parse.urlsplit(self.path).query))
         self.server.calls.append((time.time(), query))
-        if query["station"] in STALLED:
+        if query["station"].startswith("stalled"):
             return wait_for_hang_up(self.connection)
         self.answer(json.dumps({"packets": [{**query, "peak": 900}]}).encode())
 
@@ -168,13 +169,44 @@ def check_slow_pager():
     assert len(delays) == 1, ("slow_pager", delays)
 
 
-# Start when the last window's deadline has passed, so that the first one is watched in full.
-time.sleep((GRACE + 0.1 - time.time()) % WINDOW)
-end = (time.time() // WINDOW + 1) * WINDOW
+# These are two stations too many for the default of --handshakes. Returns the delays and the log.
+def watch_large_network(name, options):
+    def admits(connection):
+        if time.time() < end + 1:
+            wait_for_hang_up(connection)
+            return False
+        return True
 
-OTHERS = [check_overload, check_slow_pager]
-with concurrent.futures.ThreadPoolExecutor(len(OUTAGES) + len(OTHERS)) as pool:
-    checks = [pool.submit(check_outage, name) for name in OUTAGES] + [pool.submit(check) for check in OTHERS]
+    stations = [f"stalled{n}" for n in range(500)] + ["R1", "F1"]
+    delays = watch(name, stations, Service(admits), options=options)
+    with open(f"{name}.log") as log:
+        return delays, log.read().splitlines()
 
-for check in checks:
-    check.result()
+
+def check_rationed():
+    _, log = watch_large_network("rationed", "")
+    assert log[0].startswith("started ") and log[1] == "rationed needs=251", log[:2]
+
+
+def check_unrationed():
+    delays, log = watch_large_network("unrationed", "--handshakes 251")
+    assert not any(line.startswith("rationed") for line in log), log[:2]
+    assert len(delays) == 1 and delays[0] < 5, ("unrationed", delays)
+
+
+def check_in_one_window(checks):
+    global end
+
+    # Start when the last window's deadline has passed, so that the first one is watched in full.
+    time.sleep((GRACE + 0.1 - time.time()) % WINDOW)
+    end = (time.time() // WINDOW + 1) * WINDOW
+    with concurrent.futures.ThreadPoolExecutor(len(checks)) as pool:
+        results = [pool.submit(check) for check in checks]
+
+    for result in results:
+        result.result()
+
+
+# These take turns, so that the fakes themselves aren't swamped.
+check_in_one_window([functools.partial(check_outage, name) for name in OUTAGES] + [check_overload, check_slow_pager])
+check_in_one_window([check_rationed, check_unrationed])
