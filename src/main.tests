@@ -778,6 +778,31 @@ test "each kind of entry is judged rightly, alone and before a sound packet" {
   if each(false, true) { check_entries([sample, :strong]) } else { check_entries([sample]) }
 }
 
+type Seconds = Int where 1 <= it <= 20
+type Micros = Int where 1 <= it <= 5_000_000
+
+test "a run logs that it's rationed exactly when --handshakes is less than it needs" (
+  window: Seconds,
+  grace: Seconds,
+  timeout: Micros,
+) {
+  set_time_limit(120s)
+
+  // Each of the four stations may connect once in each timeout, for each window that's open.
+  open_windows = (grace * 1_000_000 + timeout).ceil_div(window * 1_000_000)
+  needs = (4 * open_windows * 1_000_000).ceil_div(timeout)
+  options = "--window {window}s --grace {grace}s --timeout {timeout}us"
+  with_stations([], () => {
+    enough = start_monitor("{options} --handshakes {needs}")
+    too_few = start_monitor("{options} --handshakes {max(needs - 1, 1)}")
+    wait(1ms)
+    expect logged(enough, "started").size == 1 and logged(enough, "rationed").is_empty()
+    if needs > 1 {
+      expect too_few.stderr().contains("stations=4\nrationed needs={needs}\n")
+    }
+  })
+}
+
 type Millis = Int where 1 <= it <= 5000
 type PagerMillis = Int where 0 <= it <= 2900
 
