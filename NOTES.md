@@ -11,10 +11,6 @@
 - **What should give way when nobody reads the log?** The spec wants every late reading logged and no
   alert delayed, and memory can't hold lines forever. Alerts come first: once 8 MiB of lines are
   waiting, some are dropped, as README.md says. The log gives their number, and the exit code isn't 0.
-- **How many TLS handshakes a second can the gateway do?** It's taken to manage 250, which is 500
-  stations with the default options. Up to there, every station is retried at once, and a much slower
-  https gateway might never catch up. In a larger network, new connections are rationed once ten
-  handshakes in a row have timed out, so just after an outage stalled stations can delay or cost an alert.
 - **Should the monitor go looking for late readings?** No request starts after a deadline, so a packet
   that only reaches the gateway after it is logged as `missing`, and never as `late`.
 - **Should the watch go on during a stop?** It opens no new window, and can take 10 s or more if the
@@ -27,8 +23,8 @@
 1. Nobody is paged unless a quorum of separate sites shook above the threshold in the same window.
 2. A site counts once in a window, however many stations it has and however often a packet repeats.
 3. A reading that arrives after its deadline is logged as late, and never counts toward any window.
-4. When a quorum has shaken, the alert goes out at once. No stalled station holds it up, and nor
-   does the log.
+4. When a quorum has shaken, the alert goes out at once. The log never holds it up, and unless the
+   run logged `rationed`, nor does a stalled station.
 5. An alert that's sent again is marked as the same event, so nobody is paged twice for one window.
 6. No alert or window is dropped silently, not even when the monitor is stopped.
 7. A sound reading that arrives by its deadline counts, whatever is beside it in the answer. A late
@@ -49,6 +45,8 @@
   and Retry-After is ignored.
 - An attempt at the pager that runs out of time while it connects has timed out too. One that's refused,
   or that a stop interrupts, hasn't. `--keep-paging` and a stop can cut a 10 s attempt short.
+- `rationed` is logged whatever the gateway's address is, though over plain http nothing is held back.
+  The pager's connections are never rationed.
 - Resends wait their turn if they'd otherwise take open files that the stations or a new alert need.
 - Any answer from the pager but a 2xx is retried, even a refusal.
 - An alert lists only the sites that completed the quorum. The `closed` line counts them all.

@@ -26,6 +26,15 @@ The pager's address has to be https, unless it's on this machine.
 | `--grace` | 5s | How long after a window's end its deadline is |
 | `--timeout` | 2s | How long to wait for the gateway's answer before asking again |
 | `--keep-paging` | 1h | How long to resend an alert that the pager hasn't confirmed. Less than 3s counts as 3s |
+| `--handshakes` | 250 | How many TLS handshakes the gateway manages in a second |
+
+Stalled stations each make a new connection every `--timeout`, in every window that's open. If that
+could come to more than `--handshakes` a second, the run rations connections, so as not to swamp the
+gateway. With the default options, that's above 500 stations. Once ten handshakes in a row have timed
+out, such a run opens four connections a second, and more as handshakes succeed. **Stalled stations
+take those turns too, so just after an https outage they can delay an alert, or cost it altogether.**
+The log's `rationed` line gives the least `--handshakes` that turns this off. Only give that if the
+gateway can take it, since one that's swamped may never catch up.
 
 Ctrl-C, SIGTERM or SIGHUP stops it cleanly. Windows that are being gathered run to their end, each
 unconfirmed alert is resent for 10 s more, and no new window is opened. A second Ctrl-C ends it at
@@ -45,6 +54,7 @@ The log goes to standard error, and each line's first word says what happened:
 | `blind` | Too few sites reported for a quorum to be possible |
 | `skipped`, `rewound` | The clock jumped ahead or back, or the machine was suspended |
 | `started`, `stopping`, `stopped` | The run, with its first window and the first that it didn't watch |
+| `rationed` | This run rations connections. `needs` is the least `--handshakes` with which it wouldn't |
 | `dropped` | How many lines were lost, because the log was too far behind or couldn't be written |
 | `blocking` | The system wouldn't open standard error again, so in this run a full log does hold the monitor up |
 | `Tls.connect` | Why an https handshake failed. These come from Stet's runtime, and aren't counted if they're lost |
@@ -129,8 +139,8 @@ follows are only tested.
 What the lines say, and so which are marked as events, is only tested. So are the task that writes
 them, and its report of lost ones.
 
-**Only tested,** besides: that no stalled station delays an alert, and stopping. NOTES.md has the one
-known exception to the first, in a large network just after an https outage.
+**Only tested,** besides: that no stalled station delays an alert unless the run logged `rationed`,
+which runs do log it, and stopping.
 
 Most tests run the whole program against fake services with simulated faults. That machine can't open
 standard error again, so the real log is only tried by the scripts, which run the built program:

@@ -15,6 +15,8 @@ import ./quorum { Peak, Quorum, Rule }
 import ./turns { Asker }
 import ./windows { Schedule, Span }
 
+type Rate = Int where it >= 1, "must be at least 1"
+
 // Watches tremor stations, and pages when enough separate sites shake in the same window.
 data Options {
   network: cli.File,       // a JSON file of the sites and their stations
@@ -24,6 +26,7 @@ data Options {
   grace: Span = 5s,        // how long after a window's end its deadline is
   timeout: Span = 2s,      // how long to wait for the gateway's answer before asking again
   keep_paging: Span = 1h,  // how long to resend an alert that the pager hasn't confirmed
+  handshakes: Rate = 250,  // how many TLS handshakes the gateway manages in a second
 }
 
 Options is cli.Cli { network as "NETWORK" }
@@ -32,9 +35,6 @@ Options is cli.Cli { network as "NETWORK" }
 const spare_files = 128
 const least_resends = 32
 const files_per_connection = 2
-
-// What any https gateway is taken to manage. One core usually does several times as many.
-const handshakes_per_second = 250
 
 // Every station may stall in every window that's open.
 fn most_polls(stations: Size, schedule: Schedule, timeout: Span) -> i128 {
@@ -50,10 +50,11 @@ fn files_needed(stations: Size, schedule: Schedule, timeout: Span) -> i128 {
 }
 
 // The pool can ration new connections once TLS handshakes have timed out. Stalled stations then
-// take turns from the ones that shook, so that's only worth it if asking them all at once might
-// never work. A station that's stalled makes one new connection in each timeout.
-fn could_swamp_gateway(stations: Size, schedule: Schedule, timeout: Span) -> Bool {
-  most_polls(stations, schedule, timeout) > i128(timeout.ms()) * handshakes_per_second / 1000
+// take turns from the ones that shook, so that's only worth it if the gateway manages fewer
+// handshakes a second than this. A station that's stalled makes one new connection in each timeout.
+fn handshakes_needed(stations: Size, schedule: Schedule, timeout: Span) -> i128 {
+  polls = most_polls(stations, schedule, timeout)
+  (polls * 1_000_000 + timeout.micros() - 1) / timeout.micros()
 }
 
 // Returns how many files are left over. Without enough, stalled stations would take the connections
@@ -76,6 +77,7 @@ fn configure(options: Options) -> Monitor {
 
   schedule = Schedule { length: options.window, grace: options.grace }
   files_left = check_file_limit(files_needed(watched.stations.size, schedule, options.timeout))
+  needs = handshakes_needed(watched.stations.size, schedule, options.timeout)
 
   gateway_url = settings.url("GATEWAY_URL") else fail error.other("GATEWAY_URL isn't set")
   pager_url = settings.url("PAGER_URL") else fail error.other("PAGER_URL isn't set")
@@ -84,6 +86,7 @@ fn configure(options: Options) -> Monitor {
     schedule,
     rule: Rule { threshold: options.threshold, quorum: options.quorum },
     gateway: gateway.at(gateway_url, options.timeout),
+    rationing: if options.handshakes < needs { :on(needs) } else { :off },
     pager: pager.at(pager_url),
     keep_paging: options.keep_paging,
     max_resends: min(least_resends + files_left / files_per_connection, Size.max_items()),
@@ -98,8 +101,7 @@ fn main() -> u8 {
   longest_stop = options.grace + options.timeout + monitor.last_chance + log.longest_flush + 5s
 
   // The pool is quiet because a station's trouble is logged once a window, and not at each retry.
-  is_large = could_swamp_gateway(watcher.network.stations.size, watcher.schedule, options.timeout)
-  var connections = client.new_pool(handshake_limit: is_large, quiet: true)
+  var connections = client.new_pool(handshake_limit: watcher.rationing is :on(_), quiet: true)
   with Pools = edit connections.pool, Http = client.Sender {}, Lines = log.Pending.new() {
     ((unconfirmed, is_log_whole), _) = sockets.until_signal(
       [:int, :term, :hup],

@@ -662,11 +662,11 @@ test "the files that are needed grow with the windows that can be open at once" 
   expect files_needed(100, Schedule { length: 1s, grace: 1s }, 1s) == 936
 }
 
-test "connections are only rationed if the stations could need over 250 handshakes a second" {
+test "the handshakes that are needed grow with the stations and the windows that can be open at once" {
   (stations, length, timeout) = each((500, 10s, 2s), (250, 10s, 1s), (750, 10s, 3s), (125, 2s, 2s))
   schedule = Schedule { length, grace: 5s }
-  expect not could_swamp_gateway(stations, schedule, timeout)
-  expect could_swamp_gateway(stations + 1, schedule, timeout)
+  expect handshakes_needed(stations, schedule, timeout) == 250
+  expect handshakes_needed(stations + 1, schedule, timeout) > 250
 }
 
 test "a setting that can't work is refused at the start" {

@@ -20,11 +20,15 @@ const longest_sleep = 1s
 // How long an alert is still resent once the monitor is stopping.
 pub const last_chance = 10s
 
+// Whether new connections to the gateway may be rationed, and the least --handshakes that stops it.
+pub type Rationing = off | on(needs: i128)
+
 pub data Monitor {
   network: Network,
   schedule: Schedule,
   rule: Rule,
   gateway: Gateway,
+  rationing: Rationing,
   pager: Pager,
   keep_paging: Duration,
   max_resends: Size,  // at one time
@@ -52,6 +56,8 @@ pub fn Monitor.run(self) -> Int {
   log.event(
     "started window={first.start} sites={@network.site_count} stations={@network.stations.size}"
   )
+  if @rationing is :on(needs) { log.event("rationed needs={needs}") }
+
   with Run = Progress { next_window: first }, Resends = Semaphore.new(@max_resends) {
     tasks.workers(max_tasks: tasks.unlimited, () => @wait_for_window(), window => @watch(window))
     log.event("stopped unwatched_from={Run.planned().start} unconfirmed={Run.unconfirmed()}")

@@ -175,6 +175,8 @@ def watch_large_network(name, options):
         if time.time() < end + 1:
             wait_for_hang_up(connection)
             return False
+
+        time.sleep(0.4)  # With instant handshakes, rationing would end in time for the alert anyway.
         return True
 
     stations = [f"stalled{n}" for n in range(500)] + ["R1", "F1"]
