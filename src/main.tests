@@ -685,6 +685,24 @@ test "a setting that can't work is refused at the start" {
   })
 }
 
+test "sites whose names look alike are refused, and no others are" {
+  (sites, quorum, message) = each(
+    (`{"rim": ["R1"], "rim ": ["R2"], "town": ["T1"]}`, 2, `sites rim and "rim " are alike`),
+    (
+      `{" North Rim": ["R1"], "town": ["T1"], "north rIM": ["R2"]}`,
+      2,
+      `sites " North Rim" and "north rIM" are alike`,
+    ),
+    (`{"rim": ["R1"], "rim 2": ["r1"], "rim2": ["R1 "]}`, 4, "--quorum"),
+  )
+  with_stations([], () => {
+    scenarios.write_file("net.json", "\{\"name\": \"etna\", \"sites\": {sites}\}")
+    process = start_command("net.json --threshold 500 --quorum {quorum}")
+    expect process.wait_for_exit(1s) == 2
+    expect process.stderr().contains(message) and process.stdout().is_empty()
+  })
+}
+
 // ## Any mix of stations, and any failure
 
 // `answers_at` is when a station's packet first arrives, counted from the window's end.
