@@ -15,6 +15,15 @@ pub type Network {
 }
   claim are_distinct(@stations)
 
+  // Nor can one place pass for two, by a slip in how its name is written.
+  claim every a in @stations {
+    every b in @stations { a.site == b.site or not are_alike(a.site, b.site) }
+  }
+
+spec fn are_alike(name: Str, other: Str) -> Bool {
+  name.trim_chars(" ").lower_ascii() == other.trim_chars(" ").lower_ascii()
+}
+
 spec fn are_distinct(stations: [Station]) -> Bool {
   every i in 0..stations.size {
     every j in 0..i { stations[i].id != stations[j].id }

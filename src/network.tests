@@ -1,4 +1,5 @@
 import io
+import json
 import system { FakeDisk }
 
 with Fs, Disk, FileInfo, FileControl = FakeDisk.new()
@@ -29,4 +30,40 @@ test "a site that's empty, repeated or unnamed is refused" {
   expect refusal(`{"rim": []}`).contains("site rim has no stations")
   expect refusal(`{"rim": ["R1"], "rim": ["R2"]}`).contains("appears twice")
   expect refusal(each(`{" ": ["R1"]}`, `{"rim": [""]}`)).contains("can't be blank")
+}
+
+// No two of these are alike.
+table Place   | word: Str {
+  rim         | "rim"
+  rim_2       | "rim 2"
+  rim2        | "rim2"
+  sud         | "süd"
+  sud_capital | "sÜd"
+  tabbed      | "rim\t"
+}
+
+type Spaces = Int where 0 <= it <= 2
+
+data Spelling { place: Place, is_upper: Bool, before: Spaces, after: Spaces }
+
+test "a file is refused if it has one place twice, however it's spelled, and otherwise used as written" (
+  spellings: List<Spelling>,
+) {
+  var sites = Map<Text, List<Text>>(), places = Set<Place>()
+  for index, spelling in spellings {
+    word = if spelling.is_upper {
+      spelling.place.word.upper_ascii()
+    } else {
+      copy spelling.place.word
+    }
+
+    sites[" ".repeat(spelling.before) + word + " ".repeat(spelling.after)] = ["S{index}"]
+    places.add(spelling.place)
+  }
+
+  if places.size < sites.size {
+    expect refusal(json.encode(sites)).contains("alike")
+  } else {
+    expect read_sites(json.encode(sites)).stations.map(station => station.site) == sites.keys()
+  }
 }
