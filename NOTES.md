@@ -16,8 +16,8 @@
 - **Should the watch go on during a stop?** It opens no new window, and can take 10 s or more if the
   pager is down. A restart that waits for it to exit then leaves windows unwatched. The `stopped` and
   `started` lines show which.
-- **Should names that look alike be refused?** They're compared exactly, so a slip such as "rim" and
-  "rim " makes two sites of one, which could then reach a quorum alone.
+- **Should more names count as alike?** Only plain spaces at the ends and the case of A to Z are
+  ignored. A tab, a no-break space, a doubled space inside or "Ü" for "ü" still makes two sites of one.
 
 ## Rules that must always hold
 1. Nobody is paged unless a quorum of separate sites shook above the threshold in the same window.

@@ -11,6 +11,9 @@ reported a peak above the threshold, it sends an alert to a paging service.
 
     {"name": "etna", "sites": {"rim": ["R1", "R2"], "flank": ["F1"], "town": ["T1"]}}
 
+Two sites can't have names that differ only by spaces at their ends or by the case of A to Z. Names
+are otherwise used as written, and stations are compared exactly.
+
 Then say where the two services are, and start it:
 
     export GATEWAY_URL=http://127.0.0.1:8001 PAGER_URL=http://127.0.0.1:8002 PAGER_TOKEN=placeholder
@@ -93,7 +96,8 @@ An attempt gets 3 s. Once one has timed out, that alert's later ones get 10 s ea
 ## What's proved, and what's tested
 **Counting** (src/quorum.stet, src/network.stet). Proved, for any readings in any order:
 - Every alert rests on at least a quorum of readings, each from a different site, for that window,
-  above the threshold and stamped as arriving by the deadline. No station belongs to two sites.
+  above the threshold and stamped as arriving by the deadline. No station belongs to two sites, and
+  no two sites' names differ only by spaces at their ends or by the case of A to Z.
 - Every such reading counts unless its site already has, and no other reading changes the count.
 - The reading that completes the quorum raises the alert, and no other does.
 - A window's own reading is judged late exactly when it's stamped after the deadline. Any other

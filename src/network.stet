@@ -35,11 +35,19 @@ data NetworkFile is Json { name: Name, sites: Map<Name, List<Name>> }
 
 pub fn read(path: Path) -> Network { from_file(settings.json_file<NetworkFile>(path)) }
 
+fn plain_form(site: Str) -> Text { site.trim_chars(" ").lower_ascii() }
+
 fn from_file(file: NetworkFile) -> Network {
-  var stations = List<Station>(), seen = Set<Text>()
+  var stations = List<Station>(), seen = Set<Text>(), spellings = Map<Text, Text>()
   for site, ids in file.sites {
     invariant are_distinct(stations) and every station in stations { seen.has(station.id) }
+    invariant every station in stations { spellings.get(plain_form(station.site)) == station.site }
 
+    if spellings.get(plain_form(site)) is some(earlier) {
+      fail error.other("sites {earlier} and {site} are alike")
+    }
+
+    spellings[plain_form(site)] = site
     if ids.is_empty() { fail error.other("site {site} has no stations") }
     for id in ids {
       if not seen.add(id) { fail error.other("station {id} is listed twice") }
