@@ -139,9 +139,11 @@ follows are only tested.
 - A reading that's judged late or stray is given to the log, as a line that can be dropped at 8 MiB.
 - The backlog keeps each line whole and in order, or counts it as dropped. It drops none within 8 MiB,
   and holds no more than 16 MiB. The second 8 MiB are kept for the lines that are marked as events.
+- The monitor's own lines, on the run and on the clock, are never given as ones that can be dropped at
+  8 MiB. A window's summary gives no more of that kind than it has missing stations.
 
-What the lines say, and so which are marked as events, is only tested. So are the task that writes
-them, and its report of lost ones.
+What the lines say, and that each is logged when it should be, is only tested. So are the task that
+writes them, and its report of lost ones.
 
 **Only tested,** besides: that no stalled station delays an alert unless the run logged `rationed`,
 which runs do log it, and stopping.

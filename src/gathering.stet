@@ -63,6 +63,9 @@ fn log_summary(network: Network, tally: Tally, outcomes: [Outcome]) {
   // However many stations are missing, only `closed` and `blind` are events.
   claim 1 <= log.event.calls.size <= 2
 
+  // The only lines that a flood can crowd out are the missing stations'.
+  claim log.detail.calls.size <= outcomes.count(outcome => outcome is :missing(_))
+
   start = tally.window.start
   var reporting = Set<Text>()
   for index, station in network.stations {

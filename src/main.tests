@@ -1,6 +1,7 @@
 // These tests run the real main against fake services, on a simulated network and clock.
 import json
 import sim
+import system
 import time
 import server/scenarios {
   Behavior, set_peer_behavior, FakeResponse, HostProcess, PeerRequest, Peers, move_clock,
@@ -115,7 +116,9 @@ fn packets_for(request: PeerRequest, station: Str, habit: Habit) -> FakeResponse
 
 const etna = `{"name": "etna", "sites": {"rim": ["R1", "R2"], "flank": ["F1"], "town": ["T1"]}}`
 
-fn with_stations(habits: List<(Text, Habit)>, scene: fn()) {
+fn with_stations(habits: List<(Text, Habit)>, scene: fn()) { with_program(main, habits, scene) }
+
+fn with_program(program: concurrent fn() -> u8, habits: List<(Text, Habit)>, scene: fn()) {
   sim.set_max_delay(0ms)
   Peers.habits = Map.of_pairs(habits)
   variables: [Str] = [
@@ -123,7 +126,7 @@ fn with_stations(habits: List<(Text, Habit)>, scene: fn()) {
     "PAGER_URL={peer_address("pager")}",
     "PAGER_TOKEN=placeholder-token",
   ]
-  scenarios.run(main, autostart: false, settings: variables, files: [("etna.json", etna)], scene)
+  scenarios.run(program, autostart: false, settings: variables, files: [("etna.json", etna)], scene)
 }
 
 // It starts 6 s in, when the deadline of the window before has passed.
@@ -653,6 +656,42 @@ test "a clock that's put right is followed to a window that can still be gathere
     Peers.habits = Map.of_pairs(two_sites)
     wait(4s)
     expect Peers.posted is [post] and post.text_at("start") == "2027-03-01T{start}.000Z"
+  })
+}
+
+// The simulated standard error never fills. So this begins with 8 MiB waiting, and writes none of
+// the log until the monitor has stopped.
+fn main_with_log_behind() -> u8 {
+  options = cli.read<Options>("tremor") catch e { return cli.report(e) }
+  watcher = configure(options) catch e { return io.report(2, "tremor: {e}") }
+  var connections = client.new_pool(quiet: true)
+  with Pools = edit connections.pool, Http = client.Sender {}, Lines = log.Pending.new() {
+    noise = system.unquoted_line("x".repeat(511))
+    for _ in 0..8192 { log.detail("{noise} {noise}") }
+    _ = sockets.until_signal([:term], 1m, () => watcher.run())
+    if log.write_during(() => {}).1 { 0 } else { 3 }
+  }
+}
+
+test "with 8 MiB of the log waiting, a reader who catches up is told of every window" {
+  set_time_limit(120s)
+  with_program(main_with_log_behind, [], () => {
+    set_peer("gateway", :down)
+    process = start_monitor("--handshakes 1")
+    wait_until(17s)
+    move_clock(10m)
+    wait(1s)
+    move_clock(-10m)
+    wait(1s)
+    process.signal(:term)
+    expect process.wait_for_exit(1s) == 3
+
+    // Only the four `missing` lines were dropped.
+    log = process.stderr()
+    words = log.lines().filter(line => not line.starts_with("x")).map(line => copy line.cut(' ').0)
+    expect words.join(" ")
+      == "started rationed closed blind skipped rewound stopping stopped blocking dropped"
+    expect log.contains("dropped lines=4:")
   })
 }
 

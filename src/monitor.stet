@@ -52,6 +52,9 @@ pub fn Monitor.run(self) -> Int {
   claim never uses Log except [Http]
   claim never uses Stdout
 
+  // Only the lines about stations and resends may be crowded out, and none about the run's windows.
+  claim never uses log.detail except [gathering.gather, Pager.send_until_confirmed]
+
   first = @schedule.first_open(Clock.now())
   log.event(
     "started window={first.start} sites={@network.site_count} stations={@network.stations.size}"
