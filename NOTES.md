@@ -1,34 +1,32 @@
 # Notes
 
 ## Open questions about the spec
-- **Should a long tremor page once, or once for each window?** The spec speaks only of windows, so
-  each window that reaches the quorum is an event of its own.
-- **Should anyone be paged when too few sites report for a quorum to be possible?** The spec allows
-  an alert only on a quorum, so such a window is only logged, as `blind`.
-- **Must an alert outlive the process?** The spec asks for no storage, so nothing is saved. An alert
-  that's unconfirmed when the process is killed is raised again only if a new run starts before that
-  window's deadline.
-- **What should give way when nobody reads the log?** The spec wants every late reading logged and no
-  alert delayed, and memory can't hold lines forever. Alerts come first: once 8 MiB of lines are
-  waiting, some are dropped, as README.md says. The log gives their number, and the exit code isn't 0.
-- **Should the monitor go looking for late readings?** No request starts after a deadline, so a packet
-  that only reaches the gateway after it is logged as `missing`, and never as `late`.
-- **Should the watch go on during a stop?** It opens no new window, and can take 10 s or more if the
-  pager is down. A restart that waits for it to exit then leaves windows unwatched. The `stopped` and
-  `started` lines show which.
+- **Should a long tremor page once, or once for each window?** For now, each window that reaches the
+  quorum is an event of its own.
+- **Should anyone be paged when too few sites report for a quorum to be possible?** For now, such a
+  window is only logged, as `blind`.
 - **Should more names count as alike?** Only plain spaces at the ends and the case of A to Z are
   ignored. A tab, a no-break space, a doubled space inside or "Ü" for "ü" still makes two sites of one.
 
 ## Rules that must always hold
 1. Nobody is paged unless a quorum of separate sites shook above the threshold in the same window.
 2. A site counts once in a window, however many stations it has and however often a packet repeats.
-3. A reading that arrives after its deadline is logged as late, and never counts toward any window.
+3. A reading that arrives after its deadline never counts toward any window. It's logged as late, or
+   if the log is too far behind, that line is dropped and counted.
 4. When a quorum has shaken, the alert goes out at once. The log never holds it up, and unless the
    run logged `rationed`, nor does a stalled station.
 5. An alert that's sent again is marked as the same event, so nobody is paged twice for one window.
 6. No alert or window is dropped silently, not even when the monitor is stopped.
 7. A sound reading that arrives by its deadline counts, whatever is beside it in the answer. A late
    or damaged one never does.
+8. Alerts come before the log. If nobody reads it, lines are dropped as README.md says, the log gives
+   their number, and the exit code isn't 0.
+9. Nothing is saved across a kill. An alert that was unconfirmed then is raised again only if a new
+   run starts before that window's deadline.
+10. No request for a window starts after its deadline. So a packet that only reaches the gateway after
+    that is logged as `missing`, unless a request that was already open brings it.
+11. A stop opens no new window. It can take 10 s or more if the pager is down, so a restart that waits
+    for it leaves windows unwatched. The `stopped` and `started` lines show which.
 
 ## Other rules that a user would notice
 - A peak that equals the threshold is quiet. A reading that arrives exactly at its deadline counts.
@@ -37,7 +35,7 @@
   once. Other fields are ignored.
 - If one answer has packets that disagree about a station's peak, any above the threshold counts.
 - What a request brings after the deadline is logged as late. So a window with a stalled station is
-  only closed, and a stop only ends, `--timeout` after the deadline.
+  closed `--timeout` after its deadline, and a stop waits for that.
 - A request becomes the oldest, and stays open, if the one before it ends before its own timeout.
 - Connecting to the gateway gets `--timeout`, and so does the TLS handshake, even for the oldest request.
 - Retries to the gateway are 100 ms apart at first, double up to 1 s, and close up to 50 ms as the

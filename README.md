@@ -64,7 +64,8 @@ The log goes to standard error, and each line's first word says what happened:
 
 The monitor doesn't wait for the log's reader. Lines wait in memory, and at a stop the reader has 5 s
 to take them. Once 8 MiB are waiting, new `late`, `stray`, `damaged`, `missing` and `retrying` lines
-are dropped, and at 16 MiB the others are too. A log file on a disk that hangs can still hold the monitor up.
+are dropped, and at 16 MiB the others are too. A log file on a disk that hangs can still hold the
+monitor up.
 
 ## The two services
 **The gateway** takes `GET /packets?station=R1&start=…&end=…`, with times in RFC 3339, and answers
@@ -146,7 +147,7 @@ What the lines say, and that each is logged when it should be, is only tested. S
 writes them, and its report of lost ones.
 
 **Only tested,** besides: that no stalled station delays an alert unless the run logged `rationed`,
-which runs do log it, and stopping.
+the number in that line, the check on open files, and stopping.
 
 Most tests run the whole program against fake services with simulated faults. That machine can't open
 standard error again, so the real log is only tried by the scripts, which run the built program:
@@ -154,4 +155,5 @@ standard error again, so the real log is only tried by the scripts, which run th
 - test/slow_gateway.py counts the requests that are open at a gateway that's slower than `--timeout`.
 - test/unread_log.py floods a log that nobody reads, in a pipe, a socket and a terminal.
 - test/stalled_pager.py piles up alerts under a low limit on open files.
-- test/https_outage.py breaks an https gateway for a moment, or swamps it. The others use plain http.
+- test/https_outage.py breaks an https gateway for a moment, or swamps it, with and without rationing.
+  The others use plain http.
