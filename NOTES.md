@@ -1,22 +1,26 @@
 # Notes
 
 ## Open questions about the spec
-- **Should a long tremor page once, or once for each window?** For now, each window that reaches the
-  quorum is an event of its own.
-- **Should anyone be paged when too few sites report for a quorum to be possible?** For now, such a
-  window is only logged, as `blind`.
-- **Should more names count as alike?** Only plain spaces at the ends and the case of A to Z are
-  ignored. A tab, a no-break space, a doubled space inside or "Ü" for "ü" still makes two sites of one.
+- **What becomes of a window that's still being gathered at a `rewound` line?** For now, it counts
+  toward no row. If it then reaches the quorum, it opens or joins the new episode, where it comes before
+  the windows that are watched after the rewind. For those, `--remind` runs from the rewind's `to` at
+  the latest, or a clock that was an hour ahead would hold reminders for an hour more. If it reaches
+  `--escalate`, that's for the latest episode, even one that the rewind left unfinished.
+- **Should a site that never reports again keep its episode open forever?** For now it does, if a quorum
+  of the sites that shook are silent. Nobody is told so, unless the windows are blind too.
 
 ## Rules that must always hold
-1. Nobody is paged unless a quorum of separate sites shook above the threshold in the same window.
+1. Nobody is paged unless a quorum of separate sites shook above the threshold in the same window,
+   except by a clear or a blind page.
 2. A site counts once in a window, however many stations it has and however often a packet repeats.
 3. A reading that arrives after its deadline never counts toward any window. It's logged as late, or
    if the log is too far behind, that line is dropped and counted.
-4. When a quorum has shaken, the alert goes out at once. The log never holds it up, and unless the
-   run logged `rationed`, nor does a stalled station.
-5. An alert that's sent again is marked as the same event, so nobody is paged twice for one window.
-6. No alert or window is dropped silently, not even when the monitor is stopped.
+4. When a quorum has shaken, the alert goes out at once, unless an episode holds that window. No page
+   waits for the log or for another page. Unless the run logged `rationed`, no stalled station delays an
+   alert, an onset, a reminder or an escalation.
+5. A page that's sent again is marked as the same event. So nobody is paged twice for one window,
+   except by its escalation.
+6. No page, window or episode is dropped silently, not even when the monitor is stopped.
 7. A sound reading that arrives by its deadline counts, whatever is beside it in the answer. A late
    or damaged one never does.
 8. Alerts come before the log. If nobody reads it, lines are dropped as README.md says, the log gives
@@ -27,6 +31,10 @@
     that is logged as `missing`, unless a request that was already open brings it.
 11. A stop opens no new window. It can take 10 s or more if the pager is down, so a restart that waits
     for it leaves windows unwatched. The `stopped` and `started` lines show which.
+12. No all-clear goes out without `--clear-after` calm windows in a row, or is posted once a quorum has
+    shaken again.
+13. A shaking window is held only while its episode has an onset or reminder that's less than `--remind`
+    older and hasn't been given up.
 
 ## Other rules that a user would notice
 - A peak that equals the threshold is quiet. A reading that arrives exactly at its deadline counts.
@@ -47,6 +55,14 @@
   The pager's connections are never rationed.
 - Resends wait their turn if they'd otherwise take open files that the stations or a new alert need.
 - Any answer from the pager but a 2xx is retried, even a refusal.
+- `--remind 0s` is allowed. It holds only a window that's earlier than the last onset's or reminder's.
+- Giving up an onset or reminder sends nothing by itself. The next shaking window sends the reminder.
+  An escalation, clear or blind page that's given up isn't raised again.
+- An onset hangs up on a clear that's under way, even one from before a rewind. The pager may have
+  received it already.
+- A blind page's `episode` is the one that's open as its window is judged, even if that began later.
+- A `skipped` line breaks a row where the skipped windows would have been. A window from before them
+  that closes afterward still adds to the earlier row.
 - An alert lists only the sites that completed the quorum. The `closed` line counts them all.
 - Windows are counted from the start of 1970, in UTC. A run begins with the earliest whose deadline
   is still ahead, so none is missed if a new run starts within `--grace` of the signal that stopped
