@@ -1,52 +1,55 @@
 // Proves that events and their ids match one to one.
-part of pager
+part of pages
 
 import time
 
-spec fn is_same_event(alert: Alert, other: Alert) -> Bool {
-  alert.window.start == other.window.start
-    and alert.window.end == other.window.end
-    and alert.rule == other.rule
+spec fn is_same_event(news: News, other: News) -> Bool {
+  news.window().start == other.window().start
+    and news.window().end == other.window().end
+    and news.rule() == other.rule()
 }
 
 // Nobody is paged twice for one event, whichever sites answered first.
-pub proof fn one_event_has_one_id(network: Str, alert: Alert, other: Alert) {
-  require is_same_event(alert, other)
-  claim event_id(network, alert) == event_id(network, other)
+pub proof fn one_event_has_one_id(network: Str, page: Page, other: Page) {
+  require is_same_event(page.news, other.news)
+  claim page.id(network) == other.id(network)
 }
 
 // No event is taken for a repeat of another, which would page nobody.
-pub proof fn one_id_has_one_event(network: Str, alert: Alert, other_network: Str, other: Alert) {
-  require has_four_digit_year(alert.window.start), has_four_digit_year(alert.window.end)
-  require has_four_digit_year(other.window.start), has_four_digit_year(other.window.end)
-  claim if event_id(network, alert) == event_id(other_network, other) {
-    network == other_network and is_same_event(alert, other)
+pub proof fn one_id_has_one_event(network: Str, page: Page, other_network: Str, other: Page) {
+  require has_four_digit_years(page.news.window()), has_four_digit_years(other.news.window())
+  claim if page.id(network) == other.id(other_network) {
+    network == other_network and is_same_event(page.news, other.news)
   }
 
-  id_splits_into_fields(network, alert)
-  id_splits_into_fields(other_network, other)
-  moments_print_differently(alert.window.start, other.window.start)
-  moments_print_differently(alert.window.end, other.window.end)
+  id_splits_into_fields(network, page.news.window(), page.news.rule())
+  id_splits_into_fields(other_network, other.news.window(), other.news.rule())
+  moments_print_differently(page.news.window().start, other.news.window().start)
+  moments_print_differently(page.news.window().end, other.news.window().end)
 }
 
-proof fn id_splits_into_fields(network: Str, alert: Alert) {
-  require has_four_digit_year(alert.window.start), has_four_digit_year(alert.window.end)
+proof fn id_splits_into_fields(network: Str, window: Window, rule: Rule) {
+  require has_four_digit_years(window)
 
   spec name = network.bytes.url_coded()
-  spec start = "{alert.window.start}".bytes
-  spec end = "{alert.window.end}".bytes
-  spec quorum = signed_decimal(alert.rule.quorum)
-  spec threshold = signed_decimal(alert.rule.threshold)
-  claim event_id(network, alert).bytes.parts('/') == [name, start, end, quorum, threshold]
+  spec start = "{window.start}".bytes
+  spec end = "{window.end}".bytes
+  spec quorum = signed_decimal(rule.quorum)
+  spec threshold = signed_decimal(rule.threshold)
+  claim event_id(network, window, rule).bytes.parts('/') == [name, start, end, quorum, threshold]
 
-  moment_reads_back(alert.window.start)
-  moment_reads_back(alert.window.end)
+  moment_reads_back(window.start)
+  moment_reads_back(window.end)
   five_fields_split(name, start, end, quorum, threshold)
 }
 
 proof fn five_fields_split(a: [u8], b: [u8], c: [u8], d: [u8], e: [u8]) {
   require not a.has('/'), not b.has('/'), not c.has('/'), not d.has('/'), not e.has('/')
   claim (a + ['/'] + b + ['/'] + c + ['/'] + d + ['/'] + e).parts('/') == [a, b, c, d, e]
+}
+
+spec fn has_four_digit_years(window: Window) -> Bool {
+  has_four_digit_year(window.start) and has_four_digit_year(window.end)
 }
 
 spec fn has_four_digit_year(moment: Moment) -> Bool {

@@ -6,6 +6,7 @@ import settings
 import sockets
 import unix { Process }
 import web { Http }
+import ./episodes { Count, Policy }
 import ./gateway
 import ./log { Lines }
 import ./monitor { Monitor }
@@ -27,9 +28,13 @@ data Options {
   timeout: Span = 2s,      // how long to wait for the gateway's answer before asking again
   keep_paging: Span = 1h,  // how long to resend an alert that the pager hasn't confirmed
   handshakes: Rate = 250,  // how many TLS handshakes the gateway manages in a second
+  clear_after: Count?,     // page by episode, and end one after this many calm windows in a row
+  remind: Duration?,       // how often to page again while an episode shakes (15m by default)
 }
 
 Options is cli.Cli { network as "NETWORK" }
+
+const default_remind = 15m
 
 // Room for the runtime's own files, and for `least_resends` calls to the pager.
 const spare_files = 128
@@ -69,12 +74,22 @@ fn check_file_limit(needed: i128) -> Int {
   Int(limit - needed)
 }
 
+fn read_policy(options: Options) -> Policy? {
+  clear_after = options.clear_after else {
+    if options.remind is not none { fail error.other("--remind needs --clear-after") }
+    return none
+  }
+
+  Policy { clear_after, remind: options.remind else default_remind }
+}
+
 fn configure(options: Options) -> Monitor {
   watched = network.read(options.network.path())
   if options.quorum > watched.site_count {
     fail error.other("--quorum is more than the number of sites, which is {watched.site_count}")
   }
 
+  policy = read_policy(options)
   schedule = Schedule { length: options.window, grace: options.grace }
   files_left = check_file_limit(files_needed(watched.stations.size, schedule, options.timeout))
   needs = handshakes_needed(watched.stations.size, schedule, options.timeout)
@@ -90,6 +105,7 @@ fn configure(options: Options) -> Monitor {
     pager: pager.at(pager_url),
     keep_paging: options.keep_paging,
     max_resends: min(least_resends + files_left / files_per_connection, Size.max_items()),
+    policy,
   }
 }
 

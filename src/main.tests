@@ -38,10 +38,12 @@ const quiet = Habit { peak: 500 }
 const stalled = Habit { delay: 1h }
 
 shared type Services {
-  habits: Map<Text, Habit> = Map(),       // A station with no habit is quiet.
-  asked: List<PeerRequest> = [],          // the calls to the gateway
-  posted: List<PeerRequest> = [],         // the calls to the pager
-  replies: List<FakeResponse> = [],       // the pager's next ones, after which it confirms at once
+  habits: Map<Text, Habit> = Map(),  // A station with no habit is quiet.
+  script: Map<(Moment, Text), Habit> = Map(),  // a station's habit in the window with this start
+  refused: List<Text> = [],  // The pager answers 500 to a key that has one of these in it.
+  asked: List<PeerRequest> = [],  // the calls to the gateway
+  posted: List<PeerRequest> = [],  // the calls to the pager
+  replies: List<FakeResponse> = [],  // the pager's next ones, after which it confirms at once
   pages: Map<Text, PeerRequest> = Map(),  // the first call with each key, which wakes someone
 }
 
@@ -52,7 +54,8 @@ Services is Peers {
     expect request.route == ["GET", "packets"] and request.header("authorization") is none
     @asked.push(request)
     station = request.query["station"]
-    habit = @habits.get(station) else quiet
+    habit =
+      @script.get((moment(request.query["start"]), station)) else @habits.get(station) else quiet
     if habit.first_peak is some(peak) and @asked_for(station).size == 1 {
       return packets_for(request, station, Habit { ..habit, peak })
     }
@@ -77,6 +80,7 @@ fn Services.page(edit self, request: PeerRequest) -> FakeResponse {
     @pages[key] = request
   }
 
+  if @refused.any(part => key.contains(part)) { return FakeResponse { status: 500 } }
   if @replies.is_empty() { FakeResponse { status: 202 } } else { @replies.remove(0) }
 }
 
@@ -716,11 +720,13 @@ test "a setting that can't work is refused at the start" {
     ("etna.json --threshold 5 --quorum 2 --window 0s", "must be more than zero"),
     ("etna.json --threshold 5 --quorum 2 --window 1ms --grace 1000h", "open files"),
     ("etna.json --threshold 500 --quorum 2 --handshakes 0", "must be at least 1"),
+    ("etna.json --threshold 500 --quorum 2 --clear-after 0", "must be at least 1"),
+    ("etna.json --threshold 500 --quorum 2 --remind 15m", "--remind needs --clear-after"),
     ("fuji.json --threshold 5 --quorum 2", "fuji.json"),
   )
   with_stations([], () => {
     run = run_command(arguments)
-    expect run.exit_code == 2 and run.stderr.contains(message)
+    expect run.exit_code == 2 and run.stderr.contains(message) and run.stdout.is_empty()
   })
 }
 
@@ -996,5 +1002,104 @@ test "with flaky services, each alert that's raised is paged once" {
 
     quorate = logged(process, "closed").count(line => line.ends_with("shaking=2"))
     expect quorate >= 25 and Peers.pages.size == quorate and Peers.posted.size > quorate
+  })
+}
+
+// ## Episodes
+
+const four_sites = `{"name": "etna", "sites": {"rim": ["R1", "R2"], "flank": ["F1"], "ridge": ["D1"], "town": ["T1"]}}`
+
+// `story` has a word for each window, from window 1, which begins with the scene. The first letter
+// of a station's name makes it shake, or in lower case stall. The others report 10 at once.
+fn with_story(story: Str, length: Duration = 10s, scene: fn()) {
+  with_stations([], () => {
+    scenarios.write_file("etna.json", four_sites)
+    for index, word in story.words().list() {
+      for station in ["R1", "R2", "F1", "D1", "T1"] {
+        letter = station.first_bytes(1)
+        Peers.script[(began + length * index, station)] = if word.contains(letter) {
+          shaking
+        } else if word.contains(letter.lower_ascii()) {
+          stalled
+        } else {
+          Habit { peak: 10 }
+        }
+      }
+    }
+
+    scene()
+  })
+}
+
+fn window_number(post: PeerRequest) -> Int {
+  (start, end) = (moment(post.text_at("start")), moment(post.text_at("end")))
+  (end - began).ms() / (end - start).ms()
+}
+
+// Returns the pages so far, as in "onset 1, clear 4".
+fn pages_so_far() -> Text {
+  Peers.pages.values().map(post => "{post.text_at("kind")} {window_number(post)}").join(", ")
+}
+
+const long_tremor = "RF RF RFD RF - - RF RFD - - - RF"
+
+test "without --clear-after, every shaking window pages, with no kind or episode" {
+  with_story(long_tremor, () => {
+    process = start_monitor()
+    wait_until(129s)
+    expect Peers.posted.map(post => window_number(post)) == [1, 2, 3, 4, 7, 8, 12]
+    for text in Peers.posted.map(post => post.body) + [process.stderr()] {
+      expect not text.contains("kind") and not text.contains("episode")
+    }
+  })
+}
+
+test "an episode holds its shaking windows until a reminder is due, which is 15 m by default" {
+  (option, expected) = each(
+    ("", "onset 1, reminder 4"),
+    ("--remind 901s", "onset 1, reminder 5"),
+    ("--remind 0s", "onset 1, reminder 2, reminder 3, reminder 4, reminder 5"),
+  )
+  with_story("RF RF RF RF RF", 5m, () => {
+    process = start_monitor("--clear-after 3 --window 5m {option}")
+    for window in 1..=5 { wait_until(5m * window + 1s) }
+    expect pages_so_far() == expected and logged(process, "held").size == 5 - Peers.pages.size
+    expect Peers.posted.all(post => post.text_at("episode") == Peers.posted[0].text_at("event"))
+  })
+}
+
+test "a window that shakes after a later one's onset is held" {
+  with_story("RF RF", () => {
+    Peers.script[(began, "F1")] = Habit { delay: 12s }
+    process = start_monitor("--clear-after 3 --remind 0s --grace 15s")
+    wait_until(29s)
+    expect pages_so_far() == "onset 2"
+    expect logged(process, "held") == ["held window=00:00 episode=etna/00:10/00:20/2/500"]
+  })
+}
+
+test "once an onset is given up, the next shaking window sends a reminder" {
+  with_story("RF RF RF", () => {
+    Peers.refused = [first_event]
+    process = start_monitor("--clear-after 3 --keep-paging 3s")
+    wait_until(35s)
+    process.signal(:term)
+    expect process.wait_for_exit(100ms) == 1 and pages_so_far() == "onset 1, reminder 2"
+    expect logged(process, "unconfirmed") is [line] and line.contains("event=etna/00:00/00:10/")
+    expect logged(process, "held") == ["held window=00:20 episode=etna/00:00/00:10/2/500"]
+    expect logged(process, "unfinished") == ["unfinished episode=etna/00:00/00:10/2/500"]
+  })
+}
+
+test "a rewind leaves its episode unfinished, and a window from before it puts off no reminder" {
+  with_story("RF RF", () => {
+    Peers.script[(began + 10s, "F1")] = Habit { delay: 4s }
+    process = start_monitor("--clear-after 3 --remind 20s")
+    wait_until(20500ms)
+    move_clock(5s - 1h)
+    Peers.habits = Map.of_pairs(two_sites)
+    wait(30s)
+    expect logged(process, "unfinished") == ["unfinished episode=etna/00:00/00:10/2/500"]
+    expect pages_so_far() == "onset 1, onset 2, reminder -355" and logged(process, "held").size == 2
   })
 }

@@ -2,15 +2,18 @@
 import client
 import queue
 import semaphore { Semaphore }
+import system
 import tasks
 import tls { Tls }
 import web { Http }
+import ./episodes { Episodes, Mark, Policy, Tracker }
 import ./gateway { Gateway }
 import ./gathering
 import ./handshakes
 import ./log
 import ./network { Network }
 import ./pager { History, Pager, Resends }
+import ./pages { EpisodeId, Page }
 import ./quorum { Alert, Rule }
 import ./windows { Schedule, Window }
 
@@ -32,14 +35,25 @@ pub data Monitor {
   pager: Pager,
   keep_paging: Duration,
   max_resends: Size,  // at one time
+  policy: Policy?,    // none for a run without episodes
 }
 
-shared port Run = Progress { planned, plan, note_alert, note_confirmation, unconfirmed }
+shared port Run = Progress {
+  planned,
+  plan,
+  open_window,
+  opened,
+  note_alert,
+  note_confirmation,
+  unconfirmed,
+}
 
-type Progress { next_window: Window, unconfirmed_alerts: Int = 0 }
+type Progress { next_window: Window, opened_windows: Int = 0, unconfirmed_alerts: Int = 0 }
 
 fn Progress.planned(self) -> Window { @next_window }
 fn Progress.plan(edit self, window: Window) { @next_window = window }
+fn Progress.open_window(edit self) { @opened_windows += 1 }
+fn Progress.opened(self) -> Int { @opened_windows }
 fn Progress.note_alert(edit self) { @unconfirmed_alerts += 1 }
 fn Progress.note_confirmation(edit self) { @unconfirmed_alerts -= 1 }
 fn Progress.unconfirmed(self) -> Int { @unconfirmed_alerts }
@@ -61,18 +75,33 @@ pub fn Monitor.run(self) -> Int {
   )
   if @rationing is :on(needs) { log.event("rationed needs={needs}") }
 
-  with Run = Progress { next_window: first }, Resends = Semaphore.new(@max_resends) {
-    tasks.workers(max_tasks: tasks.unlimited, () => @wait_for_window(), window => @watch(window))
+  with Run = Progress { next_window: first },
+      Resends = Semaphore.new(@max_resends),
+      Episodes = Tracker.new() {
+    tasks.workers(
+      max_tasks: tasks.unlimited,
+      () => @wait_for_window(),
+      ((number, window)) => @watch(number, window),
+    )
+    @log_unfinished(Episodes.abandon())
     log.event("stopped unwatched_from={Run.planned().start} unconfirmed={Run.unconfirmed()}")
     Run.unconfirmed()
   }
 }
 
-// Returns the next window once it has ended, or :done at a stop.
-fn Monitor.wait_for_window(self) -> tasks.Next<Window> {
+fn Monitor.logged_id(self, episode: EpisodeId) -> LogLine {
+  "episode={system.unquoted_line(pages.event_id(@network.name, episode.onset, @rule))}"
+}
+
+fn Monitor.log_unfinished(self, left_open: EpisodeId?) {
+  if left_open is some(episode) { log.event("unfinished {@logged_id(episode)}") }
+}
+
+// Returns the next window and its number once it has ended, or :done at a stop.
+fn Monitor.wait_for_window(self) -> tasks.Next<(Int, Window)> {
   var now = Clock.now()
   loop {
-    planned = Run.planned()
+    (number, planned) = (Run.opened(), Run.planned())
     last_seen = replace(edit now, Clock.now())
     match @schedule.step(planned, last_seen, now) {
       :wait(time) => if tasks.sleep(min(time, longest_sleep)) is not :woke {
@@ -81,7 +110,8 @@ fn Monitor.wait_for_window(self) -> tasks.Next<Window> {
       }
       :gather => {
         Run.plan(@schedule.window_at(planned.end))
-        return :ok(planned)
+        Run.open_window()
+        return :ok((number, planned))
       }
       :skip_to(window) => {
         log.event("skipped from={planned.start} to={window.start}: those deadlines have passed")
@@ -89,6 +119,7 @@ fn Monitor.wait_for_window(self) -> tasks.Next<Window> {
       }
       :back_to(window) => {
         log.event("rewound from={planned.start} to={window.start}: the clock was set back")
+        @log_unfinished(Episodes.rewind(Mark { number, start: window.start }))
         Run.plan(window)
       }
     }
@@ -97,30 +128,44 @@ fn Monitor.wait_for_window(self) -> tasks.Next<Window> {
 
 // The alert has a task of its own, so it doesn't wait for the stations, nor they for the pager.
 // A stop doesn't cut a window short, since its deadline and the gateway's timeout soon end it.
-fn Monitor.watch(self, window: Window) {
-  _ = queue.Queue<Alert>.new(1).with_handle(
+fn Monitor.watch(self, number: Int, window: Window) {
+  _ = queue.Queue<Page>.new(1).with_handle(
     outbox => tasks.all(
       () => {
         // This shares the pager's pool, but only the gateway's handshakes get the limit.
         with Tls = handshakes.Limit { timeout: @gateway.timeout }, Http = client.Sender {} {
           tasks.uncanceled(forever, () => {
             gathering.gather(@gateway, @network, @rule, window, alert => {
-              if not queue.try_put(outbox, alert) { panic("a window raises at most one alert") }
+              page = @page_for(number, alert) else return
+              if not queue.try_put(outbox, page) { panic("a window raises at most one alert") }
             })
           })
         }
 
         queue.close(outbox)
       },
-      () => if tasks.uncanceled(forever, () => queue.pop(outbox)) is :ok(alert) { @page(alert) },
+      () => if tasks.uncanceled(forever, () => queue.pop(outbox)) is :ok(page) { @page(page) },
     )
   )
 }
 
-fn Monitor.page(self, alert: Alert) {
-  // The alert is counted as unconfirmed from before it's sent until the pager has confirmed it.
+// Returns the page for a window that has just reached the quorum, unless its episode holds it.
+fn Monitor.page_for(self, number: Int, take alert: Alert) -> Page? {
+  policy = @policy else return Page { news: :plain(alert) }
+  start = alert.window.start
+  match Episodes.shake(policy, number, alert) {
+    :send(page) => page
+    :hold(episode) => {
+      log.event("held window={start} {@logged_id(episode)}")
+      none
+    }
+  }
+}
+
+fn Monitor.page(self, page: Page) {
+  // The page is counted as unconfirmed from before it's sent until the pager has confirmed it.
   claim before Pager.send_until_confirmed(_, network, sent, _) {
-    Run.note_alert called and network == @network.name and sent == alert
+    Run.note_alert called and network == @network.name and sent == page
   }
 
   claim before Run.note_confirmation() { Pager.send_until_confirmed returned true }
@@ -129,27 +174,31 @@ fn Monitor.page(self, alert: Alert) {
   // It's logged as it's raised and as it ends, in lines that no flood can crowd out.
   claim log.event.calls.size == 2
 
-  sites = alert.evidence.map(reading => reading.asked.site).join(",")
-  log.event("alert window={alert.window.start} sites={sites}")
+  sites = page.news.evidence().map(reading => reading.asked.site).join(",")
+  var line: LogLine = "alert window={page.news.window().start} sites={sites}"
+  if page.news.kind() is some(kind) { line.add(" kind={kind}") }
+  log.event(line)
   Run.note_alert()
 
-  event = pager.event_id(@network.name, alert)
-  if @deliver(alert) {
+  event = page.logged_id(@network.name)
+  is_confirmed = @deliver(page)
+  Episodes.finish(page, is_confirmed)
+  if is_confirmed {
     Run.note_confirmation()
-    log.event("paged event={event}")
+    log.event("paged {event}")
   } else {
-    log.event("unconfirmed event={event}: gave up, so perhaps nobody was paged")
+    log.event("unconfirmed {event}: gave up, so perhaps nobody was paged")
   }
 }
 
 // A stop interrupts the patient attempt, and a short last one takes its place.
-fn Monitor.deliver(self, alert: Alert) -> Bool {
+fn Monitor.deliver(self, page: Page) -> Bool {
   // However few resends are wanted, the first attempt gets its whole time.
   patience = max(@keep_paging, pager.attempt_timeout)
   var history = History.unsent
   if tasks.limit_waits(
     patience,
-    () => @pager.send_until_confirmed(@network.name, alert, edit history),
+    () => @pager.send_until_confirmed(@network.name, page, edit history),
   ) {
     return true
   }
@@ -157,6 +206,6 @@ fn Monitor.deliver(self, alert: Alert) -> Bool {
   tasks.is_canceled()
     and tasks.uncanceled(
       last_chance,
-      () => @pager.send_until_confirmed(@network.name, alert, edit history),
+      () => @pager.send_until_confirmed(@network.name, page, edit history),
     )
 }

@@ -1,13 +1,10 @@
 // The service that pages the people on duty. README.md describes its API.
-part event_id_proofs
-
 import backoff
-import json { Json }
 import semaphore
 import tasks
 import web
 import ./log
-import ./quorum { Alert }
+import ./pages { Page }
 
 pub const attempt_timeout = 3s
 const slow_attempt_timeout = 10s
@@ -41,50 +38,12 @@ pub fn at(url: Url) -> Pager {
   Pager { api: web.Client { site: web.site(url), auth } }
 }
 
-data Witness { site: Text, station: Text, peak: Int }
-
-data Page is Json {
-  event: Text,
-  network: Text,
-  start: Moment,
-  end: Moment,
-  threshold: Int,
-  quorum: Int,
-  sites: List<Witness>,
-}
-
-// Leaves out which sites answered first, so that a restarted monitor, or a second one, names the
-// event in the same way. The rule is in it, so that a monitor with a lower threshold can't mask one
-// with a higher.
-pub fn event_id(network: Str, alert: Alert) -> Text {
-  (window, rule) = (alert.window, alert.rule)
-  "{network.percent_encode()}/{window.start}/{window.end}/{rule.quorum}/{rule.threshold}"
-}
-
-fn page_for(network: Str, alert: Alert) -> Page {
-  Page {
-    event: event_id(network, alert),
-    network,
-    start: alert.window.start,
-    end: alert.window.end,
-    threshold: alert.rule.threshold,
-    quorum: alert.rule.quorum,
-    sites: alert.evidence.map(reading => Witness {
-      site: reading.asked.site,
-      station: reading.asked.id,
-      peak: reading.packet.peak,
-    }),
-  }
-}
-
-// Sends the alert until the pager confirms it, or returns false once the caller's time is up. Even
+// Sends the page until the pager confirms it, or returns false once the caller's time is up. Even
 // a refusal is retried, since someone may mend the pager, and a repeat does no harm. `history`
-// carries over from one call to the next for the same alert.
-pub fn Pager.send_until_confirmed(self, network: Str, alert: Alert, edit history: History) -> Bool {
+// carries over from one call to the next for the same page.
+pub fn Pager.send_until_confirmed(self, network: Str, page: Page, edit history: History) -> Bool {
   claim before web.Client.send(_, _, request) {
-    request.headers is [(name, key)]
-      and name == "idempotency-key"
-      and key == event_id(network, alert)
+    request.headers is [(name, key)] and name == "idempotency-key" and key == page.id(network)
   }
 
   claim if result {
@@ -94,13 +53,12 @@ pub fn Pager.send_until_confirmed(self, network: Str, alert: Alert, edit history
   // Resends can flood the log.
   claim never uses log.event
 
-  page = page_for(network, alert)
-  body = json.encode(page)
+  (event, body) = (page.id(network), page.body(network))
   var failures = 0
   while not tasks.is_canceled() {
     call = web.Request {
       method: "POST",
-      headers: [("idempotency-key", page.event)],
+      headers: [("idempotency-key", event)],
       body: :json(body),
       timeout: history.next_timeout,
       status_only: true,
@@ -116,7 +74,7 @@ pub fn Pager.send_until_confirmed(self, network: Str, alert: Alert, edit history
     if sent.status() is some(200..=299) { return true }
     if tasks.is_canceled() { break }
 
-    log.detail("retrying event={page.event}: {sent.describe()}")
+    log.detail("retrying {page.logged_id(network)}: {sent.describe()}")
     failures += 1
     pause = backoff.delay_after(failures, first_pause, longest_pause)
     _ = tasks.sleep(backoff.with_jitter(pause, Random.below(1 << 30)))

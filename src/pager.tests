@@ -4,13 +4,13 @@ import ./network { Station }
 import ./quorum { Packet, Reading, Rule, Tally }
 import ./windows { Window }
 
-fn an_alert() -> Alert {
+fn an_alert() -> Page {
   (start, end) = (Moment.from_seconds(100), Moment.from_seconds(110))
   var tally = Tally.new(Window { start, end, deadline: end + 5s }, Rule { threshold: 5, quorum: 1 })
   packet = Packet { station: "R1", start, end, peak: 9 }
   reading = Reading { asked: Station { id: "R1", site: "rim" }, packet, arrived: end }
   :completes_quorum(alert) = tally.record(reading) else panic("one site is the quorum")
-  alert
+  Page { news: :plain(alert) }
 }
 
 with Lines = log.Pending.new()

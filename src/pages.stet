@@ -1,0 +1,92 @@
+// What the people on duty are told, and the id and the JSON that the pager gets for it.
+part event_id_proofs
+
+import json { Json }
+import system
+import ./quorum { Alert, Reading, Rule }
+import ./windows { Window }
+
+// Leaves out which sites answered first, so that a restarted monitor, or a second one, names the
+// event in the same way. The rule is in it, so that a monitor with a lower threshold can't mask one
+// with a higher.
+pub fn event_id(network: Str, window: Window, rule: Rule) -> Text {
+  "{network.percent_encode()}/{window.start}/{window.end}/{rule.quorum}/{rule.threshold}"
+}
+
+// A plain alert is what a run without episodes sends.
+pub type News = plain(Alert) | onset(Alert) | reminder(Alert)
+
+// `number` tells apart two episodes that begin with the same window, as they may after a rewind.
+pub data EpisodeId { number: Int, onset: Window }
+
+pub data Page { news: News, episode: EpisodeId? = none }
+
+pub fn News.kind(self) -> Text? {
+  match self {
+    :plain(_) => none
+    :onset(_) => "onset"
+    :reminder(_) => "reminder"
+  }
+}
+
+pub fn News.window(self) -> Window {
+  match self {
+    :plain(alert) | :onset(alert) | :reminder(alert) => alert.window
+  }
+}
+
+fn News.rule(self) -> Rule {
+  match self {
+    :plain(alert) | :onset(alert) | :reminder(alert) => alert.rule
+  }
+}
+
+pub fn News.evidence(self) -> List<Reading> {
+  match self {
+    :plain(alert) | :onset(alert) | :reminder(alert) => alert.evidence
+  }
+}
+
+pub fn Page.id(self, network: Str) -> Text { event_id(network, @news.window(), @news.rule()) }
+
+// The log would put a long id in quotes. An episode's are all left bare, so that they look alike.
+// That's safe, since the network's name is percent-encoded.
+pub fn Page.logged_id(self, network: Str) -> LogLine {
+  id = @id(network)
+  if @news is :plain(_) { "event={id}" } else { "event={system.unquoted_line(id)}" }
+}
+
+data Witness { site: Text, station: Text, peak: Int }
+
+// A field that's none is left out, and an `episode` of some(none) is null.
+data Body is Json {
+  event: Text,
+  network: Text,
+  start: Moment,
+  end: Moment,
+  threshold: Int,
+  quorum: Int,
+  sites: List<Witness>,
+  kind: Text?,
+  episode: Text??,
+}
+
+pub fn Page.body(self, network: Str) -> Text {
+  (window, rule) = (@news.window(), @news.rule())
+  episode = @episode.map(id => event_id(network, id.onset, rule))
+  json.encode(Body {
+    event: @id(network),
+    network,
+    start: window.start,
+    end: window.end,
+    threshold: rule.threshold,
+    quorum: rule.quorum,
+    sites: @news.evidence().map(reading => Witness {
+      site: reading.asked.site,
+      station: reading.asked.id,
+      peak: reading.packet.peak,
+    }),
+    kind: @news.kind(),
+    episode: if @news is :plain(_) { none } else { some(episode) },
+  })
+}
