@@ -1,13 +1,14 @@
 // Decides which pages are due, as windows shake and close. Windows go by their numbers, which are
 // in the order that they were watched, even if the clock is set back.
 import ./pages { EpisodeId, Page }
-import ./quorum { Alert }
+import ./quorum { Alert, Summary }
+import ./rows { Lineup, Row }
 
 pub type Count = Int where it >= 1, "must be at least 1"
 
 pub data Policy { clear_after: Count, remind: Duration }
 
-pub shared port Episodes = Tracker { shake, finish, abandon, rewind }
+pub shared port Episodes = Tracker { shake, close, finish, abandon, rewind }
 
 // A window's number and its start.
 pub data Mark { number: Int, start: Moment }
@@ -16,9 +17,17 @@ type Episode {
   id: EpisodeId,
   is_open: Bool = true,
   announced: Mark?,  // the window of the last onset or reminder, unless that was given up
+  last_shaking: Int,  // the highest number of a shaking window
+  shaken_sites: Set<Text> = Set(),  // in the shaking windows that have been judged
+  calm: Row = Row.new(),
+  sending: Int = 1,  // how many of its onset, reminders and escalation are still being sent
 }
 
-pub type Tracker { latest: Episode? = none, rewound_to: Mark? = none }
+pub type Tracker {
+  latest: Episode? = none,
+  rewound_to: Mark? = none,
+  lineup: Lineup = Lineup.new(),
+}
 
 pub fn Tracker.new() -> Tracker { Tracker {} }
 
@@ -28,16 +37,19 @@ pub type Decision = send(Page) | hold(EpisodeId)
 fn Tracker.shake(edit self, policy: Policy, number: Int, take alert: Alert) -> Decision {
   mark = Mark { number, start: alert.window.start }
   if edit @latest is some(episode) and episode.is_open {
+    episode.last_shaking = max(episode.last_shaking, number)
+    episode.calm = Row.new()
     if episode.announced is some(last) and time_between(last, mark, @rewound_to) < policy.remind {
       return :hold(episode.id)
     }
 
     episode.announced = mark
+    episode.sending += 1
     return :send(Page { news: :reminder(alert), episode: episode.id })
   }
 
   id = EpisodeId { number, onset: alert.window }
-  @latest = Episode { id, announced: mark }
+  @latest = Episode { id, announced: mark, last_shaking: number }
   :send(Page { news: :onset(alert), episode: id })
 }
 
@@ -50,12 +62,53 @@ fn time_between(from: Mark, to: Mark, rewound_to: Mark?) -> Duration {
   }
 }
 
+// A window has closed. Judges those that no longer wait for an earlier one, and returns their
+// pages.
+fn Tracker.close(edit self, policy: Policy, number: Int, take summary: Summary) -> List<Page> {
+  @lineup.add(number, summary)
+  var due = List<Page>()
+  while @lineup.pop() is some((next, closed)) {
+    if @judge(policy, next, closed) is some(page) { due.push(page) }
+  }
+
+  due
+}
+
+fn Tracker.judge(edit self, policy: Policy, number: Int, summary: Summary) -> Page? {
+  if edit @latest is some(episode) and episode.is_open and episode.judge(policy, number, summary) {
+    return Page { news: :clear(summary), episode: episode.id }
+  }
+
+  none
+}
+
+// Takes the next window into account, and returns whether that ends the episode.
+fn Episode.judge(edit self, policy: Policy, number: Int, summary: Summary) -> Bool {
+  if number <= @last_shaking or not is_calm(summary, @shaken_sites) {
+    @calm = Row.new()
+    if summary.shaking.size >= summary.rule.quorum { @shaken_sites.extend(summary.shaking) }
+    return false
+  }
+
+  @calm.extend(summary)
+  if @calm.size < policy.clear_after or @sending > 0 { return false }
+  @is_open = false
+  true
+}
+
+// An eruption can destroy the very stations that felt it, so their silence counts as shaking.
+fn is_calm(summary: Summary, shaken_sites: Set<Text>) -> Bool {
+  lost = summary.silent.count(site => shaken_sites.has(site))
+  not summary.is_blind() and summary.shaking.size + lost < summary.rule.quorum
+}
+
 // A page is no longer being sent.
 fn Tracker.finish(edit self, page: Page, is_confirmed: Bool) {
   edit episode = @latest else return
   if page.episode != episode.id { return }
 
   if page.news is :onset(alert) | :reminder(alert) {
+    episode.sending -= 1
     if not is_confirmed and episode.announced?.start == alert.window.start {
       episode.announced = none
     }

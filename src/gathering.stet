@@ -5,7 +5,7 @@ import ./gateway { Gateway }
 import ./log
 import ./network { Network }
 import ./polling { SteadyClock }
-import ./quorum { Alert, Reading, Rule, Tally }
+import ./quorum { Alert, Reading, Rule, Summary, Tally }
 import ./turns { Outcome }
 import ./windows { Window }
 
@@ -18,7 +18,7 @@ pub fn gather(
   rule: Rule,
   window: Window,
   raise: fn(take Alert),
-) {
+) -> Summary {
   time = SteadyClock.start()
   var tally = Tally.new(window, rule)
   (_, outcomes) = queue.Queue<Reading>.new(network.stations.size).with_handle(
@@ -59,7 +59,7 @@ fn describe(reading: Reading) -> LogLine {
   "window={packet.start} station={packet.station} peak={packet.peak} arrived={reading.arrived}"
 }
 
-fn log_summary(network: Network, tally: Tally, outcomes: [Outcome]) {
+fn log_summary(network: Network, tally: Tally, outcomes: [Outcome]) -> Summary {
   // However many stations are missing, only `closed` and `blind` are events.
   claim 1 <= log.event.calls.size <= 2
 
@@ -76,10 +76,23 @@ fn log_summary(network: Network, tally: Tally, outcomes: [Outcome]) {
     }
   }
 
+  var silent = network.stations.map(station => station.site).filter(site => not reporting.has(site))
+  silent.dedup()  // A site's stations are next to each other.
+  shaking = tally.shaking.map(reading => reading.asked.site)
+  summary = Summary {
+    window: tally.window,
+    rule: tally.rule,
+    reporting: reporting.size,
+    shaking,
+    silent,
+  }
+
   log.event(
     "closed window={start} reporting={reporting.size}/{network.site_count} shaking={tally.shaking.size}"
   )
-  if reporting.size < tally.rule.quorum {
+  if summary.is_blind() {
     log.event("blind window={start}: too few sites reported for a quorum to be possible")
   }
+
+  summary
 }

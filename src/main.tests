@@ -1103,3 +1103,71 @@ test "a rewind leaves its episode unfinished, and a window from before it puts o
     expect pages_so_far() == "onset 1, onset 2, reminder -355" and logged(process, "held").size == 2
   })
 }
+
+fn page_at(index: Int) -> PeerRequest { Peers.pages.values()[index] }
+
+fn was_posted_at(post: PeerRequest, elapsed: Duration) -> Bool {
+  0s <= post.at - (began + elapsed) < 50ms
+}
+
+test "a window is judged once it has closed, and gives no clear if a later one has shaken" {
+  with_story("t t t t t t RFt t t t t RFt t t t t t t t t t t t t t", 1s, () => {
+    process = start_monitor("--clear-after 3 --window 1s")
+    wait_until(30s)
+    expect pages_so_far() == "onset 7, clear 15"
+    expect was_posted_at(page_at(0), 7s) and was_posted_at(page_at(1), 22s)
+    expect logged(process, "held") == ["held window=00:11 episode=etna/00:06/00:07/2/500"]
+    expect page_at(1).body.replace("2027-03-01T09:", "").replace(".000Z", "")
+      == `{"event":"etna/00:14/00:15/2/500/clear","network":"etna","start":"00:14","end":"00:15",`
+        + `"threshold":500,"quorum":2,"sites":[],"kind":"clear","episode":"etna/00:06/00:07/2/500",`
+        + `"silent":["town"]}`
+    expect logged(process, "alert")[1] == `alert window=00:14 sites="" kind=clear`
+    expect logged(process, "paged")[1] == "paged event=etna/00:14/00:15/2/500/clear"
+  })
+}
+
+test "a silent site only counts against calm if it shook in one of this episode's shaking windows" {
+  (story, expected) = each(
+    ("RF rf rf rf - -", "onset 1, clear 6"),
+    ("RF rT - -", "onset 1, clear 4"),
+    ("RF DT dt - -", "onset 1, clear 5"),
+    ("RFDT rf dt - -", "onset 1, clear 5"),
+    ("RF D rd", "onset 1, clear 3"),
+    ("RF - - DT rf rf", "onset 1, clear 3, onset 4, clear 6"),
+    ("RF - fdt - -", "onset 1, clear 5"),
+  )
+  with_story(story, () => {
+    _ = start_monitor("--clear-after 2")
+    wait_until(79s)
+    expect pages_so_far() == expected
+  })
+}
+
+test "an episode doesn't end while its onset is still being sent" {
+  with_story("RF", () => {
+    Peers.refused = [first_event]
+    _ = start_monitor("--clear-after 1 --keep-paging 25s")
+    wait_until(59s)
+    expect pages_so_far() == "onset 1, clear 4"
+  })
+}
+
+test "skipped windows break a calm row" {
+  with_story("RF", () => {
+    process = start_monitor("--clear-after 3")
+    wait_until(36s)
+    move_clock(10s)
+    wait_until(79s)
+    expect logged(process, "skipped").size == 1 and pages_so_far() == "onset 1, clear 7"
+  })
+}
+
+test "a window that finishes during a stop can end the episode" {
+  with_story("RF t", () => {
+    process = start_monitor("--clear-after 1")
+    wait_until(21s)
+    process.signal(:term)
+    expect process.wait_for_exit(7s) == 0 and pages_so_far() == "onset 1, clear 2"
+    expect logged(process, "unfinished").is_empty()
+  })
+}

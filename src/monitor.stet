@@ -14,7 +14,7 @@ import ./log
 import ./network { Network }
 import ./pager { History, Pager, Resends }
 import ./pages { EpisodeId, Page }
-import ./quorum { Alert, Rule }
+import ./quorum { Alert, Rule, Summary }
 import ./windows { Schedule, Window }
 
 // A sleep doesn't notice a suspend or a change of the clock, so the clock is read this often.
@@ -126,27 +126,31 @@ fn Monitor.wait_for_window(self) -> tasks.Next<(Int, Window)> {
   }
 }
 
-// The alert has a task of its own, so it doesn't wait for the stations, nor they for the pager.
-// A stop doesn't cut a window short, since its deadline and the gateway's timeout soon end it.
+// Each page has a task of its own, so it waits neither for the stations nor for another page.
 fn Monitor.watch(self, number: Int, window: Window) {
   _ = queue.Queue<Page>.new(1).with_handle(
     outbox => tasks.all(
       () => {
-        // This shares the pager's pool, but only the gateway's handshakes get the limit.
-        with Tls = handshakes.Limit { timeout: @gateway.timeout }, Http = client.Sender {} {
-          tasks.uncanceled(forever, () => {
-            gathering.gather(@gateway, @network, @rule, window, alert => {
-              page = @page_for(number, alert) else return
-              if not queue.try_put(outbox, page) { panic("a window raises at most one alert") }
-            })
-          })
-        }
+        summary = @gather(window, alert => {
+          page = @page_for(number, alert) else return
+          if not queue.try_put(outbox, page) { panic("a window raises at most one alert") }
+        })
 
         queue.close(outbox)
+        policy = @policy else return
+        _ = tasks.map(Episodes.close(policy, number, summary), page => @page(page))
       },
       () => if tasks.uncanceled(forever, () => queue.pop(outbox)) is :ok(page) { @page(page) },
     )
   )
+}
+
+// A stop doesn't cut a window short, since its deadline and the gateway's timeout soon end it.
+fn Monitor.gather(self, window: Window, raise: fn(take Alert)) -> Summary {
+  // This shares the pager's pool, but only the gateway's handshakes get the limit.
+  with Tls = handshakes.Limit { timeout: @gateway.timeout }, Http = client.Sender {} {
+    tasks.uncanceled(forever, () => gathering.gather(@gateway, @network, @rule, window, raise))
+  }
 }
 
 // Returns the page for a window that has just reached the quorum, unless its episode holds it.

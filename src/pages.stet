@@ -3,7 +3,7 @@ part event_id_proofs
 
 import json { Json }
 import system
-import ./quorum { Alert, Reading, Rule }
+import ./quorum { Alert, Reading, Rule, Summary }
 import ./windows { Window }
 
 // Leaves out which sites answered first, so that a restarted monitor, or a second one, names the
@@ -14,7 +14,7 @@ pub fn event_id(network: Str, window: Window, rule: Rule) -> Text {
 }
 
 // A plain alert is what a run without episodes sends.
-pub type News = plain(Alert) | onset(Alert) | reminder(Alert)
+pub type News = plain(Alert) | onset(Alert) | reminder(Alert) | clear(Summary)
 
 // `number` tells apart two episodes that begin with the same window, as they may after a rewind.
 pub data EpisodeId { number: Int, onset: Window }
@@ -26,28 +26,42 @@ pub fn News.kind(self) -> Text? {
     :plain(_) => none
     :onset(_) => "onset"
     :reminder(_) => "reminder"
+    :clear(_) => "clear"
   }
 }
 
 pub fn News.window(self) -> Window {
   match self {
     :plain(alert) | :onset(alert) | :reminder(alert) => alert.window
+    :clear(summary) => summary.window
   }
 }
 
 fn News.rule(self) -> Rule {
   match self {
     :plain(alert) | :onset(alert) | :reminder(alert) => alert.rule
+    :clear(summary) => summary.rule
   }
 }
 
 pub fn News.evidence(self) -> List<Reading> {
   match self {
     :plain(alert) | :onset(alert) | :reminder(alert) => alert.evidence
+    :clear(_) => []
   }
 }
 
-pub fn Page.id(self, network: Str) -> Text { event_id(network, @news.window(), @news.rule()) }
+// What a page's id has after its window's.
+fn News.suffix(self) -> Text {
+  match self {
+    :plain(_) | :onset(_) | :reminder(_) => ""
+    :clear(_) => "/clear"
+  }
+}
+
+pub fn Page.id(self, network: Str) -> Text {
+  event_id(network, @news.window(), @news.rule()) + @news.suffix()
+}
 
 // The log would put a long id in quotes. An episode's are all left bare, so that they look alike.
 // That's safe, since the network's name is percent-encoded.
@@ -69,6 +83,7 @@ data Body is Json {
   sites: List<Witness>,
   kind: Text?,
   episode: Text??,
+  silent: List<Text>?,
 }
 
 pub fn Page.body(self, network: Str) -> Text {
@@ -88,5 +103,6 @@ pub fn Page.body(self, network: Str) -> Text {
     }),
     kind: @news.kind(),
     episode: if @news is :plain(_) { none } else { some(episode) },
+    silent: if @news is :clear(summary) { summary.silent } else { none },
   })
 }

@@ -109,3 +109,15 @@ pub fn Tally.record(edit self, reading: Reading) -> Verdict {
   if @shaking.size != @rule.quorum { return :counted }
   :completes_quorum(Alert { window: @window, rule: @rule, evidence: @shaking })
 }
+
+// What came of a window, once it has closed. A site is silent if none of its stations reported in
+// time.
+pub data Summary {
+  window: Window,
+  rule: Rule,
+  reporting: Int,
+  shaking: List<Text>,
+  silent: List<Text>,  // in the file's order
+}
+
+pub fn Summary.is_blind(self) -> Bool { @reporting < @rule.quorum }
