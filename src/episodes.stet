@@ -1,5 +1,6 @@
 // Decides which pages are due, as windows shake and close. Windows go by their numbers, which are
 // in the order that they were watched, even if the clock is set back.
+import tasks
 import ./pages { EpisodeId, Page }
 import ./quorum { Alert, Summary }
 import ./rows { Lineup, Row }
@@ -8,7 +9,10 @@ pub type Count = Int where it >= 1, "must be at least 1"
 
 pub data Policy { clear_after: Count, remind: Duration }
 
-pub shared port Episodes = Tracker { shake, close, finish, abandon, rewind }
+pub shared port Episodes = Tracker { shake, close, is_withdrawn, finish, abandon, rewind }
+
+// This is woken as an episode opens.
+pub const opened = tasks.Notify.new()
 
 // A window's number and its start.
 pub data Mark { number: Int, start: Moment }
@@ -50,6 +54,7 @@ fn Tracker.shake(edit self, policy: Policy, number: Int, take alert: Alert) -> D
 
   id = EpisodeId { number, onset: alert.window }
   @latest = Episode { id, announced: mark, last_shaking: number }
+  opened.wake_all()
   :send(Page { news: :onset(alert), episode: id })
 }
 
@@ -100,6 +105,11 @@ fn Episode.judge(edit self, policy: Policy, number: Int, summary: Summary) -> Bo
 fn is_calm(summary: Summary, shaken_sites: Set<Text>) -> Bool {
   lost = summary.silent.count(site => shaken_sites.has(site))
   not summary.is_blind() and summary.shaking.size + lost < summary.rule.quorum
+}
+
+// Whether this is a clear, and a quorum has shaken since.
+fn Tracker.is_withdrawn(self, page: Page) -> Bool {
+  page.news is :clear(_) and page.episode != @latest?.id
 }
 
 // A page is no longer being sent.

@@ -1171,3 +1171,57 @@ test "a window that finishes during a stop can end the episode" {
     expect logged(process, "unfinished").is_empty()
   })
 }
+
+fn posted_clears() -> List<PeerRequest> {
+  Peers.posted.filter(post => post.text_at("kind") == "clear")
+}
+
+test "an onset withdraws a clear that's unconfirmed, and a stop leaves its episode unfinished" {
+  with_story("RF - - - RF", () => {
+    Peers.refused = ["/clear"]
+    process = start_monitor("--clear-after 3")
+    wait_until(50050ms)
+    expect logged(process, "withdrawn") == ["withdrawn event=etna/00:30/00:40/2/500/clear"]
+    wait_until(65s)
+    process.signal(:term)
+    expect process.wait_for_exit(100ms) == 0 and logged(process, "unconfirmed").is_empty()
+    expect pages_so_far() == "onset 1, clear 4, onset 5" and was_posted_at(page_at(2), 50s)
+    expect posted_clears().size > 3 and posted_clears().all(post => post.at < page_at(2).at)
+    expect logged(process, "unfinished") == ["unfinished episode=etna/00:40/00:50/2/500"]
+  })
+}
+
+test "an onset during a stop withdraws a clear from its last chance, even in mid-attempt" {
+  with_story("RF - RF", () => {
+    Peers.script[(began + 20s, "F1")] = Habit { delay: 2s }
+    Peers.refused = ["/clear"]
+    set_peer_behavior("pager", Behavior { delay: each(0s, 2500ms) })
+    process = start_monitor("--clear-after 1")
+    wait_until(31s)
+    process.signal(:term)
+    wait_until(32050ms)
+    expect logged(process, "withdrawn").size == 1
+    expect process.wait_for_exit(3s) == 0 and pages_so_far() == "onset 1, clear 2, onset 3"
+  })
+}
+
+test "a clear that falls due just as a quorum shakes is never resent after it, in any order of tasks" {
+  set_time_limit(120s)
+  with_story("RF - RF", () => {
+    // Window 2 closes at 32 s, and window 3 reaches the quorum within a millisecond of that.
+    Peers.script[(began + 10s, "T1")] = Habit { peak: 10, delay: 12s }
+    Peers.script[(began + 20s, "F1")] = Habit { delay: 2s + 1ms * each(-1..2) }
+    Peers.refused = ["/clear"]
+    process = start_monitor("--clear-after 1 --grace 15s --timeout 20s")
+    wait_until(31990ms)
+    simulate(only: [], () => wait(100ms))
+    sent = posted_clears().size
+    wait_until(39s)
+    expect posted_clears().size == sent
+
+    clears = logged(process, "alert").count(line => line.ends_with("kind=clear"))
+    expect logged(process, "withdrawn").size == clears
+      and logged(process, "held").size == 1 - clears
+    expect logged(process, "paged").size == 1 + clears
+  })
+}

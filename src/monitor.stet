@@ -45,6 +45,7 @@ shared port Run = Progress {
   opened,
   note_alert,
   note_confirmation,
+  note_withdrawal,
   unconfirmed,
 }
 
@@ -56,6 +57,7 @@ fn Progress.open_window(edit self) { @opened_windows += 1 }
 fn Progress.opened(self) -> Int { @opened_windows }
 fn Progress.note_alert(edit self) { @unconfirmed_alerts += 1 }
 fn Progress.note_confirmation(edit self) { @unconfirmed_alerts -= 1 }
+fn Progress.note_withdrawal(edit self) { @unconfirmed_alerts -= 1 }
 fn Progress.unconfirmed(self) -> Int { @unconfirmed_alerts }
 
 // Runs until it's canceled, finishes the windows that are being gathered, and returns how many
@@ -167,13 +169,16 @@ fn Monitor.page_for(self, number: Int, take alert: Alert) -> Page? {
 }
 
 fn Monitor.page(self, page: Page) {
-  // The page is counted as unconfirmed from before it's sent until the pager has confirmed it.
+  // The page is counted as unconfirmed from before it's sent until the pager has confirmed it, or
+  // it's withdrawn.
   claim before Pager.send_until_confirmed(_, network, sent, _) {
     Run.note_alert called and network == @network.name and sent == page
   }
 
   claim before Run.note_confirmation() { Pager.send_until_confirmed returned true }
-  claim Run.note_alert.calls.size == 1 and Run.note_confirmation.calls.size <= 1
+  claim before Run.note_withdrawal() { Episodes.is_withdrawn(page) returned true }
+  claim Run.note_alert.calls.size == 1
+  claim Run.note_confirmation.calls.size + Run.note_withdrawal.calls.size <= 1
 
   // It's logged as it's raised and as it ends, in lines that no flood can crowd out.
   claim log.event.calls.size == 2
@@ -190,6 +195,9 @@ fn Monitor.page(self, page: Page) {
   if is_confirmed {
     Run.note_confirmation()
     log.event("paged {event}")
+  } else if Episodes.is_withdrawn(page) {
+    Run.note_withdrawal()
+    log.event("withdrawn {event}")
   } else {
     log.event("unconfirmed {event}: gave up, so perhaps nobody was paged")
   }
@@ -200,16 +208,25 @@ fn Monitor.deliver(self, page: Page) -> Bool {
   // However few resends are wanted, the first attempt gets its whole time.
   patience = max(@keep_paging, pager.attempt_timeout)
   var history = History.unsent
-  if tasks.limit_waits(
-    patience,
-    () => @pager.send_until_confirmed(@network.name, page, edit history),
-  ) {
-    return true
-  }
+  if tasks.limit_waits(patience, () => @send_unless_withdrawn(page, edit history)) { return true }
 
   tasks.is_canceled()
-    and tasks.uncanceled(
-      last_chance,
+    and tasks.uncanceled(last_chance, () => @send_unless_withdrawn(page, edit history))
+}
+
+// An onset stops a clear wherever it's waiting: for its turn, a connection, an answer or a pause.
+fn Monitor.send_unless_withdrawn(self, page: Page, edit history: History) -> Bool {
+  if page.news is not :clear(_) {
+    return @pager.send_until_confirmed(@network.name, page, edit history)
+  }
+
+  while not tasks.is_canceled() and not Episodes.is_withdrawn(page) {
+    is_confirmed = tasks.cancel_on_wake(
+      episodes.opened,
       () => @pager.send_until_confirmed(@network.name, page, edit history),
     )
+    if is_confirmed { return true }
+  }
+
+  false
 }
