@@ -7,9 +7,9 @@ import ./rows { Lineup, Row }
 
 pub type Count = Int where it >= 1, "must be at least 1"
 
-pub data Policy { clear_after: Count, remind: Duration }
+pub data Policy { clear_after: Count, remind: Duration, escalate: Int? }
 
-pub shared port Episodes = Tracker { shake, close, is_withdrawn, finish, abandon, rewind }
+pub shared port Episodes = Tracker { shake, escalate, close, is_withdrawn, finish, abandon, rewind }
 
 // This is woken as an episode opens.
 pub const opened = tasks.Notify.new()
@@ -20,6 +20,7 @@ pub data Mark { number: Int, start: Moment }
 type Episode {
   id: EpisodeId,
   is_open: Bool = true,
+  has_escalated: Bool = false,
   announced: Mark?,  // the window of the last onset or reminder, unless that was given up
   last_shaking: Int,  // the highest number of a shaking window
   shaken_sites: Set<Text> = Set(),  // in the shaking windows that have been judged
@@ -65,6 +66,16 @@ fn time_between(from: Mark, to: Mark, rewound_to: Mark?) -> Duration {
   } else {
     to.start - from.start
   }
+}
+
+// A shaking window has just reached --escalate.
+fn Tracker.escalate(edit self, take alert: Alert) -> Page? {
+  edit episode = @latest else panic("a window reaches the quorum first, which opens an episode")
+  if episode.has_escalated { return none }
+
+  episode.has_escalated = true
+  episode.sending += 1
+  Page { news: :escalation(alert), episode: episode.id }
 }
 
 // A window has closed. Judges those that no longer wait for an earlier one, and returns their
@@ -117,11 +128,15 @@ fn Tracker.finish(edit self, page: Page, is_confirmed: Bool) {
   edit episode = @latest else return
   if page.episode != episode.id { return }
 
-  if page.news is :onset(alert) | :reminder(alert) {
-    episode.sending -= 1
-    if not is_confirmed and episode.announced?.start == alert.window.start {
-      episode.announced = none
+  match page.news {
+    :onset(alert) | :reminder(alert) => {
+      episode.sending -= 1
+      if not is_confirmed and episode.announced?.start == alert.window.start {
+        episode.announced = none
+      }
     }
+    :escalation(_) => episode.sending -= 1
+    :plain(_) | :clear(_) => {}
   }
 }
 

@@ -9,18 +9,22 @@ import ./quorum { Alert, Reading, Rule, Summary, Tally }
 import ./turns { Outcome }
 import ./windows { Window }
 
-// Calls `raise` the moment that a quorum has shaken. It mustn't wait, or the count is held up.
+pub type Milestone = quorum | escalation
+
+// Calls `raise` the moment that a quorum has shaken, and again once `escalate` sites have. It
+// mustn't wait, or the count is held up.
 // The caller has to shield this from cancels, or the window would be judged on part of its
 // readings.
 pub fn gather(
   gateway: Gateway,
   network: Network,
   rule: Rule,
+  escalate: Int?,
   window: Window,
-  raise: fn(take Alert),
+  raise: fn(Milestone, take Alert),
 ) -> Summary {
   time = SteadyClock.start()
-  var tally = Tally.new(window, rule)
+  var tally = Tally.new(window, rule, escalate)
   (_, outcomes) = queue.Queue<Reading>.new(network.stations.size).with_handle(
     inbox => tasks.all(
       () => while queue.pop(inbox) is :ok(reading) { count(edit tally, reading, raise) },
@@ -41,13 +45,14 @@ pub fn gather(
   log_summary(network, tally, outcomes)
 }
 
-fn count(edit tally: Tally, reading: Reading, raise: fn(take Alert)) {
+fn count(edit tally: Tally, reading: Reading, raise: fn(Milestone, take Alert)) {
   // A late or stray reading is logged, but not in the room that's kept for alerts and windows.
   claim after Tally.record(_, _) returned :late | :stray { log.detail called }
   claim never uses log.event except [raise]
 
   match tally.record(reading) {
-    :completes_quorum(alert) => raise(alert)
+    :completes_quorum(alert) => raise(:quorum, alert)
+    :escalates(alert) => raise(:escalation, alert)
     :late => log.detail("late {describe(reading)}")
     :stray => log.detail("stray {describe(reading)} asked={reading.asked.id}")
     :quiet | :already_counted | :counted => {}

@@ -30,6 +30,7 @@ data Options {
   handshakes: Rate = 250,  // how many TLS handshakes the gateway manages in a second
   clear_after: Count?,     // page by episode, and end one after this many calm windows in a row
   remind: Duration?,       // how often to page again while an episode shakes (15m by default)
+  escalate: Int?,          // page again, once in an episode, when this many sites shake
 }
 
 Options is cli.Cli { network as "NETWORK" }
@@ -74,13 +75,21 @@ fn check_file_limit(needed: i128) -> Int {
   Int(limit - needed)
 }
 
-fn read_policy(options: Options) -> Policy? {
+fn read_policy(options: Options, site_count: Int) -> Policy? {
   clear_after = options.clear_after else {
     if options.remind is not none { fail error.other("--remind needs --clear-after") }
+    if options.escalate is not none { fail error.other("--escalate needs --clear-after") }
     return none
   }
 
-  Policy { clear_after, remind: options.remind else default_remind }
+  if options.escalate is some(sites) {
+    if sites <= options.quorum { fail error.other("--escalate must be more than --quorum") }
+    if sites > site_count {
+      fail error.other("--escalate is more than the number of sites, which is {site_count}")
+    }
+  }
+
+  Policy { clear_after, remind: options.remind else default_remind, escalate: options.escalate }
 }
 
 fn configure(options: Options) -> Monitor {
@@ -89,7 +98,7 @@ fn configure(options: Options) -> Monitor {
     fail error.other("--quorum is more than the number of sites, which is {watched.site_count}")
   }
 
-  policy = read_policy(options)
+  policy = read_policy(options, watched.site_count)
   schedule = Schedule { length: options.window, grace: options.grace }
   files_left = check_file_limit(files_needed(watched.stations.size, schedule, options.timeout))
   needs = handshakes_needed(watched.stations.size, schedule, options.timeout)

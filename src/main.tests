@@ -75,8 +75,11 @@ fn Services.page(edit self, request: PeerRequest) -> FakeResponse {
 
   key = request.header("idempotency-key") else panic("an alert has no key")
   if not @pages.has(key) {
-    // Nobody is paged twice for one window.
-    expect @pages.all((_, earlier) => earlier.text_at("start") != request.text_at("start"))
+    // Nobody is paged twice for one window, except by its escalation.
+    expect @pages.all(
+      (earlier_key, earlier) => earlier.text_at("start") != request.text_at("start")
+        or earlier_key.contains("/escalation/") != key.contains("/escalation/")
+    )
     @pages[key] = request
   }
 
@@ -722,6 +725,9 @@ test "a setting that can't work is refused at the start" {
     ("etna.json --threshold 500 --quorum 2 --handshakes 0", "must be at least 1"),
     ("etna.json --threshold 500 --quorum 2 --clear-after 0", "must be at least 1"),
     ("etna.json --threshold 500 --quorum 2 --remind 15m", "--remind needs --clear-after"),
+    ("etna.json --threshold 500 --quorum 2 --escalate 3", "--escalate needs --clear-after"),
+    ("etna.json --threshold 500 --quorum 2 --clear-after 3 --escalate 2", "more than --quorum"),
+    ("etna.json --threshold 500 --quorum 2 --clear-after 3 --escalate 4", "sites, which is 3"),
     ("fuji.json --threshold 5 --quorum 2", "fuji.json"),
   )
   with_stations([], () => {
@@ -1223,5 +1229,47 @@ test "a clear that falls due just as a quorum shakes is never resent after it, i
     expect logged(process, "withdrawn").size == clears
       and logged(process, "held").size == 1 - clears
     expect logged(process, "paged").size == 1 + clears
+  })
+}
+
+test "a long tremor pages its onset, its first spread, reminders and its end" {
+  with_story(long_tremor, () => {
+    process = start_monitor("--clear-after 3 --remind 30s --escalate 3")
+    wait_until(121s)
+    expect pages_so_far() == "onset 1, escalation 3, reminder 4, reminder 7, clear 11, onset 12"
+    expect Peers.posted.all(post => was_posted_at(post, 10s * window_number(post)))
+    expect Peers.posted.map(post => post.text_at("episode"))
+      == List.filled(5, copy first_event) + [page_at(5).text_at("event")]
+    expect page_at(1).body.count(`"site":`) == 3 and page_at(1).int_at("quorum") == 2
+    expect page_at(1).text_at("event").ends_with("/2/500/escalation/3")
+    expect Peers.posted.count(post => post.body.contains("silent")) == 1
+    expect logged(process, "held").map(line => copy line.words().list()[1])
+      == ["window=00:10", "window=00:20", "window=01:10"]
+    expect logged(process, "alert").map(line => copy (line.cut_text(" kind=").1 else ""))
+      == Peers.posted.map(post => post.text_at("kind"))
+  })
+}
+
+test "an escalation waits for neither its window's onset nor a stalled station, and lists M sites" {
+  with_story(each("RFt", "RFT"), () => {
+    Peers.script[(began, "D1")] = shaking
+    set_peer_behavior("pager", Behavior { delay: 2s })
+    _ = start_monitor("--clear-after 3 --escalate 3")
+    wait_until(19s)
+    expect Peers.posted.size == 2 and Peers.posted.all(post => was_posted_at(post, 10s))
+    expect Peers.pages["{first_event}/escalation/3"].body.count(`"site":`) == 3
+  })
+}
+
+test "an escalation that's being sent keeps its episode open, and giving it up sends no reminder" {
+  (story, expected) = each(
+    ("RF RFDT", "onset 1, escalation 2, clear 5"),
+    ("RF RFDT - - RFDT", "onset 1, escalation 2, clear 6"),
+  )
+  with_story(story, () => {
+    Peers.refused = ["/escalation/4"]
+    _ = start_monitor("--clear-after 1 --escalate 4 --keep-paging 25s")
+    wait_until(69s)
+    expect pages_so_far() == expected
   })
 }

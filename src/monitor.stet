@@ -8,7 +8,7 @@ import tls { Tls }
 import web { Http }
 import ./episodes { Episodes, Mark, Policy, Tracker }
 import ./gateway { Gateway }
-import ./gathering
+import ./gathering { Milestone }
 import ./handshakes
 import ./log
 import ./network { Network }
@@ -130,34 +130,43 @@ fn Monitor.wait_for_window(self) -> tasks.Next<(Int, Window)> {
 
 // Each page has a task of its own, so it waits neither for the stations nor for another page.
 fn Monitor.watch(self, number: Int, window: Window) {
-  _ = queue.Queue<Page>.new(1).with_handle(
+  _ = queue.Queue<Page>.new(Milestone.all.size).with_handle(
     outbox => tasks.all(
       () => {
-        summary = @gather(window, alert => {
-          page = @page_for(number, alert) else return
-          if not queue.try_put(outbox, page) { panic("a window raises at most one alert") }
+        summary = @gather(window, (milestone, alert) => {
+          page = @page_for(number, milestone, alert) else return
+          if not queue.try_put(outbox, page) {
+            panic("a window reaches each milestone at most once")
+          }
         })
 
         queue.close(outbox)
         policy = @policy else return
         _ = tasks.map(Episodes.close(policy, number, summary), page => @page(page))
       },
-      () => if tasks.uncanceled(forever, () => queue.pop(outbox)) is :ok(page) { @page(page) },
+      () => tasks.each_index(Milestone.all.size, _ => {
+        if tasks.uncanceled(forever, () => queue.pop(outbox)) is :ok(page) { @page(page) }
+      }),
     )
   )
 }
 
 // A stop doesn't cut a window short, since its deadline and the gateway's timeout soon end it.
-fn Monitor.gather(self, window: Window, raise: fn(take Alert)) -> Summary {
+fn Monitor.gather(self, window: Window, raise: fn(Milestone, take Alert)) -> Summary {
   // This shares the pager's pool, but only the gateway's handshakes get the limit.
   with Tls = handshakes.Limit { timeout: @gateway.timeout }, Http = client.Sender {} {
-    tasks.uncanceled(forever, () => gathering.gather(@gateway, @network, @rule, window, raise))
+    tasks.uncanceled(
+      forever,
+      () => gathering.gather(@gateway, @network, @rule, @policy?.escalate, window, raise),
+    )
   }
 }
 
-// Returns the page for a window that has just reached the quorum, unless its episode holds it.
-fn Monitor.page_for(self, number: Int, take alert: Alert) -> Page? {
+// Returns the page for a window that has just reached a milestone, if one is due.
+fn Monitor.page_for(self, number: Int, milestone: Milestone, take alert: Alert) -> Page? {
   policy = @policy else return Page { news: :plain(alert) }
+  if milestone is :escalation { return Episodes.escalate(alert) }
+
   start = alert.window.start
   match Episodes.shake(policy, number, alert) {
     :send(page) => page

@@ -14,7 +14,7 @@ pub fn event_id(network: Str, window: Window, rule: Rule) -> Text {
 }
 
 // A plain alert is what a run without episodes sends.
-pub type News = plain(Alert) | onset(Alert) | reminder(Alert) | clear(Summary)
+pub type News = plain(Alert) | onset(Alert) | reminder(Alert) | escalation(Alert) | clear(Summary)
 
 // `number` tells apart two episodes that begin with the same window, as they may after a rewind.
 pub data EpisodeId { number: Int, onset: Window }
@@ -26,27 +26,28 @@ pub fn News.kind(self) -> Text? {
     :plain(_) => none
     :onset(_) => "onset"
     :reminder(_) => "reminder"
+    :escalation(_) => "escalation"
     :clear(_) => "clear"
   }
 }
 
 pub fn News.window(self) -> Window {
   match self {
-    :plain(alert) | :onset(alert) | :reminder(alert) => alert.window
+    :plain(alert) | :onset(alert) | :reminder(alert) | :escalation(alert) => alert.window
     :clear(summary) => summary.window
   }
 }
 
 fn News.rule(self) -> Rule {
   match self {
-    :plain(alert) | :onset(alert) | :reminder(alert) => alert.rule
+    :plain(alert) | :onset(alert) | :reminder(alert) | :escalation(alert) => alert.rule
     :clear(summary) => summary.rule
   }
 }
 
 pub fn News.evidence(self) -> List<Reading> {
   match self {
-    :plain(alert) | :onset(alert) | :reminder(alert) => alert.evidence
+    :plain(alert) | :onset(alert) | :reminder(alert) | :escalation(alert) => alert.evidence
     :clear(_) => []
   }
 }
@@ -55,6 +56,7 @@ pub fn News.evidence(self) -> List<Reading> {
 fn News.suffix(self) -> Text {
   match self {
     :plain(_) | :onset(_) | :reminder(_) => ""
+    :escalation(alert) => "/escalation/{alert.evidence.size}"
     :clear(_) => "/clear"
   }
 }

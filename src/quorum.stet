@@ -62,15 +62,17 @@ pub type Alert {
 pub type Tally {
   pub readonly window: Window,
   pub readonly rule: Rule,
+  pub readonly escalate: Int?,  // how many sites, above the quorum, raise a second alert
   pub readonly shaking: List<Reading>,
 }
   claim are_from_separate_sites(@shaking)
   claim every reading in @shaking { shows_shaking(reading, @window, @rule) }
 
-pub fn Tally.new(window: Window, rule: Rule) -> Tally {
+pub fn Tally.new(window: Window, rule: Rule, escalate: Int? = none) -> Tally {
   claim result.window == window and result.rule == rule and result.shaking.is_empty()
+  claim result.escalate == escalate
 
-  Tally { window, rule, shaking: [] }
+  Tally { window, rule, escalate, shaking: [] }
 }
 
 pub type Verdict =
@@ -80,16 +82,21 @@ pub type Verdict =
   | already_counted
   | counted
   | completes_quorum(Alert)
+  | escalates(Alert)
 
 pub fn Tally.record(edit self, reading: Reading) -> Verdict {
   spec counts = shows_shaking(reading, old @window, old @rule)
     and not has_site(old @shaking, reading.asked.site)
   claim @shaking == if counts { old @shaking + [reading] } else { old @shaking }
-  claim @window == old @window and @rule == old @rule
+  claim @window == old @window and @rule == old @rule and @escalate == old @escalate
 
   // The very reading that completes the quorum raises the alert, and no other does.
   claim (result is :completes_quorum(_)) == ((old @shaking).size < @rule.quorum <= @shaking.size)
-  claim if result is :completes_quorum(alert) {
+  claim (result is :escalates(_))
+    == (@escalate is some(sites)
+      and sites > @rule.quorum
+      and (old @shaking).size < sites <= @shaking.size)
+  claim if result is :completes_quorum(alert) | :escalates(alert) {
     alert.window == @window and alert.rule == @rule and alert.evidence == @shaking
   }
 
@@ -106,8 +113,13 @@ pub fn Tally.record(edit self, reading: Reading) -> Verdict {
   if @shaking.any(earlier => earlier.asked.site == reading.asked.site) { return :already_counted }
 
   @shaking.push(reading)
-  if @shaking.size != @rule.quorum { return :counted }
-  :completes_quorum(Alert { window: @window, rule: @rule, evidence: @shaking })
+  if @shaking.size == @rule.quorum {
+    :completes_quorum(Alert { window: @window, rule: @rule, evidence: @shaking })
+  } else if @shaking.size > @rule.quorum and @escalate == @shaking.size {
+    :escalates(Alert { window: @window, rule: @rule, evidence: @shaking })
+  } else {
+    :counted
+  }
 }
 
 // What came of a window, once it has closed. A site is silent if none of its stations reported in
