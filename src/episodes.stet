@@ -7,7 +7,7 @@ import ./rows { Lineup, Row }
 
 pub type Count = Int where it >= 1, "must be at least 1"
 
-pub data Policy { clear_after: Count, remind: Duration, escalate: Int? }
+pub data Policy { clear_after: Count, remind: Duration, escalate: Int?, blind_after: Count? }
 
 pub shared port Episodes = Tracker { shake, escalate, close, is_withdrawn, finish, abandon, rewind }
 
@@ -32,6 +32,7 @@ pub type Tracker {
   latest: Episode? = none,
   rewound_to: Mark? = none,
   lineup: Lineup = Lineup.new(),
+  blind: Row = Row.new(),
 }
 
 pub fn Tracker.new() -> Tracker { Tracker {} }
@@ -91,16 +92,25 @@ fn Tracker.close(edit self, policy: Policy, number: Int, take summary: Summary) 
 }
 
 fn Tracker.judge(edit self, policy: Policy, number: Int, summary: Summary) -> Page? {
-  if edit @latest is some(episode) and episode.is_open and episode.judge(policy, number, summary) {
-    return Page { news: :clear(summary), episode: episode.id }
+  // A window from before a rewind counts toward no row.
+  is_current = @rewound_to is not some(first) or number >= first.number
+  if is_current and summary.is_blind() { @blind.extend(summary) } else { @blind = Row.new() }
+
+  var open: EpisodeId? = none
+  if edit @latest is some(episode) and episode.is_open {
+    open = episode.id
+    if episode.judge(policy, summary, is_current and number > episode.last_shaking) {
+      return Page { news: :clear(summary), episode: open }
+    }
   }
 
-  none
+  if policy.blind_after is not some(needed) or @blind.size != needed { return none }
+  Page { news: :blind(summary), episode: open }
 }
 
 // Takes the next window into account, and returns whether that ends the episode.
-fn Episode.judge(edit self, policy: Policy, number: Int, summary: Summary) -> Bool {
-  if number <= @last_shaking or not is_calm(summary, @shaken_sites) {
+fn Episode.judge(edit self, policy: Policy, summary: Summary, may_join_row: Bool) -> Bool {
+  if not may_join_row or not is_calm(summary, @shaken_sites) {
     @calm = Row.new()
     if summary.shaking.size >= summary.rule.quorum { @shaken_sites.extend(summary.shaking) }
     return false
@@ -136,7 +146,7 @@ fn Tracker.finish(edit self, page: Page, is_confirmed: Bool) {
       }
     }
     :escalation(_) => episode.sending -= 1
-    :plain(_) | :clear(_) => {}
+    :plain(_) | :clear(_) | :blind(_) => {}
   }
 }
 
@@ -149,5 +159,6 @@ fn Tracker.abandon(edit self) -> EpisodeId? {
 // Begins again from the window `first`, and returns the episode that this leaves unfinished.
 fn Tracker.rewind(edit self, first: Mark) -> EpisodeId? {
   @rewound_to = first
+  @blind = Row.new()
   @abandon()
 }

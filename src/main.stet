@@ -31,6 +31,7 @@ data Options {
   clear_after: Count?,     // page by episode, and end one after this many calm windows in a row
   remind: Duration?,       // how often to page again while an episode shakes (15m by default)
   escalate: Int?,          // page again, once in an episode, when this many sites shake
+  blind_after: Count?,     // page when this many windows in a row are blind
 }
 
 Options is cli.Cli { network as "NETWORK" }
@@ -79,6 +80,7 @@ fn read_policy(options: Options, site_count: Int) -> Policy? {
   clear_after = options.clear_after else {
     if options.remind is not none { fail error.other("--remind needs --clear-after") }
     if options.escalate is not none { fail error.other("--escalate needs --clear-after") }
+    if options.blind_after is not none { fail error.other("--blind-after needs --clear-after") }
     return none
   }
 
@@ -89,7 +91,12 @@ fn read_policy(options: Options, site_count: Int) -> Policy? {
     }
   }
 
-  Policy { clear_after, remind: options.remind else default_remind, escalate: options.escalate }
+  Policy {
+    clear_after,
+    remind: options.remind else default_remind,
+    escalate: options.escalate,
+    blind_after: options.blind_after,
+  }
 }
 
 fn configure(options: Options) -> Monitor {

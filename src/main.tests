@@ -728,6 +728,8 @@ test "a setting that can't work is refused at the start" {
     ("etna.json --threshold 500 --quorum 2 --escalate 3", "--escalate needs --clear-after"),
     ("etna.json --threshold 500 --quorum 2 --clear-after 3 --escalate 2", "more than --quorum"),
     ("etna.json --threshold 500 --quorum 2 --clear-after 3 --escalate 4", "sites, which is 3"),
+    ("etna.json --threshold 500 --quorum 2 --blind-after 3", "--blind-after needs --clear-after"),
+    ("etna.json --threshold 500 --quorum 2 --clear-after 3 --blind-after 0", "must be at least 1"),
     ("fuji.json --threshold 5 --quorum 2", "fuji.json"),
   )
   with_stations([], () => {
@@ -1270,6 +1272,43 @@ test "an escalation that's being sent keeps its episode open, and giving it up s
     Peers.refused = ["/escalation/4"]
     _ = start_monitor("--clear-after 1 --escalate 4 --keep-paging 25s")
     wait_until(69s)
+    expect pages_so_far() == expected
+  })
+}
+
+test "each blind row pages once, in an episode or outside one" {
+  with_story("RF rf rf rf - - - r r r", () => {
+    _ = start_monitor("--clear-after 3 --blind-after 2")
+    for (from, until) in [(49s, 79s), (109s, 129s)] {
+      wait_until(from)
+      set_peer("gateway", :down)
+      wait_until(until)
+      set_peer("gateway", :ok)
+    }
+
+    expect pages_so_far() == "onset 1, blind 6, clear 10, blind 12"
+    expect page_at(1).text_at("event").ends_with("/2/500/blind")
+    expect page_at(1).text_at("episode") == first_event
+    expect page_at(1).body.ends_with(`"silent":["rim","flank","ridge","town"]}`)
+    expect page_at(2).body.ends_with(`"silent":["rim"]}`)
+    expect page_at(3).body.contains(`"sites":[],"kind":"blind","episode":null,`)
+  })
+}
+
+test "a skip or a rewind breaks a blind row, even while a window is open" {
+  (at, jump, expected) = each(
+    (18s, 10s, "blind 4"),
+    (11s, 17s, "blind 4"),
+    (18s, -60s, "blind -3"),
+    (21s, -63s, "blind -3"),
+    (28s, 10s, "blind 2, blind 5"),
+  )
+  with_story("", () => {
+    set_peer("gateway", :down)
+    _ = start_monitor("--clear-after 3 --blind-after 2")
+    wait_until(at)
+    move_clock(jump)
+    wait(40s)
     expect pages_so_far() == expected
   })
 }

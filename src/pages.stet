@@ -14,7 +14,13 @@ pub fn event_id(network: Str, window: Window, rule: Rule) -> Text {
 }
 
 // A plain alert is what a run without episodes sends.
-pub type News = plain(Alert) | onset(Alert) | reminder(Alert) | escalation(Alert) | clear(Summary)
+pub type News =
+  | plain(Alert)
+  | onset(Alert)
+  | reminder(Alert)
+  | escalation(Alert)
+  | clear(Summary)
+  | blind(Summary)
 
 // `number` tells apart two episodes that begin with the same window, as they may after a rewind.
 pub data EpisodeId { number: Int, onset: Window }
@@ -28,27 +34,28 @@ pub fn News.kind(self) -> Text? {
     :reminder(_) => "reminder"
     :escalation(_) => "escalation"
     :clear(_) => "clear"
+    :blind(_) => "blind"
   }
 }
 
 pub fn News.window(self) -> Window {
   match self {
     :plain(alert) | :onset(alert) | :reminder(alert) | :escalation(alert) => alert.window
-    :clear(summary) => summary.window
+    :clear(summary) | :blind(summary) => summary.window
   }
 }
 
 fn News.rule(self) -> Rule {
   match self {
     :plain(alert) | :onset(alert) | :reminder(alert) | :escalation(alert) => alert.rule
-    :clear(summary) => summary.rule
+    :clear(summary) | :blind(summary) => summary.rule
   }
 }
 
 pub fn News.evidence(self) -> List<Reading> {
   match self {
     :plain(alert) | :onset(alert) | :reminder(alert) | :escalation(alert) => alert.evidence
-    :clear(_) => []
+    :clear(_) | :blind(_) => []
   }
 }
 
@@ -58,6 +65,7 @@ fn News.suffix(self) -> Text {
     :plain(_) | :onset(_) | :reminder(_) => ""
     :escalation(alert) => "/escalation/{alert.evidence.size}"
     :clear(_) => "/clear"
+    :blind(_) => "/blind"
   }
 }
 
@@ -105,6 +113,6 @@ pub fn Page.body(self, network: Str) -> Text {
     }),
     kind: @news.kind(),
     episode: if @news is :plain(_) { none } else { some(episode) },
-    silent: if @news is :clear(summary) { summary.silent } else { none },
+    silent: if @news is :clear(summary) | :blind(summary) { summary.silent } else { none },
   })
 }
