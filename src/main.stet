@@ -49,11 +49,22 @@ fn most_polls(stations: Size, schedule: Schedule, timeout: Span) -> i128 {
   i128(stations) * open_windows
 }
 
-// The first attempt at each alert may stall too.
-fn files_needed(stations: Size, schedule: Schedule, timeout: Span) -> i128 {
+// How many escalations, clears and blind pages may be in their first attempts at once. An episode
+// outlasts its escalation, and the next one withdraws its clear, so there's only one of each.
+fn most_extra_pages(schedule: Schedule, timeout: Span, policy: Policy) -> Int {
+  // A window may be judged as late as a timeout after its deadline.
+  judged =
+    (schedule.grace + timeout + pager.attempt_timeout).micros().ceil_div(schedule.length.micros())
+  blind_pages = if policy.blind_after is some(row) { judged.ceil_div(row) } else { 0 }
+  1 + Int(policy.escalate is not none) + blind_pages
+}
+
+// The first attempt at each page may stall too.
+fn files_needed(stations: Size, schedule: Schedule, timeout: Span, policy: Policy? = none) -> i128 {
   new_alerts = (schedule.grace + pager.attempt_timeout).micros().ceil_div(schedule.length.micros())
   gateway_calls = most_polls(stations, schedule, timeout) * Asker.all.size
-  (gateway_calls + new_alerts) * files_per_connection + spare_files
+  extra_pages = if policy is some(chosen) { most_extra_pages(schedule, timeout, chosen) } else { 0 }
+  (gateway_calls + new_alerts + extra_pages) * files_per_connection + spare_files
 }
 
 // The pool can ration new connections once TLS handshakes have timed out. Stalled stations then
@@ -107,7 +118,8 @@ fn configure(options: Options) -> Monitor {
 
   policy = read_policy(options, watched.site_count)
   schedule = Schedule { length: options.window, grace: options.grace }
-  files_left = check_file_limit(files_needed(watched.stations.size, schedule, options.timeout))
+  files_left =
+    check_file_limit(files_needed(watched.stations.size, schedule, options.timeout, policy))
   needs = handshakes_needed(watched.stations.size, schedule, options.timeout)
 
   gateway_url = settings.url("GATEWAY_URL") else fail error.other("GATEWAY_URL isn't set")

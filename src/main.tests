@@ -1312,3 +1312,16 @@ test "a skip or a rewind breaks a blind row, even while a window is open" {
     expect pages_so_far() == expected
   })
 }
+
+test "the check on open files allows for each kind of page" {
+  (options, needed) = each(
+    ("", 18_038_128),
+    ("--clear-after 1", 18_038_130),
+    ("--clear-after 1 --escalate 3", 18_038_132),
+    ("--clear-after 1 --blind-after 5", 18_440_130),
+  )
+  with_stations([], () => {
+    run = run_command("etna.json --threshold 5 --quorum 2 --window 1ms --grace 1000s {options}")
+    expect run.exit_code == 2 and run.stderr.contains("up to {needed} open files")
+  })
+}
