@@ -1325,3 +1325,22 @@ test "the check on open files allows for each kind of page" {
     expect run.exit_code == 2 and run.stderr.contains("up to {needed} open files")
   })
 }
+
+test "whatever fails, each onset is followed by one clear, which is for a later window" {
+  set_time_limit(120s)
+  with_story("RF - RF", () => {
+    process = start_monitor("--clear-after 1")
+    wait_until(9s)
+    simulate(() => wait_until(39s))
+    wait(1m)
+
+    // A fault may keep the readings away, or end the process with an episode open.
+    expect Peers.pages.size % 2 == 0 or process.exit_code() is not none
+    for index, post in Peers.pages.values() {
+      onset = page_at(index - index % 2)
+      expect post.text_at("kind") == if index % 2 == 0 { "onset" } else { "clear" }
+      expect post.text_at("episode") == onset.text_at("event")
+      expect window_number(post) >= window_number(onset) + index % 2
+    }
+  })
+}
