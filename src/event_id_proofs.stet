@@ -7,6 +7,13 @@ spec fn is_same_event(news: News, other: News) -> Bool {
   news.window().start == other.window().start
     and news.window().end == other.window().end
     and news.rule() == other.rule()
+    and match news {
+      :plain(_) | :onset(_) | :reminder(_) => other is :plain(_) | :onset(_) | :reminder(_)
+      :escalation(alert) =>
+        other is :escalation(second) and alert.evidence.size == second.evidence.size
+      :clear(_) => other is :clear(_)
+      :blind(_) => other is :blind(_)
+    }
 }
 
 // Nobody is paged twice for one event, whichever sites answered first.
@@ -22,10 +29,49 @@ pub proof fn one_id_has_one_event(network: Str, page: Page, other_network: Str, 
     network == other_network and is_same_event(page.news, other.news)
   }
 
+  page_id_splits(network, page)
+  page_id_splits(other_network, other)
   id_splits_into_fields(network, page.news.window(), page.news.rule())
   id_splits_into_fields(other_network, other.news.window(), other.news.rule())
   moments_print_differently(page.news.window().start, other.news.window().start)
   moments_print_differently(page.news.window().end, other.news.window().end)
+}
+
+spec fn suffix_fields(news: News) -> [[u8]] {
+  match news {
+    :plain(_) | :onset(_) | :reminder(_) => []
+    :escalation(alert) => ["escalation".bytes, signed_decimal(alert.evidence.size)]
+    :clear(_) => ["clear".bytes]
+    :blind(_) => ["blind".bytes]
+  }
+}
+
+proof fn page_id_splits(network: Str, page: Page) {
+  spec base = event_id(network, page.news.window(), page.news.rule()).bytes
+  claim page.id(network).bytes.parts('/') == base.parts('/') + suffix_fields(page.news)
+
+  match page.news {
+    :plain(_) | :onset(_) | :reminder(_) => {}
+    :escalation(alert) => {
+      one_more_field(base, "escalation".bytes)
+      one_more_field(base + ['/'] + "escalation".bytes, signed_decimal(alert.evidence.size))
+      prove page.id(network).bytes
+        == base + ['/'] + "escalation".bytes + ['/'] + signed_decimal(alert.evidence.size)
+    }
+    :clear(_) => {
+      one_more_field(base, "clear".bytes)
+      prove page.id(network).bytes == base + ['/'] + "clear".bytes
+    }
+    :blind(_) => {
+      one_more_field(base, "blind".bytes)
+      prove page.id(network).bytes == base + ['/'] + "blind".bytes
+    }
+  }
+}
+
+proof fn one_more_field(fields: [u8], last: [u8]) {
+  require not last.has('/')
+  claim (fields + ['/'] + last).parts('/') == fields.parts('/') + [last]
 }
 
 proof fn id_splits_into_fields(network: Str, window: Window, rule: Rule) {
