@@ -25,7 +25,14 @@ type Episode {
   last_shaking: Int,  // the highest number of a shaking window
   shaken_sites: Set<Text> = Set(),  // in the shaking windows that have been judged
   calm: Row = Row.new(),
-  sending: Int = 1,  // how many of its onset, reminders and escalation are still being sent
+  sending: Size = 1,  // how many of its onset, reminders and escalation are still being sent
+}
+  claim every summary in @calm.members { rules_out_quorum(summary, @shaken_sites) }
+
+// Enough sites reported to see a quorum, and there'd be none even if the lost sites were shaking.
+spec fn rules_out_quorum(summary: Summary, shaken_sites: Set<Text>) -> Bool {
+  spec lost = summary.silent.filter(site => shaken_sites.has(site))
+  (summary.shaking + lost).size < summary.rule.quorum <= summary.reporting
 }
 
 pub type Tracker {
@@ -34,6 +41,7 @@ pub type Tracker {
   lineup: Lineup = Lineup.new(),
   blind: Row = Row.new(),
 }
+  claim every summary in @blind.members { summary.reporting < summary.rule.quorum }
 
 pub fn Tracker.new() -> Tracker { Tracker {} }
 
@@ -41,6 +49,30 @@ pub type Decision = send(Page) | hold(EpisodeId)
 
 // A window has just reached the quorum.
 fn Tracker.shake(edit self, policy: Policy, number: Int, take alert: Alert) -> Decision {
+  // It's in an open episode, whose calm has to begin again after it.
+  claim @latest is some(now) and now.is_open and now.calm.size == 0 and now.last_shaking >= number
+  claim if old @latest is some(was) and was.is_open {
+    @latest is some(now)
+      and now.id == was.id
+      and now.last_shaking >= was.last_shaking
+      and now.has_escalated == was.has_escalated
+      and now.shaken_sites == was.shaken_sites
+  } else {
+    result is :send(page) and page.news == :onset(old alert) and page.episode == @latest?.id
+  }
+
+  // Shaking is only kept from people while they have, or may yet get, a recent page about it.
+  claim if result is :hold(_) {
+    (old @latest)?.announced is some(last) and (old alert).window.start - last.start < policy.remind
+  }
+
+  claim @latest?.announced
+    == if result is :send(_) {
+      some(Mark { number, start: (old alert).window.start })
+    } else {
+      (old @latest)?.announced
+    }
+
   mark = Mark { number, start: alert.window.start }
   if edit @latest is some(episode) and episode.is_open {
     episode.last_shaking = max(episode.last_shaking, number)
@@ -71,6 +103,8 @@ fn time_between(from: Mark, to: Mark, rewound_to: Mark?) -> Duration {
 
 // A shaking window has just reached --escalate.
 fn Tracker.escalate(edit self, take alert: Alert) -> Page? {
+  claim (old @latest)?.has_escalated == (result is none) and @latest?.has_escalated == true
+
   edit episode = @latest else panic("a window reaches the quorum first, which opens an episode")
   if episode.has_escalated { return none }
 
@@ -92,6 +126,34 @@ fn Tracker.close(edit self, policy: Policy, number: Int, take summary: Summary) 
 }
 
 fn Tracker.judge(edit self, policy: Policy, number: Int, summary: Summary) -> Page? {
+  // An episode ends here exactly if it gets a clear, which rests on a calm row up to this window.
+  spec is_clear = result?.news is some(:clear(_))
+  claim is_clear == ((old @latest)?.is_open == true and @latest?.is_open == false)
+  claim if is_clear {
+    @latest is some(ended)
+      and ended.calm.members.size >= policy.clear_after
+      and ended.calm.members.last() == summary
+      and ended.sending == 0
+  }
+
+  claim if @latest is some(now) and now.is_open {
+    now.calm.size < policy.clear_after or now.sending > 0
+  }
+
+  // No window joins a calm row unless it's later than the latest shaking one.
+  claim if old @latest is some(was) and was.is_open and number <= was.last_shaking {
+    @latest?.calm.size == 0
+  }
+
+  // A blind page goes out exactly as this window brings the blind row to its size.
+  claim (result?.news is some(:blind(_)))
+    == (policy.blind_after is some(size) and @blind.members.size == size)
+  claim if summary.reporting < summary.rule.quorum {
+    @blind.size == 0 or @blind.members.last() == summary
+  } else {
+    @blind.size == 0
+  }
+
   // A window from before a rewind counts toward no row.
   is_current = @rewound_to is not some(first) or number >= first.number
   if is_current and summary.is_blind() { @blind.extend(summary) } else { @blind = Row.new() }
@@ -110,6 +172,12 @@ fn Tracker.judge(edit self, policy: Policy, number: Int, summary: Summary) -> Pa
 
 // Takes the next window into account, and returns whether that ends the episode.
 fn Episode.judge(edit self, policy: Policy, summary: Summary, may_join_row: Bool) -> Bool {
+  // No site that shook in a shaking window is forgotten.
+  claim every site in old @shaken_sites { @shaken_sites.has(site) }
+  claim if summary.shaking.size >= summary.rule.quorum {
+    every site in summary.shaking { @shaken_sites.has(site) }
+  }
+
   if not may_join_row or not is_calm(summary, @shaken_sites) {
     @calm = Row.new()
     if summary.shaking.size >= summary.rule.quorum { @shaken_sites.extend(summary.shaking) }
@@ -135,6 +203,13 @@ fn Tracker.is_withdrawn(self, page: Page) -> Bool {
 
 // A page is no longer being sent.
 fn Tracker.finish(edit self, page: Page, is_confirmed: Bool) {
+  // No window is held on the strength of a page that was given up.
+  claim if not is_confirmed
+      and page.episode == @latest?.id
+      and page.news is :onset(alert) | :reminder(alert) {
+    @latest?.announced?.start != alert.window.start
+  }
+
   edit episode = @latest else return
   if page.episode != episode.id { return }
 

@@ -225,6 +225,10 @@ fn Monitor.deliver(self, page: Page) -> Bool {
 
 // An onset stops a clear wherever it's waiting: for its turn, a connection, an answer or a pause.
 fn Monitor.send_unless_withdrawn(self, page: Page, edit history: History) -> Bool {
+  claim before Pager.send_until_confirmed(_, _, sent, _) {
+    sent.news is not :clear(_) or last Episodes.is_withdrawn(sent) returned false
+  }
+
   if page.news is not :clear(_) {
     return @pager.send_until_confirmed(@network.name, page, edit history)
   }
