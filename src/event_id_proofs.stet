@@ -53,19 +53,10 @@ proof fn page_id_splits(network: Str, page: Page) {
   match page.news {
     :plain(_) | :onset(_) | :reminder(_) => {}
     :escalation(alert) => {
-      one_more_field(base, "escalation".bytes)
       one_more_field(base + ['/'] + "escalation".bytes, signed_decimal(alert.evidence.size))
-      prove page.id(network).bytes
-        == base + ['/'] + "escalation".bytes + ['/'] + signed_decimal(alert.evidence.size)
     }
-    :clear(_) => {
-      one_more_field(base, "clear".bytes)
-      prove page.id(network).bytes == base + ['/'] + "clear".bytes
-    }
-    :blind(_) => {
-      one_more_field(base, "blind".bytes)
-      prove page.id(network).bytes == base + ['/'] + "blind".bytes
-    }
+    :clear(_) => { one_more_field(base, "clear".bytes) }
+    :blind(_) => { one_more_field(base, "blind".bytes) }
   }
 }
 
