@@ -1119,6 +1119,7 @@ fn was_posted_at(post: PeerRequest, elapsed: Duration) -> Bool {
 }
 
 test "a window is judged once it has closed, and gives no clear if a later one has shaken" {
+  // The monitor starts 6 s in, so the shaking begins in window 7.
   with_story("t t t t t t RFt t t t t RFt t t t t t t t t t t t t t", 1s, () => {
     process = start_monitor("--clear-after 3 --window 1s")
     wait_until(30s)
@@ -1342,5 +1343,33 @@ test "whatever fails, each onset is followed by one clear, which is for a later 
       expect post.text_at("episode") == onset.text_at("event")
       expect window_number(post) >= window_number(onset) + index % 2
     }
+  })
+}
+
+test "a window that spreads just after a rewind still escalates" {
+  with_story("RF", () => {
+    Peers.script[(began, "D1")] = Habit { delay: 3s }
+    process = start_monitor("--clear-after 1 --escalate 3")
+    wait_until(10500ms)
+    move_clock(-1h)
+    wait(30s)
+    expect pages_so_far() == "onset 1, escalation 1" and logged(process, "unfinished").size == 1
+    expect page_at(1).text_at("episode") == first_event
+  })
+}
+
+test "with 8 MiB of the log waiting, an episode's lines are kept" {
+  set_time_limit(120s)
+  with_program(main_with_log_behind, two_sites, () => {
+    Peers.script[(began + 20s, "F1")] = quiet
+    Peers.refused = ["/clear"]
+    process = start_monitor("--clear-after 1")
+    wait_until(41s)
+    process.signal(:term)
+    expect process.wait_for_exit(1s) == 3
+
+    log = process.stderr()
+    expect ["held", "withdrawn", "unfinished"].all(word => log.contains("\n{word} "))
+    expect not log.contains("\nretrying ")
   })
 }
