@@ -55,6 +55,7 @@
   The pager's connections are never rationed.
 - Resends wait their turn if they'd otherwise take open files that the stations or a new alert need.
 - Any answer from the pager but a 2xx is retried, even a refusal.
+- With episodes, the log never puts an event's id in quotes. Without them it quotes a long or encoded one.
 - `--remind 0s` is allowed. It holds only a window that's earlier than the last onset's or reminder's.
 - Giving up an onset or reminder sends nothing by itself. The next shaking window sends the reminder.
   An escalation, clear or blind page that's given up isn't raised again.
@@ -63,7 +64,7 @@
 - A blind page's `episode` is the one that's open as its window is judged, even if that began later.
 - A `skipped` line breaks a row where the skipped windows would have been. A window from before them
   that closes afterward still adds to the earlier row.
-- An alert lists only the sites that completed the quorum. The `closed` line counts them all.
+- An alert, onset or reminder lists only the sites that completed the quorum. The `closed` line counts them all.
 - Windows are counted from the start of 1970, in UTC. A run begins with the earliest whose deadline
   is still ahead, so none is missed if a new run starts within `--grace` of the signal that stopped
   the last. A window that hasn't ended at that signal is left to the next run.

@@ -4,7 +4,8 @@ Watches a volcano's tremor stations, and pages when enough separate sites shake 
 
 Time is cut into fixed windows. When one ends, the monitor asks a gateway for every station's
 reading at once, and retries each until the window's deadline. The moment that a quorum of sites has
-reported a peak above the threshold, it sends an alert to a paging service.
+reported a peak above the threshold, it sends an alert to a paging service. With `--clear-after`, it
+pages by [episode](#episodes) and not for every window.
 
 ## Running it
 `stet build` writes the program to tmp/main. List the sites and their stations in a file, etna.json:
@@ -30,6 +31,10 @@ The pager's address has to be https, unless it's on this machine.
 | `--timeout` | 2s | How long to wait for the gateway's answer before asking again |
 | `--keep-paging` | 1h | How long to resend an alert that the pager hasn't confirmed. Less than 3s counts as 3s |
 | `--handshakes` | 250 | How many TLS handshakes the gateway manages in a second |
+| `--clear-after` | off | Turns on episodes, and ends one after this many calm windows in a row. The next three need it |
+| `--remind` | 15m | How long after an onset or reminder a shaking window pages again |
+| `--escalate` | off | How many sites in one window make an escalation: more than the quorum, and no more than there are |
+| `--blind-after` | off | How many blind windows in a row send a page |
 
 Stalled stations each make a new connection every `--timeout`, in every window that's open. If that
 could come to more than `--handshakes` a second, the run rations connections, so as not to swamp the
@@ -48,7 +53,10 @@ The log goes to standard error, and each line's first word says what happened:
 
 | Word | Meaning |
 |-|-|
-| `alert`, `retrying`, `paged`, `unconfirmed` | A quorum shook, and how paging for it went |
+| `alert`, `retrying`, `paged`, `unconfirmed` | A page was due, and how sending it went. With episodes, an `alert` line ends with its `kind` |
+| `held` | A shaking window joined its episode with no onset or reminder |
+| `withdrawn` | A new onset ended the sending of a clear, which doesn't count as unconfirmed |
+| `unfinished` | A stop or a rewind left an episode open, so it gets no clear |
 | `closed` | A window is done, with how many sites reported in time and how many shook |
 | `late` | A reading arrived after its deadline, and wasn't counted. An earlier copy of it may have been |
 | `stray` | A packet that isn't late was for the wrong station or window, and wasn't counted |
@@ -66,6 +74,27 @@ The monitor doesn't wait for the log's reader. Lines wait in memory, and at a st
 to take them. Once 8 MiB are waiting, new `late`, `stray`, `damaged`, `missing` and `retrying` lines
 are dropped, and at 16 MiB the others are too. A log file on a disk that hangs can still hold the
 monitor up.
+
+## Episodes
+A window is *shaking* from the moment that it reaches the quorum. With `--clear-after N` there are five
+kinds of page. Each goes out the moment that it's due, and is resent, logged and counted as an alert.
+
+| Kind | When | Its `event` is its window's, plus |
+|-|-|-|
+| `onset` | A window shakes and no episode is open. This opens one | |
+| `reminder` | A shaking window starts `--remind` or more after that of the episode's last onset or reminder, or that page was given up. Other shaking windows are held | |
+| `escalation` | For the first time in the episode, `--escalate M` sites have shaken in one window. It lists those M | `/escalation/M` |
+| `clear` | The episode has ended | `/clear` |
+| `blind` | `--blind-after` windows in a row were blind, in an episode or not. It's sent once for each row | `/blind` |
+
+Windows are judged in order, each once it and all the earlier ones have closed, so a stalled station
+does delay a clear or a blind page. A site is *silent* if none of its stations reported in time. An
+eruption can destroy the stations that felt it, so a window is *calm* only if it isn't blind, and would
+miss the quorum even counting every silent site that shook in one of the episode's shaking windows.
+
+An episode ends as a window is judged, if the last N are calm and later than its latest shaking window,
+and no onset, reminder or escalation of it is still being sent. Skipped windows break a calm or blind
+row. Nothing is saved, so a new run, or a rewind, begins with no episode and no row.
 
 ## The two services
 **The gateway** takes `GET /packets?station=R1&start=…&end=…`, with times in RFC 3339, and answers
@@ -94,19 +123,25 @@ the quorum and the threshold, so it's the same after a restart or from a second 
 has to wake people only once for each event, and confirm a repeat even if its `sites` differ.
 An attempt gets 3 s. Once one has timed out, that alert's later ones get 10 s each.
 
+With episodes, a page also has `kind` and `episode`, which is the onset's `event`, or null outside an
+episode. A clear or blind page is for the window just judged. Its `sites` is empty, and `silent` names
+that window's silent sites, in the file's order.
+
 ## What's proved, and what's tested
 **Counting** (src/quorum.stet, src/network.stet). Proved, for any readings in any order:
-- Every alert rests on at least a quorum of readings, each from a different site, for that window,
-  above the threshold and stamped as arriving by the deadline. No station belongs to two sites, and
-  no two sites' names differ only by spaces at their ends or by the case of A to Z.
+- Every page but a clear or a blind one rests on at least a quorum of readings, each from a different
+  site, for that window, above the threshold and stamped as arriving by the deadline.
 - Every such reading counts unless its site already has, and no other reading changes the count.
-- The reading that completes the quorum raises the alert, and no other does.
+- No station belongs to two sites, and no two sites' names differ only by spaces at their ends or by the
+  case of A to Z.
+- The reading that completes the quorum raises the alert, and no other does. The same goes for the
+  one that reaches `--escalate`. An episode then decides whether to page.
 - A window's own reading is judged late exactly when it's stamped after the deadline. Any other
   packet is judged late or stray.
 
 Reading the network's file and the options, and carrying a reading to the count and an alert to the
 pager, are only tested. Two things are checked at run time: that the count takes every reading, and
-that there's room to hand over the window's alert. If either failed, that window's task would panic.
+that there's room to hand over the window's pages. If either failed, that window's task would panic.
 
 **Asking** (src/polling.stet). Proved:
 - Every packet that's read from an answer is passed on, wherever it stands in that answer.
@@ -124,11 +159,29 @@ The schedule says to gather it exactly between its end and its deadline. When th
 ahead or back, it only passes over windows whose deadlines have passed. Where a run begins, and the
 loop that reads the clock and follows the schedule, are only tested.
 
+**Episodes** (src/episodes.stet, src/rows.stet, src/monitor.stet). Proved, of each decision:
+- A shaking window gets an onset if no episode is open. It's held only if it starts less than `--remind`
+  after the window of the episode's last onset or reminder, and not once that's reported as given up.
+- A clear rests on at least N calm windows, each starting where the one before ends, up to the window
+  just judged. A shaking window empties that row, and none that's watched before it can join.
+- Judging ends an episode exactly when it gives a clear, and only if the episode's count of pages being
+  sent is 0. It never leaves one open with a row of N and a count of 0.
+- An escalation is given exactly if the episode isn't marked as having had one, and marks it.
+- A blind page is given exactly when a window brings an unbroken row of blind ones to `--blind-after`.
+- The sending of a clear begins, or resumes at a stop, only after a check that it isn't withdrawn.
+
+Only tested: finding a window's silent and shaking sites, that every window is judged and joins the row
+that it should, that no reminder comes early, the count of pages being sent, rewinds, that an onset
+withdraws a clear and interrupts it, and that the monitor reports each event and acts on each decision.
+src/episodes.tests compares the decisions with a slow model, as windows shake and close out of order.
+
 **Paging** (src/pager.stet, src/event_id_proofs.stet, src/monitor.stet). Proved:
 - Every attempt to send an alert has its event's id as its key.
-- The id is the same for one network, window and rule, whatever the evidence. If any of those three
-  differs, so does the id, for windows in the years 0 to 9999.
+- The id is the same for one network, window, rule and kind, whichever sites shook. If any of those four
+  differs, so does the id, for windows in the years 0 to 9999. Here a plain alert, an onset and a
+  reminder are one kind, and escalations of different sizes are not.
 - An alert is noted as unconfirmed before it's sent, and as confirmed only after a 2xx from the pager.
+  It's only let off otherwise if it's found to be withdrawn.
 
 The alert's JSON, that it's sent at once and resent, how long each attempt gets, and the exit code that
 follows are only tested.
@@ -152,6 +205,7 @@ the number in that line, the check on open files, and stopping.
 Most tests run the whole program against fake services with simulated faults. That machine can't open
 standard error again, so the real log is only tried by the scripts, which run the built program:
 - test/large_network.py stalls 2,000 stations.
+- test/large_episode.py goes from an onset to a withdrawn clear, with 500 stations stalled.
 - test/slow_gateway.py counts the requests that are open at a gateway that's slower than `--timeout`.
 - test/unread_log.py floods a log that nobody reads, in a pipe, a socket and a terminal.
 - test/stalled_pager.py piles up alerts under a low limit on open files.
