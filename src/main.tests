@@ -1327,7 +1327,7 @@ test "the check on open files allows for each kind of page" {
   })
 }
 
-test "whatever fails, each onset is followed by one clear, which is for a later window" {
+test "whatever fails, each onset is followed by one clear for a later window, unless that's withdrawn" {
   set_time_limit(120s)
   with_story("RF - RF", () => {
     process = start_monitor("--clear-after 1")
@@ -1336,13 +1336,23 @@ test "whatever fails, each onset is followed by one clear, which is for a later 
     wait(1m)
 
     // A fault may keep the readings away, or end the process with an episode open.
-    expect Peers.pages.size % 2 == 0 or process.exit_code() is not none
-    for index, post in Peers.pages.values() {
-      onset = page_at(index - index % 2)
-      expect post.text_at("kind") == if index % 2 == 0 { "onset" } else { "clear" }
-      expect post.text_at("episode") == onset.text_at("event")
-      expect window_number(post) >= window_number(onset) + index % 2
+    pages = Peers.pages.values()
+    expect pages.last()?.text_at("kind") != "onset" or process.exit_code() is not none
+
+    var uncleared = 0
+    for index, post in pages {
+      if post.text_at("kind") == "clear" {
+        onset = pages[index - 1]
+        expect post.text_at("episode") == onset.text_at("event")
+        expect window_number(post) > window_number(onset)
+      } else {
+        expect post.text_at("kind") == "onset" and post.text_at("episode") == post.text_at("event")
+        if index > 0 and pages[index - 1].text_at("kind") == "onset" { uncleared += 1 }
+      }
     }
+
+    // A clear whose reply was lost is withdrawn too, and a fault may cost the log a line.
+    expect uncleared <= logged(process, "withdrawn").size + logged(process, "dropped").size
   })
 }
 
