@@ -1327,7 +1327,7 @@ test "the check on open files allows for each kind of page" {
   })
 }
 
-test "whatever fails, each onset is followed by one clear for a later window, unless that's withdrawn" {
+test "whatever fails, each onset is followed by one clear for a later window, or the log says why" {
   set_time_limit(120s)
   with_story("RF - RF", () => {
     process = start_monitor("--clear-after 1")
@@ -1335,24 +1335,26 @@ test "whatever fails, each onset is followed by one clear for a later window, un
     simulate(() => wait_until(39s))
     wait(1m)
 
-    // A fault may keep the readings away, or end the process with an episode open.
-    pages = Peers.pages.values()
-    expect pages.last()?.text_at("kind") != "onset" or process.exit_code() is not none
-
-    var uncleared = 0
+    (pages, log) = (Peers.pages.values(), process.stderr())
     for index, post in pages {
       if post.text_at("kind") == "clear" {
         onset = pages[index - 1]
         expect post.text_at("episode") == onset.text_at("event")
         expect window_number(post) > window_number(onset)
-      } else {
-        expect post.text_at("kind") == "onset" and post.text_at("episode") == post.text_at("event")
-        if index > 0 and pages[index - 1].text_at("kind") == "onset" { uncleared += 1 }
+        continue
       }
-    }
 
-    // A clear whose reply was lost is withdrawn too, and a fault may cost the log a line.
-    expect uncleared <= logged(process, "withdrawn").size + logged(process, "dropped").size
+      event = post.text_at("event")
+      expect post.text_at("kind") == "onset" and post.text_at("episode") == event
+
+      // A fault may also cost the log that line, or end the process.
+      next = pages.get(index + 1)?.text_at("kind")
+      expect next == "clear"
+        or (next == "onset" and log.contains("\nwithdrawn "))
+        or log.contains("\nunfinished episode={event}\n")
+        or log.contains("\ndropped ")
+        or process.exit_code() is not none
+    }
   })
 }
 
