@@ -1,16 +1,13 @@
 # Notes
 
 ## Open questions about the spec
-- **What becomes of a window that's still being gathered at a `rewound` line?** For now, it counts
-  toward no row. If it then reaches the quorum, it opens or joins the new episode, where it comes before
-  the windows that are watched after the rewind. For those, `--remind` runs from the rewind's `to` at
-  the latest, or a clock that was an hour ahead would hold reminders for an hour more. If it reaches
-  `--escalate`, that's for the latest episode, even one that the rewind left unfinished.
-- **Should a site that never reports again keep its episode open forever?** For now it does, if a quorum
-  of the sites that shook are silent. Nobody is told so, unless the windows are blind too.
+- **Should an event's id change with `thresholds`?** The ticket doesn't name the id, so for now it has
+  only `--threshold`. A restart with new `thresholds` therefore pages nobody twice for a window. But if two
+  monitors of one network differ only in `thresholds`, the pager takes the second's page for a window as a
+  repeat of the first's. Giving them different network names keeps them apart.
 
 ## Rules that must always hold
-1. Nobody is paged unless a quorum of separate sites shook above the threshold in the same window,
+1. Nobody is paged unless a quorum of separate sites shook, each above its threshold, in the same window,
    except by a clear or a blind page.
 2. A site counts once in a window, however many stations it has and however often a packet repeats.
 3. A reading that arrives after its deadline never counts toward any window. It's logged as late, or
@@ -35,13 +32,17 @@
     shaken again.
 13. A shaking window is held only while its episode has an onset or reminder that's less than `--remind`
     older and hasn't been given up.
+14. A sound reading that arrives in time makes its site shake exactly when its peak is above that site's
+    threshold. That's the site's number in `thresholds`, or else `--threshold`.
+15. With no `thresholds`, or an empty one, every site goes by `--threshold`, and neither a page nor the
+    log shows any trace of them.
 
 ## Other rules that a user would notice
-- A peak that equals the threshold is quiet. A reading that arrives exactly at its deadline counts.
+- A peak that equals its site's threshold is quiet. A reading that arrives exactly at its deadline counts.
 - A reading arrives when the monitor has the gateway's whole answer, by the monitor's own clock.
 - An entry is damaged unless it has a station, two times and a whole peak of 0 or more, each just
   once. Other fields are ignored.
-- If one answer has packets that disagree about a station's peak, any above the threshold counts.
+- If one answer has packets that disagree about a station's peak, any above its site's threshold counts.
 - What a request brings after the deadline is logged as late. So a window with a stalled station is
   closed `--timeout` after its deadline, and a stop waits for that.
 - A request becomes the oldest, and stays open, if the one before it ends before its own timeout.
@@ -64,6 +65,12 @@
 - A blind page's `episode` is the one that's open as its window is judged, even if that began later.
 - A `skipped` line breaks a row where the skipped windows would have been. A window from before them
   that closes afterward still adds to the earlier row.
+- A window that's still being gathered at a `rewound` line counts toward no row. If it then reaches the
+  quorum, it opens or joins the new episode, where it comes before the windows that are watched after the
+  rewind. For those, `--remind` runs from the rewind's `to` at the latest. If it reaches `--escalate`,
+  that's for the latest episode, even one that the rewind left unfinished.
+- An episode stays open for as long as a quorum of the sites that shook are silent, with no time limit.
+  Nobody is told so, unless the windows are blind too.
 - An alert, onset or reminder lists only the sites that completed the quorum. The `closed` line counts them all.
 - Windows are counted from the start of 1970, in UTC. A run begins with the earliest whose deadline
   is still ahead, so none is missed if a new run starts within `--grace` of the signal that stopped
