@@ -2,10 +2,12 @@
 import error
 import json { Json }
 import settings
+import ./quorum { Peak }
 
 pub type Name = Text where not it.is_blank(), "can't be blank"
 
-pub data Station { id: Text, site: Text }
+// `threshold` is its site's own, if that has one.
+pub data Station { id: Text, site: Text, threshold: Peak? = none }
 
 // Every station is listed once, so that one instrument can't speak for two sites.
 pub type Network {

@@ -7,6 +7,7 @@ import ./windows { Window }
 pub type Peak = Int where it >= 0, "can't be negative"
 pub type Quorum = Int where it >= 1, "must be at least 1"
 
+// `threshold` is for the sites that have none of their own.
 pub data Rule { threshold: Peak, quorum: Quorum }
 
 // What a station measured from `start` to `end`, as the gateway sends it.
@@ -33,9 +34,10 @@ spec fn is_own(reading: Reading, window: Window) -> Bool {
 }
 
 spec fn shows_shaking(reading: Reading, window: Window, rule: Rule) -> Bool {
-  is_own(reading, window)
-    and reading.arrived <= window.deadline
-    and reading.packet.peak > rule.threshold
+  is_own(reading, window) and reading.arrived <= window.deadline and match reading.asked.threshold {
+    some(own) => reading.packet.peak > own
+    none => reading.packet.peak > rule.threshold
+  }
 }
 
 spec fn has_site(readings: [Reading], site: Str) -> Bool {
@@ -109,7 +111,7 @@ pub fn Tally.record(edit self, reading: Reading) -> Verdict {
 
   if reading.is_late(@window) { return :late }
   if not reading.answers(@window) { return :stray }
-  if reading.packet.peak <= @rule.threshold { return :quiet }
+  if reading.packet.peak <= (reading.asked.threshold else @rule.threshold) { return :quiet }
   if @shaking.any(earlier => earlier.asked.site == reading.asked.site) { return :already_counted }
 
   @shaking.push(reading)

@@ -33,6 +33,16 @@ test "a peak at the threshold is quiet, and doesn't stop its site from counting 
   expect tally.record(reading("A2", peak: 501)) is :counted
 }
 
+test "a site's own threshold takes the rule's place, whether it's higher or lower" {
+  threshold = each(0, 100, 500, 2000, Int.max_value() - 1)
+  asked = Station { id: "A1", site: "A", threshold }
+  var tally = two_of_500()
+  expect tally.record(Reading { ..reading("A1", peak: threshold), asked }) is :quiet
+  expect tally.record(Reading { ..reading("A1", peak: threshold + 1), asked }) is :counted
+  expect tally.record(reading("B1", peak: 500)) is :quiet
+  expect tally.record(reading("B1", peak: 501)) is :completes_quorum(_)
+}
+
 test "a reading counts at its deadline, but not after it" {
   var tally = two_of_500()
   expect tally.record(reading("A1", arrived: at(115))) is :counted
