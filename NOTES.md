@@ -79,7 +79,9 @@
   watch a window again as the same event. The deadline of one that's being gathered is never put off.
 - The monitor refuses to start if a name is blank, a site or station is listed twice, a site has no
   stations, or there are fewer sites than the quorum.
-- It also refuses to start if the limit on open files is too low for every station, with two
+- A value in `thresholds` may be written as 2000.0, but not as 2e3. Like `--threshold`, it has to be less
+  than 2^63. A `thresholds` of null is refused.
+- The monitor refuses to start if the limit on open files is too low for every station, with two
   requests each, and the pager to stall at once. That doesn't allow for the extra windows that a jump
   of the clock opens.
 - A log that's closed, or whose disk is full, doesn't stop the monitor. Its lines count as dropped,

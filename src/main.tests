@@ -1385,3 +1385,83 @@ test "with 8 MiB of the log waiting, an episode's lines are kept" {
     expect not log.contains("\nretrying ")
   })
 }
+
+// ## A threshold for each site
+
+fn with_thresholds(network: Str, thresholds: Str) -> Text {
+  "{network.trim_suffix("\}")}, \"thresholds\": {thresholds}\}"
+}
+
+test "a threshold for no site, or a negative one, is refused at the start" {
+  (thresholds, quorum, message) = each(
+    (`{"town": 2000, "summit": 100}`, 2, "summit"),
+    (`{"Town": 2000}`, 2, "Town"),
+    (`{"town": -1}`, 2, "negative"),
+    (`{"rim": 0, "town": 2000}`, 4, "--quorum"),
+  )
+  with_stations([], () => {
+    scenarios.write_file("net.json", with_thresholds(etna, thresholds))
+    run = run_command("net.json --threshold 500 --quorum {quorum}")
+    expect run.exit_code == 2 and run.stderr.contains(message) and run.stdout.is_empty()
+  })
+}
+
+// The town is noisy and the ridge is still. `peaks` has the stations that don't report 10, for each
+// window from window 1.
+fn with_peaks(peaks: List<List<(Text, Int)>>, scene: fn()) {
+  with_stations([], () => {
+    scenarios.write_file("etna.json", with_thresholds(four_sites, `{"town": 2000, "ridge": 100}`))
+    for station in ["R1", "R2", "F1", "D1", "T1"] { Peers.habits[station] = Habit { peak: 10 } }
+    for index, window in peaks {
+      for (station, peak) in window {
+        Peers.script[(began + 10s * index, station)] = Habit { peak }
+      }
+    }
+
+    scene()
+  })
+}
+
+test "a listed site shakes only above its own threshold, be that higher or lower" {
+  peaks: List<List<(Text, Int)>> = [
+    [("R1", 900), ("T1", 2000)],
+    [("R1", 900), ("T1", 2001)],
+    [("F1", 501), ("D1", 100)],
+    [("F1", 501), ("D1", 101)],
+  ]
+  with_peaks(peaks, () => {
+    process = start_monitor()
+    wait_until(49s)
+    expect logged(process, "closed").map(line => copy line.words().list()[3])
+      == ["shaking=1", "shaking=2", "shaking=1", "shaking=2"]
+    expect Peers.posted.map(post => window_number(post)) == [2, 4]
+  })
+}
+
+test "a noisy town neither escalates an episode nor keeps it open, and a still ridge counts" {
+  peaks: List<List<(Text, Int)>> = [
+    [("F1", 900), ("R2", 900)],
+    [("F1", 900), ("R2", 900), ("D1", 150)],
+    [("F1", 900)],
+    [("F1", 900)],
+  ]
+  with_peaks(peaks, () => {
+    Peers.habits["T1"] = Habit { peak: 1500 }
+    _ = start_monitor("--clear-after 2 --escalate 3")
+    wait_until(69s)
+    expect pages_so_far() == "onset 1, escalation 2, clear 4"
+    for site in ["rim", "flank", "ridge"] { expect page_at(1).body.contains("\"site\":\"{site}\"") }
+    expect Peers.posted.all(post => not post.body.contains("town"))
+  })
+}
+
+test "a silent site counts against calm only if it had shaken by its own threshold" {
+  (station, peak, expected) =
+    each(("D1", 101, "onset 1, clear 3"), ("T1", 2000, "onset 1, clear 2"))
+  with_peaks([[("R1", 900), ("F1", 900), (station, peak)], [("F1", 900)]], () => {
+    Peers.script[(began + 10s, station)] = stalled
+    _ = start_monitor("--clear-after 1")
+    wait_until(39s)
+    expect pages_so_far() == expected
+  })
+}

@@ -32,14 +32,38 @@ spec fn are_distinct(stations: [Station]) -> Bool {
   }
 }
 
-// The file, as in {"name": "etna", "sites": {"rim": ["R1", "R2"], "flank": ["F1"]}}.
-data NetworkFile is Json { name: Name, sites: Map<Name, List<Name>> }
+// The file, as in {"name": "etna", "sites": {"rim": ["R1", "R2"]}, "thresholds": {"rim": 100}}.
+data NetworkFile is Json {
+  name: Name,
+  sites: Map<Name, List<Name>>,
+  thresholds: Map<Text, json.RawJson> = Map(),  // left unread, so that a refusal can name the site
+}
 
-pub fn read(path: Path) -> Network { from_file(settings.json_file<NetworkFile>(path)) }
+pub fn read(path: Path) -> Network {
+  file = settings.json_file<NetworkFile>(path)
+  from_file(file, read_thresholds(file))
+}
+
+fn read_thresholds(file: NetworkFile) -> Map<Text, Peak> {
+  var thresholds = Map<Text, Peak>()
+  for site, value in file.thresholds {
+    if not file.sites.has(site) {
+      fail error.other("thresholds names {site}, which isn't a site")
+    }
+
+    thresholds[site] = value.decode<Peak>() catch e {
+      // The decoder would only say of -1.5 that it isn't whole.
+      why: LogLine = if value.text().starts_with("-") { "can't be negative" } else { e.reason }
+      fail error.other("the threshold of site {site} {why}")
+    }
+  }
+
+  thresholds
+}
 
 fn plain_form(site: Str) -> Text { site.trim_chars(" ").lower_ascii() }
 
-fn from_file(file: NetworkFile) -> Network {
+fn from_file(file: NetworkFile, thresholds: Map<Text, Peak>) -> Network {
   var stations = List<Station>(), seen = Set<Text>(), spellings = Map<Text, Text>()
   for site, ids in file.sites {
     invariant are_distinct(stations) and every station in stations { seen.has(station.id) }
@@ -53,7 +77,7 @@ fn from_file(file: NetworkFile) -> Network {
     if ids.is_empty() { fail error.other("site {site} has no stations") }
     for id in ids {
       if not seen.add(id) { fail error.other("station {id} is listed twice") }
-      stations.push(Station { id, site })
+      stations.push(Station { id, site, threshold: thresholds.get(site) })
     }
   }
 
