@@ -1422,6 +1422,11 @@ fn with_peaks(peaks: List<List<(Text, Int)>>, scene: fn()) {
   })
 }
 
+// Returns the JSON of each entry in a page's `sites`, in the order of their names.
+fn entries(post: PeerRequest) -> List<Text> {
+  json.parse(post.body).at("sites").items().map(entry => "{entry.json()}").sorted()
+}
+
 test "a listed site shakes only above its own threshold, be that higher or lower" {
   peaks: List<List<(Text, Int)>> = [
     [("R1", 900), ("T1", 2000)],
@@ -1435,6 +1440,16 @@ test "a listed site shakes only above its own threshold, be that higher or lower
     expect logged(process, "closed").map(line => copy line.words().list()[3])
       == ["shaking=1", "shaking=2", "shaking=1", "shaking=2"]
     expect Peers.posted.map(post => window_number(post)) == [2, 4]
+    expect Peers.posted.all(post => post.int_at("threshold") == 500)
+    expect Peers.posted.all(post => post.text_at("event").ends_with("Z/2/500"))
+    expect entries(page_at(0)) == [
+      `{"site":"rim","station":"R1","peak":900}`,
+      `{"site":"town","station":"T1","peak":2001,"threshold":2000}`,
+    ]
+    expect entries(page_at(1)) == [
+      `{"site":"flank","station":"F1","peak":501}`,
+      `{"site":"ridge","station":"D1","peak":101,"threshold":100}`,
+    ]
   })
 }
 
@@ -1450,7 +1465,11 @@ test "a noisy town neither escalates an episode nor keeps it open, and a still r
     _ = start_monitor("--clear-after 2 --escalate 3")
     wait_until(69s)
     expect pages_so_far() == "onset 1, escalation 2, clear 4"
-    for site in ["rim", "flank", "ridge"] { expect page_at(1).body.contains("\"site\":\"{site}\"") }
+    expect entries(page_at(1)) == [
+      `{"site":"flank","station":"F1","peak":900}`,
+      `{"site":"ridge","station":"D1","peak":150,"threshold":100}`,
+      `{"site":"rim","station":"R2","peak":900}`,
+    ]
     expect Peers.posted.all(post => not post.body.contains("town"))
   })
 }
@@ -1463,5 +1482,85 @@ test "a silent site counts against calm only if it had shaken by its own thresho
     _ = start_monitor("--clear-after 1")
     wait_until(39s)
     expect pages_so_far() == expected
+  })
+}
+
+test "with no thresholds, or empty ones, a page and the log have no trace of them" {
+  with_stations([("R1", shaking), ("T1", Habit { peak: 1500, delay: 300ms })], () => {
+    scenarios.write_file("etna.json", each(copy four_sites, with_thresholds(four_sites, "\{\}")))
+    process = start_monitor()
+    wait_until(19s)
+    [post] = Peers.posted else panic("there should be one alert")
+    expect post.body
+      == "\{\"event\":\"{first_event}\","
+        + `"network":"etna","start":"2027-03-01T09:00:00.000Z","end":"2027-03-01T09:00:10.000Z",`
+        + `"threshold":500,"quorum":2,"sites":[{"site":"rim","station":"R1","peak":900},`
+        + `{"site":"town","station":"T1","peak":1500}]}`
+    expect process.stderr().replace("2027-03-01T09:", "").replace(".000Z", "").lines()[1..] == [
+      "started window=00:00 sites=4 stations=5",
+      "closed window=00:00 reporting=4/4 shaking=2",
+      `alert window=00:00 sites="rim,town"`,
+      "paged event=etna/00:00/00:10/2/500",
+    ]
+  })
+}
+
+test "a restart with new thresholds pages nobody twice" {
+  with_stations(two_sites, () => {
+    first = start_monitor()
+    wait_until(12s)
+    first.signal(:kill)
+    scenarios.write_file("etna.json", with_thresholds(etna, `{"rim": 100}`))
+    _ = start_monitor()
+    wait_until(19s)
+    expect Peers.posted.size == 2 and Peers.pages.keys() == [first_event]
+  })
+}
+
+// These are few, so that peaks and thresholds often tie.
+type Level = Int where 0 <= it <= 3
+
+// A site's own threshold, and the peaks of its two stations.
+data Ground { threshold: Level?, first: Level, second: Level }
+
+test "for any thresholds and peaks, the sites that shook are counted, and a page shows why" (
+  grounds: [Ground; 3],
+  common: Level,
+  needed: FewSites,
+) {
+  set_time_limit(120s)
+  var sites = Map<Text, List<Text>>(), thresholds = Map<Text, Int>(), habits = List<(Text, Habit)>()
+  var shaken = Set<Text>(), fair_entries = Set<Text>()
+  for index, ground in grounds {
+    site = "s{index}"
+    var own = ""
+    if ground.threshold is some(threshold) {
+      thresholds[site] = threshold
+      own = ",\"threshold\":{threshold}"
+    }
+
+    for (station, peak) in [("A{index}", ground.first), ("B{index}", ground.second)] {
+      sites.get_or_insert(site, []).push(station)
+      habits.push((station, Habit { peak }))
+      if peak > (ground.threshold else common) {
+        shaken.add(site)
+        fair_entries.add("\{\"site\":\"{site}\",\"station\":\"{station}\",\"peak\":{peak}{own}\}")
+      }
+    }
+  }
+
+  file =
+    json.object().put("name", "etna").put("sites", sites).put("thresholds", thresholds).finish()
+  with_stations(habits, () => {
+    scenarios.write_file("etna.json", file)
+    wait_until(6s)
+    process = start_command("etna.json --threshold {common} --quorum {needed}")
+    wait_until(19s)
+    expect logged(process, "closed") == ["closed window=00:00 reporting=3/3 shaking={shaken.size}"]
+    expect Peers.posted.size == Int(shaken.size >= needed)
+    for post in Peers.posted {
+      expect post.int_at("threshold") == common and entries(post).size == needed
+      expect entries(post).all(entry => fair_entries.has(entry))
+    }
   })
 }

@@ -7,8 +7,8 @@ import ./quorum { Alert, Reading, Rule, Summary }
 import ./windows { Window }
 
 // Leaves out which sites answered first, so that a restarted monitor, or a second one, names the
-// event in the same way. The rule is in it, so that a monitor with a lower threshold can't mask one
-// with a higher.
+// event in the same way. The rule is in it, so that a monitor with a lower --threshold can't mask
+// one with a higher. The sites' own thresholds aren't.
 pub fn event_id(network: Str, window: Window, rule: Rule) -> Text {
   "{network.percent_encode()}/{window.start}/{window.end}/{rule.quorum}/{rule.threshold}"
 }
@@ -80,7 +80,8 @@ pub fn Page.logged_id(self, network: Str) -> LogLine {
   if @news is :plain(_) { "event={id}" } else { "event={system.unquoted_line(id)}" }
 }
 
-data Witness { site: Text, station: Text, peak: Int }
+// `threshold` is left out unless the site has one of its own.
+data Witness { site: Text, station: Text, peak: Int, threshold: Int? }
 
 // A field that's none is left out, and an `episode` of some(none) is null.
 data Body is Json {
@@ -110,6 +111,7 @@ pub fn Page.body(self, network: Str) -> Text {
       site: reading.asked.site,
       station: reading.asked.id,
       peak: reading.packet.peak,
+      threshold: reading.asked.threshold,
     }),
     kind: @news.kind(),
     episode: if @news is :plain(_) { none } else { some(episode) },
