@@ -22,6 +22,11 @@ pub type Network {
     every b in @stations { a.site == b.site or not are_alike(a.site, b.site) }
   }
 
+  // Whether a peak shakes a site never depends on which of its stations felt it.
+  claim every a in @stations {
+    every b in @stations { a.site != b.site or a.threshold == b.threshold }
+  }
+
 spec fn are_alike(name: Str, other: Str) -> Bool {
   name.trim_chars(" ").lower_ascii() == other.trim_chars(" ").lower_ascii()
 }
@@ -45,6 +50,19 @@ pub fn read(path: Path) -> Network {
 }
 
 fn read_thresholds(file: NetworkFile) -> Map<Text, Peak> {
+  // No threshold is ignored for a slip in its site's name, and none is lost, changed or made up.
+  claim succeeds == every site, value in file.thresholds {
+    file.sites.has(site) and value.decode<Peak>() succeeds
+  }
+
+  claim if succeeds {
+    every site, value in file.thresholds { result.get(site) == value.decode<Peak>() }
+  }
+
+  claim if succeeds {
+    every site, _ in result { file.thresholds.has(site) }
+  }
+
   var thresholds = Map<Text, Peak>()
   for site, value in file.thresholds {
     if not file.sites.has(site) {
@@ -64,6 +82,10 @@ fn read_thresholds(file: NetworkFile) -> Map<Text, Peak> {
 fn plain_form(site: Str) -> Text { site.trim_chars(" ").lower_ascii() }
 
 fn from_file(file: NetworkFile, thresholds: Map<Text, Peak>) -> Network {
+  claim if succeeds {
+    every station in result.stations { station.threshold == thresholds.get(station.site) }
+  }
+
   var stations = List<Station>(), seen = Set<Text>(), spellings = Map<Text, Text>()
   for site, ids in file.sites {
     invariant are_distinct(stations) and every station in stations { seen.has(station.id) }

@@ -92,6 +92,14 @@ pub fn Tally.record(edit self, reading: Reading) -> Verdict {
   claim @shaking == if counts { old @shaking + [reading] } else { old @shaking }
   claim @window == old @window and @rule == old @rule and @escalate == old @escalate
 
+  // A site with its own threshold is neither a free vote nor deaf, whatever the rule's is.
+  claim if reading.asked.threshold is some(own)
+      and is_own(reading, @window)
+      and reading.arrived <= @window.deadline {
+    has_site(@shaking, reading.asked.site)
+      == (reading.packet.peak > own or has_site(old @shaking, reading.asked.site))
+  }
+
   // The very reading that completes the quorum raises the alert, and no other does.
   claim (result is :completes_quorum(_)) == ((old @shaking).size < @rule.quorum <= @shaking.size)
   claim (result is :escalates(_))
