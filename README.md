@@ -96,6 +96,9 @@ An episode ends as a window is judged, if the last N are calm and later than its
 and no onset, reminder or escalation of it is still being sent. Skipped windows break a calm or blind
 row. Nothing is saved, so a new run, or a rewind, begins with no episode and no row.
 
+**An episode stays open for as long as a quorum of the sites that shook stay silent.** There's no time
+limit, and no page says so unless `--blind-after` sends one. **A restart ends the episode,** with no clear.
+
 ## The two services
 **The gateway** takes `GET /packets?station=R1&start=…&end=…`, with times in RFC 3339, and answers
 with up to 64 KiB of JSON. `peak` is the ground's greatest speed, as a whole number of nm/s.

@@ -1152,6 +1152,23 @@ test "a silent site only counts against calm if it shook in one of this episode'
   })
 }
 
+test "an episode stays open while a quorum of the sites that shook are silent, until a restart" {
+  with_story("RF", () => {
+    Peers.habits = Map.of_pairs([("R1", stalled), ("R2", stalled), ("F1", stalled)])
+    first = start_monitor("--clear-after 1 --remind 20s")
+    wait_until(98s)
+    first.signal(:term)
+    expect first.wait_for_exit(1s) == 0 and pages_so_far() == "onset 1"
+    expect logged(first, "unfinished") == ["unfinished episode=etna/00:00/00:10/2/500"]
+
+    // The new run sends no clear, and takes the next shaking for an onset.
+    for station in ["D1", "T1"] { Peers.script[(began + 120s, station)] = shaking }
+    _ = start_monitor("--clear-after 1 --remind 20s")
+    wait_until(149s)
+    expect pages_so_far() == "onset 1, onset 13, clear 14"
+  })
+}
+
 test "an episode doesn't end while its onset is still being sent" {
   with_story("RF", () => {
     Peers.refused = [first_event]
