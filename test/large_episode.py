@@ -1,7 +1,8 @@
 #!/usr/bin/env python3
 # Runs the built monitor through an episode over real sockets, while nearly every station is stalled.
 # The pager never answers the clear, so the next onset has to hang up on it. An argument sets the
-# number of stalled stations.
+# number of stalled stations. Nearly every site has its own threshold: the town's keeps its traffic from
+# counting, and the ridge's lets a small peak count.
 import asyncio
 import contextlib
 import datetime
@@ -14,6 +15,8 @@ import urllib.parse
 
 WINDOW = 6
 STORY = {1: "R1 F1 D1", 2: "R1 F1", 5: "R1 F1"}
+SHAKING_PEAKS = {"R1": 900, "F1": 900, "D1": 150}
+QUIET_PEAKS = {"R1": 10, "F1": 10, "D1": 10, "T1": 1500}
 
 _, most_files = resource.getrlimit(resource.RLIMIT_NOFILE)
 resource.setrlimit(resource.RLIMIT_NOFILE, (most_files, most_files))
@@ -21,9 +24,10 @@ STALLED = min(int(sys.argv[1]) if sys.argv[1:] else 500, (most_files - 200) // 4
 
 silent = [f"site{n}" for n in range(STALLED)]
 sites = {site: [f"stalled-{site}"] for site in silent}
-sites.update({"rim": ["R1"], "flank": ["F1"], "ridge": ["D1"]})
+sites.update({"rim": ["R1"], "flank": ["F1"], "ridge": ["D1"], "town": ["T1"]})
+thresholds = {"town": 2000, "ridge": 100, **{site: n for n, site in enumerate(silent)}}
 with open("network.json", "w") as file:
-    json.dump({"name": "etna", "sites": sites}, file)
+    json.dump({"name": "etna", "sites": sites, "thresholds": thresholds}, file)
 
 began = time.time() // WINDOW * WINDOW + WINDOW
 posts = {}
@@ -64,7 +68,8 @@ async def main():
             await reader.read()
             return
 
-        peak = 900 if query["station"] in STORY.get(number(query), "") else 10
+        peaks = SHAKING_PEAKS if query["station"] in STORY.get(number(query), "") else QUIET_PEAKS
+        peak = peaks[query["station"]]
         body = json.dumps({"packets": [{**query, "peak": peak}]}).encode()
         writer.write(b"HTTP/1.1 200 OK\r\nConnection: close\r\nContent-Length: %d\r\n\r\n%s" % (len(body), body))
 
@@ -98,6 +103,13 @@ async def main():
 asyncio.run(main())
 
 assert sorted(posts) == [(1, "escalation"), (1, "onset"), (2, "reminder"), (3, "clear"), (5, "onset")], sorted(posts)
+
+_, escalation = posts[1, "escalation"]
+assert sorted(escalation["sites"], key=lambda entry: entry["site"]) == [
+    {"site": "flank", "station": "F1", "peak": 900},
+    {"site": "ridge", "station": "D1", "peak": 150, "threshold": 100},
+    {"site": "rim", "station": "R1", "peak": 900},
+], escalation
 
 delay = max(at - seconds(page["end"]) for at, page in posts.values() if page["kind"] != "clear")
 print(f"the slowest page of shaking came {delay:.3f} s after its window's end, with {STALLED} stations stalled")
