@@ -70,7 +70,7 @@
   rewind. For those, `--remind` runs from the rewind's `to` at the latest. If it reaches `--escalate`,
   that's for the latest episode, even one that the rewind left unfinished.
 - An episode stays open for as long as a quorum of the sites that shook are silent, with no time limit.
-  Nobody is told so, unless the windows are blind too.
+  Nobody is told so, unless the windows are blind too. A restart ends it, with no clear.
 - An alert, onset or reminder lists only the sites that completed the quorum. The `closed` line counts them all.
 - Windows are counted from the start of 1970, in UTC. A run begins with the earliest whose deadline
   is still ahead, so none is missed if a new run starts within `--grace` of the signal that stopped

@@ -4,7 +4,7 @@ Watches a volcano's tremor stations, and pages when enough separate sites shake 
 
 Time is cut into fixed windows. When one ends, the monitor asks a gateway for every station's
 reading at once, and retries each until the window's deadline. The moment that a quorum of sites has
-reported a peak above the threshold, it sends an alert to a paging service. With `--clear-after`, it
+each reported a peak above its threshold, it sends an alert to a paging service. With `--clear-after`, it
 pages by [episode](#episodes) and not for every window.
 
 ## Running it
@@ -15,6 +15,16 @@ pages by [episode](#episodes) and not for every window.
 Two sites can't have names that differ only by spaces at their ends or by the case of A to Z. Names
 are otherwise used as written, and stations are compared exactly.
 
+A site can have a threshold of its own, higher or lower than `--threshold`, in the optional `thresholds`:
+
+    {"name": "etna",
+     "sites": {"rim": ["R1", "R2"], "flank": ["F1"], "ridge": ["D1"], "town": ["T1"]},
+     "thresholds": {"town": 2000, "ridge": 100}}
+
+It applies wherever shaking counts: the quorum, an escalation, a calm window and the `closed` line. The
+monitor refuses to start if a name there isn't exactly a site's or is there twice, or if a value isn't a
+whole number of nm/s, 0 or more.
+
 Then say where the two services are, and start it:
 
     export GATEWAY_URL=http://127.0.0.1:8001 PAGER_URL=http://127.0.0.1:8002 PAGER_TOKEN=placeholder
@@ -24,7 +34,7 @@ The pager's address has to be https, unless it's on this machine.
 
 | Option | Default | Meaning |
 |-|-|-|
-| `--threshold` | required | A site shook if one of its stations had a peak above this many nm/s |
+| `--threshold` | required | A site shook if one of its stations had a peak above this many nm/s. A site in `thresholds` goes by its own number instead |
 | `--quorum` | required | How many sites have to shake |
 | `--window` | 10s | The length of a window |
 | `--grace` | 5s | How long after a window's end its deadline is |
@@ -121,9 +131,13 @@ Once its packet has come, the other is dropped.
      "start": "2027-03-01T09:00:00.000Z", "end": "2027-03-01T09:00:10.000Z", "threshold": 500, "quorum": 2,
      "sites": [{"site": "rim", "station": "R1", "peak": 900}, {"site": "flank", "station": "F1", "peak": 501}]}
 
+A page's `threshold` is always `--threshold`. The entry of a site in `thresholds` also has its own, as in
+`{"site": "ridge", "station": "D1", "peak": 101, "threshold": 100}`.
+
 `event` is also sent as the `Idempotency-Key` header. It's made of the network's name, the window,
-the quorum and the threshold, so it's the same after a restart or from a second monitor. The pager
-has to wake people only once for each event, and confirm a repeat even if its `sites` differ.
+`--quorum` and `--threshold`, so it's the same after a restart or from a second monitor, even with other
+`thresholds`. The pager has to wake people only once for each event, and confirm a repeat even if its
+`sites` differ.
 An attempt gets 3 s. Once one has timed out, that alert's later ones get 10 s each.
 
 With episodes, a page also has `kind` and `episode`, which is the onset's `event`, or null outside an
@@ -133,8 +147,13 @@ that window's silent sites, in the file's order.
 ## What's proved, and what's tested
 **Counting** (src/quorum.stet, src/network.stet). Proved, for any readings in any order:
 - Every page but a clear or a blind one rests on at least a quorum of readings, each from a different
-  site, for that window, above the threshold and stamped as arriving by the deadline.
+  site, for that window, above its threshold and stamped as arriving by the deadline. That's the
+  threshold that its station was given, or `--threshold` if it was given none.
 - Every such reading counts unless its site already has, and no other reading changes the count.
+- Once the file is parsed, `thresholds` is accepted exactly if each name is a site's and each value decodes
+  as a whole number of 0 or more. None is lost, changed or added.
+- Each station is given its site's number from the thresholds that the network is built with, or none if
+  that site isn't listed. So a site's stations never differ.
 - No station belongs to two sites, and no two sites' names differ only by spaces at their ends or by the
   case of A to Z.
 - The reading that completes the quorum raises the alert, and no other does. The same goes for the
@@ -142,8 +161,9 @@ that window's silent sites, in the file's order.
 - A window's own reading is judged late exactly when it's stamped after the deadline. Any other
   packet is judged late or stray.
 
-Reading the network's file and the options, and carrying a reading to the count and an alert to the
-pager, are only tested. Two things are checked at run time: that the count takes every reading, and
+Only tested: reading the options, parsing the network's file, which includes refusing a name that's there
+twice, building the network with the accepted thresholds, and carrying a reading to the count and an alert
+to the pager. Two things are checked at run time: that the count takes every reading, and
 that there's room to hand over the window's pages. If either failed, that window's task would panic.
 
 **Asking** (src/polling.stet). Proved:
@@ -182,7 +202,8 @@ src/episodes.tests compares the decisions with a slow model, as windows shake an
 - Every attempt to send an alert has its event's id as its key.
 - The id is the same for one network, window, rule and kind, whichever sites shook. If any of those four
   differs, so does the id, for windows in the years 0 to 9999. Here a plain alert, an onset and a
-  reminder are one kind, and escalations of different sizes are not.
+  reminder are one kind, and escalations of different sizes are not. The rule is `--quorum` and
+  `--threshold`, and leaves out `thresholds`.
 - An alert is noted as unconfirmed before it's sent, and as confirmed only after a 2xx from the pager.
   It's only let off otherwise if it's found to be withdrawn.
 
@@ -203,12 +224,14 @@ What the lines say, and that each is logged when it should be, is only tested. S
 writes them, and its report of lost ones.
 
 **Only tested,** besides: that no stalled station delays an alert unless the run logged `rationed`,
-the number in that line, the check on open files, and stopping.
+the number in that line, the check on open files, stopping, and that a missing or empty `thresholds`
+leaves no trace in the pages or the log.
 
 Most tests run the whole program against fake services with simulated faults. That machine can't open
 standard error again, so the real log is only tried by the scripts, which run the built program:
 - test/large_network.py stalls 2,000 stations.
-- test/large_episode.py goes from an onset to a withdrawn clear, with 500 stations stalled.
+- test/large_episode.py goes from an onset to a withdrawn clear, with 500 stations stalled and a
+  threshold for nearly every site.
 - test/slow_gateway.py counts the requests that are open at a gateway that's slower than `--timeout`.
 - test/unread_log.py floods a log that nobody reads, in a pipe, a socket and a terminal.
 - test/stalled_pager.py piles up alerts under a low limit on open files.

@@ -20,8 +20,8 @@ type Rate = Int where it >= 1, "must be at least 1"
 
 // Watches tremor stations, and pages when enough separate sites shake in the same window.
 data Options {
-  network: cli.File,       // a JSON file of the sites and their stations
-  threshold: Peak,         // a site shook if a station's peak was above this many nm/s
+  network: cli.File,       // a JSON file of the sites, their stations and any thresholds
+  threshold: Peak,         // a peak above this many nm/s shakes a site with no threshold of its own
   quorum: Quorum,          // how many sites have to shake
   window: Span = 10s,      // the length of a window
   grace: Span = 5s,        // how long after a window's end its deadline is
