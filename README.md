@@ -147,13 +147,11 @@ that window's silent sites, in the file's order.
 ## What's proved, and what's tested
 **Counting** (src/quorum.stet, src/network.stet). Proved, for any readings in any order:
 - Every page but a clear or a blind one rests on at least a quorum of readings, each from a different
-  site, for that window, above its threshold and stamped as arriving by the deadline. That's the
-  threshold that its station was given, or `--threshold` if it was given none.
+  site, for that window, stamped as arriving by the deadline, and above its station's threshold.
 - Every such reading counts unless its site already has, and no other reading changes the count.
 - Once the file is parsed, `thresholds` is accepted exactly if each name is a site's and each value decodes
   as a whole number of 0 or more. None is lost, changed or added.
-- Each station is given its site's number from the thresholds that the network is built with, or none if
-  that site isn't listed. So a site's stations never differ.
+- A station's threshold is its site's, or `--threshold` if its site has none.
 - No station belongs to two sites, and no two sites' names differ only by spaces at their ends or by the
   case of A to Z.
 - The reading that completes the quorum raises the alert, and no other does. The same goes for the
@@ -161,20 +159,22 @@ that window's silent sites, in the file's order.
 - A window's own reading is judged late exactly when it's stamped after the deadline. Any other
   packet is judged late or stray.
 
-Only tested: reading the options, parsing the network's file, which includes refusing a name that's there
-twice, building the network with the accepted thresholds, and carrying a reading to the count and an alert
-to the pager. Two things are checked at run time: that the count takes every reading, and
-that there's room to hand over the window's pages. If either failed, that window's task would panic.
+Only tested: reading the options and parsing the file, which includes refusing a name that's there twice;
+that every station in the file is watched, under the site that the file gives it; that the accepted
+thresholds are the ones used; and carrying a reading to the count and an alert to the pager. Two things are
+checked at run time: that the count takes every reading, and that there's room to hand over the window's
+pages. If either failed, that window's task would panic.
 
 **Asking** (src/polling.stet). Proved:
 - Every packet that's read from an answer is passed on, wherever it stands in that answer.
-- It's stamped by a reading of the clock that's taken after the answer came. That reading is never
-  behind the time of day, nor behind the time that has elapsed since the window's gathering began.
+- A packet is never stamped earlier than its answer came, even if the clock is set back while its window
+  is being gathered. So a late one can't pass for one in time.
 - An answer that's found to have damage is given to the log once, as a line that can be dropped at 8 MiB.
-- A station is only asked if the latest reading of that clock was before the deadline.
+- A station is only asked after a check that the deadline is still ahead.
 
-That a station is asked and retried at all, the pauses, which requests stay open and for how long, and
-reading an answer, which includes its limit of 64 KiB and telling packets from damage, are only tested.
+Only tested: that a packet which came in time isn't stamped as late; that a station is asked and retried at
+all; the pauses; which requests stay open and for how long; and reading an answer, which includes its limit
+of 64 KiB and telling packets from damage.
 
 **Windows** (src/windows.stet). Proved, within 10,000 years of 1970 and for a window and a grace of up
 to 1,000 years: a window has the set length and grace, and starts a multiple of that length from 1970.
@@ -185,18 +185,22 @@ loop that reads the clock and follows the schedule, are only tested.
 **Episodes** (src/episodes.stet, src/rows.stet, src/monitor.stet). Proved, of each decision:
 - A shaking window gets an onset if no episode is open. It's held only if it starts less than `--remind`
   after the window of the episode's last onset or reminder, and not once that's reported as given up.
-- A clear rests on at least N calm windows, each starting where the one before ends, up to the window
-  just judged. A shaking window empties that row, and none that's watched before it can join.
-- Judging ends an episode exactly when it gives a clear, and only if the episode's count of pages being
-  sent is 0. It never leaves one open with a row of N and a count of 0.
-- An escalation is given exactly if the episode isn't marked as having had one, and marks it.
-- A blind page is given exactly when a window brings an unbroken row of blind ones to `--blind-after`.
+- A clear rests on at least `--clear-after` calm windows in a row, with no gap, up to the window just
+  judged. A shaking window starts that row again, and no earlier window can join it.
+- A judged window ends the episode, with a clear, exactly when that many calm windows have been counted
+  and none of the episode's pages is counted as still being sent.
+- Reaching `--escalate` gives an escalation exactly if the episode has none on record, and records it.
+- A blind page rests on `--blind-after` blind windows in a row, with no gap, and is given when the count
+  reaches that number.
 - The sending of a clear begins, or resumes at a stop, only after a check that it isn't withdrawn.
 
-Only tested: finding a window's silent and shaking sites, that every window is judged and joins the row
-that it should, that no reminder comes early, the count of pages being sent, rewinds, that an onset
-withdraws a clear and interrupts it, and that the monitor reports each event and acts on each decision.
-src/episodes.tests compares the decisions with a slow model, as windows shake and close out of order.
+That every calm or blind window is counted is only tested. **So it isn't proved that a clear or a blind
+page ever comes,** or that a long row of blind windows pages just once.
+
+Also only tested: finding which sites reported, shook or were silent; that an episode keeps its record
+from one decision to the next; that no reminder comes early; the count of pages being sent; rewinds; that
+an onset withdraws a clear and interrupts it; and that the monitor reports each event and acts on each
+decision. src/episodes.tests compares the decisions with a slow model, as windows shake and close out of order.
 
 **Paging** (src/pager.stet, src/event_id_proofs.stet, src/monitor.stet). Proved:
 - Every attempt to send an alert has its event's id as its key.
@@ -204,11 +208,11 @@ src/episodes.tests compares the decisions with a slow model, as windows shake an
   differs, so does the id, for windows in the years 0 to 9999. Here a plain alert, an onset and a
   reminder are one kind, and escalations of different sizes are not. The rule is `--quorum` and
   `--threshold`, and leaves out `thresholds`.
-- An alert is noted as unconfirmed before it's sent, and as confirmed only after a 2xx from the pager.
-  It's only let off otherwise if it's found to be withdrawn.
+- An alert is noted as unconfirmed before it's sent. That note is only lifted after a 2xx from the pager,
+  or if the alert is found to be withdrawn.
 
-The alert's JSON, that it's sent at once and resent, how long each attempt gets, and the exit code that
-follows are only tested.
+Only tested: that nothing but a clear is ever withdrawn, the alert's JSON, that it's sent at once and
+resent, how long each attempt gets, and the exit code that follows.
 
 **The log** (src/backlog.stet, src/monitor.stet, src/gathering.stet). Proved, or checked by the compiler:
 - The code that watches and pages makes none of the calls that block on a full standard error or
@@ -216,9 +220,9 @@ follows are only tested.
   runtime's own lines.
 - A reading that's judged late or stray is given to the log, as a line that can be dropped at 8 MiB.
 - The backlog keeps each line whole and in order, or counts it as dropped. It drops none within 8 MiB,
-  and holds no more than 16 MiB. The second 8 MiB are kept for the lines that are marked as events.
-- The monitor's own lines, on the run and on the clock, are never given as ones that can be dropped at
-  8 MiB. A window's summary gives no more of that kind than it has missing stations.
+  and holds no more than 16 MiB. Lines that can be dropped at 8 MiB never use the second 8 MiB.
+- The lines about the run and the clock aren't of that kind. As a window closes, it gives no more lines of
+  that kind than it has missing stations.
 
 What the lines say, and that each is logged when it should be, is only tested. So are the task that
 writes them, and its report of lost ones.
