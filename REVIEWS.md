@@ -46,3 +46,69 @@ Each follows from what README.md or NOTES.md says. I saw each happen, and each c
 9. **A pager that takes over 10 s never confirms.** One that takes 8 s didn't either, when a stop came during
    the first attempt. Both runs logged `unconfirmed`.
 10. **Two monitors that differ only in `thresholds` sent the same `event`.** That's the open question in NOTES.md.
+
+## 2027-01-07, at 9906158
+A second review of the same code, where the first didn't look. I ran the built program against fake services,
+and found two more bugs. The code hasn't changed, so the one above is still open.
+
+**Tried**
+- Steps of the time of day that the program sees: back 1.2 s, 1.5 s, an hour and to 1970, and ahead 3 s and an hour.
+- Name lookups that take up to 2.5 s, a dead first name server, and idle connections that are dropped silently.
+- Chunked, compressed, unsized and 1xx answers, a byte order mark, lone surrogates, other spellings of a time,
+  an address with a path and a query, and station names with `+`, `&`, `#` and `%`.
+- Over https: signals to the whole process group, a repeated SIGTERM, `nohup`, and a killed or missing TLS helper.
+  Also 3,000 stalled stations, and 219 under a limit of 1,024 open files.
+- A log that's shared by two runs, truncated in use, can't be opened again, or is full while handshakes fail.
+- 24,000 windows with 35 episodes in one run. Memory stayed near 5 MB, and open files at 23 or fewer.
+- Restarts that overlap the old run's stop, and up to 4,900 stations whose answers are near 64 KiB.
+
+**Not tried:** a log on a disk that hangs. I couldn't get a run to log `blocking`.
+
+### Bug: across a restart, the all-clear comes after the next onset, and is the last page while the ground shakes
+- **Input:** README.md's first etna.json, with `--threshold 500 --quorum 2 --clear-after 1 --grace 10s`. T1 is
+  stalled, and the pager confirms at once. Times are from the end of window 1. R1 and F1 report 900 in window 1,
+  10 in window 2, and 900 from window 3 on. R2 reports 10. At 15 s, send SIGTERM and start a new run at once,
+  since NOTES.md says that a restart that waits leaves windows unwatched.
+- **Right answer:** no clear after window 3 has shaken, at 20 s. Rule 12 says that none "is posted once a quorum
+  has shaken again", and makes no exception for a restart. Without the restart, no clear is sent.
+- **What it did:** the pager got an onset at 0 s, the new run's onset at 20 s, and the old run's clear at 22 s. The
+  three shaking windows after that were `held`, and no reminder was due for 15 m. Both runs exited with 0.
+  The clear does name the old `episode`, but README.md doesn't ask the pager to check that.
+- **With the default `--grace`** and no stalled station, it happens if the pager refuses from 9 s to 19.9 s and the
+  restart is at 19 s. The clear came after the onset in all three tries. Without the restart, it's `withdrawn`.
+
+### Bug: long answers about other stations delay an alert by seconds, or cost it altogether
+This takes a large network. With 498 such stations, every page was on time.
+- **Input:** one station to a site, plain http, and `--threshold 500 --quorum 2 --handshakes 100000`, so nothing
+  is rationed. From 3 s after each window's end, S1 and S2 answer at once with their own packet and a peak of 900.
+  Every other station is stuck, and answers at once with just old packets, in under 64 KiB. I ran four windows
+  of each case, with the gateway on the same four cores.
+  - (a) 2,000 others, each with 690 old packets whose peak is `1.5`, and so damaged.
+  - (b) 4,000 others, each with 700 sound old packets. The log went to /dev/null.
+- **Right answer:** a page about 4 s after each window's end. README.md allows such answers, and says that the
+  alert goes out the moment that a quorum has reported. By rule 4, no stalled station delays it. When 4,000 others
+  answer with an empty list, each page came within 0.01 s of the gateway's answer for S1 and S2.
+- **What it did:** in (a), **none of the four windows paged,** and the exit code was 0. The gateway had answered
+  for S1 and S2 by 4.2 s each time, but the log has such readings as `late`, at 5.2 s and 5.4 s, and their window as
+  `blind`. In (b), the gateway had answered by 4.2 s too, and the pages came at 5.6, 7.2, 3.8 and 6.7 s. So three
+  came after the deadline, for readings that the monitor itself had taken as in time.
+
+### For the owner to decide
+I saw each of these happen. The numbers go on from the list above.
+
+11. **A pager that can't be reached isn't noticed until the first page.** With nothing listening at `PAGER_URL`,
+    a run over quiet ground logged nothing amiss, and exited with 0.
+12. **A clock that's ahead by more than `--grace` blinds the monitor.** Every window was `blind`, with nothing to
+    point at the clock. Only `--blind-after` paged anyone, and that needs episodes.
+13. **A clock that's set back 1.5 s can cost the all-clear.** Just after a window's end, that left the episode
+    `unfinished`, and no clear came. Setting it back an hour paged an onset for shaking that was an hour old.
+14. **Name lookups that are slower than `--timeout` blind the monitor,** even within the grace. At 2.5 s, with
+    the default options, no request reached the gateway. At 1.5 s, every window paged.
+15. **A firewall that drops idle connections silently delays every other alert by `--timeout`.** With
+    `--grace 2s`, which equals the default timeout, every other shaking window was lost.
+16. **A station isn't asked again once it has a packet.** A gateway gave a peak of 10 at the window's end, and
+    had one of 900 beside it 0.3 s later. Nobody was paged, though both in one answer would have counted.
+17. **A clear that's being resent can come after a blind page.** The pager was down for 8 s, and every station
+    fell silent meanwhile. The last page was an all-clear with an empty `silent`.
+18. **Every old packet is logged as `late` at every retry.** One stuck station with 700 of them wrote 0.9 MB of
+    log in each window, which would be over 7 GB a day.
