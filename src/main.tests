@@ -1581,3 +1581,72 @@ test "for any thresholds and peaks, the sites that shook are counted, and a page
     }
   })
 }
+
+// ## However a packet is spelled
+
+// Has the station answer with these entries alone, in the window with this number. In each, $own
+// stands for the station and the times of its own packet, and $old for those of the one before.
+fn answer_in(number: Int, station: Str, entries: [Str]) {
+  start = began + 10s * (number - 1)
+  own = "\"station\":\"{station}\",\"start\":\"{start}\",\"end\":\"{start + 10s}\""
+  earlier = "\"station\":\"{station}\",\"start\":\"{start - 10s}\",\"end\":\"{start}\""
+  first_entries = entries.map(entry => entry.replace("$own", own).replace("$old", earlier))
+  Peers.script[(start, station)] = Habit { first_entries, copies: 0 }
+}
+
+// Returns the start of each line of one kind, up to its colon.
+fn headings(process: HostProcess, kind: Str) -> List<Text> {
+  logged(process, kind).map(line => copy line.cut_text(": ").0)
+}
+
+test "a peak with an exponent goes by its exact value" {
+  peaks: List<List<(Text, Text)>> = [
+    [("R1", "1.0E7"), ("F1", "50100e-2")],
+    [("R1", "1.2345678E7"), ("F1", "5e2")],
+    [("R1", "9.223372036854775807e18"), ("F1", "9e+2")],
+    [("R1", "5.005e2"), ("R2", "-1e3"), ("F1", "1e19"), ("D1", "1e999999999")],
+  ]
+  with_story("- - - -", () => {
+    for index, window in peaks {
+      for (station, peak) in window { answer_in(index + 1, station, ["\{$own,\"peak\":{peak}\}"]) }
+    }
+
+    process = start_monitor()
+    wait_until(49s)
+    expect Peers.posted.map(post => window_number(post)) == [1, 3]
+    expect entries(page_at(0)) == [
+      `{"site":"flank","station":"F1","peak":501}`,
+      `{"site":"rim","station":"R1","peak":10000000}`,
+    ]
+    expect entries(page_at(1)) == [
+      `{"site":"flank","station":"F1","peak":900}`,
+      `{"site":"rim","station":"R1","peak":9223372036854775807}`,
+    ]
+    expect logged(process, "closed")[1] == "closed window=00:10 reporting=4/4 shaking=1"
+    expect Set.of(headings(process, "damaged"))
+      == Set.of(["R1", "R2", "F1", "D1"].map(id => "damaged window=00:30 station={id}"))
+    expect headings(process, "blind") == ["blind window=00:30"]
+  })
+}
+
+test "the log gives a peak in plain digits" {
+  with_story("-", () => {
+    answer_in(1, "R1", [`{$old,"peak":1.0E7}`, `{$own,"peak":1e1}`])
+    process = start_monitor()
+    wait_until(19s)
+    expect logged(process, "late") is [line] and line.contains(" station=R1 peak=10000000 ")
+  })
+}
+
+test "the network's file may have neither an exponent nor a NaN" {
+  (thresholds, quorum, message) = each(
+    (`{"town": 2e3}`, 2, "exponent"),
+    (`{"town": NaN}`, 2, "NaN"),
+    (`{"rim": 500, "town": 2000.0}`, 4, "--quorum"),
+  )
+  with_stations([], () => {
+    scenarios.write_file("net.json", with_thresholds(etna, thresholds))
+    run = run_command("net.json --threshold 500 --quorum {quorum}")
+    expect run.exit_code == 2 and run.stderr.contains(message) and run.stdout.is_empty()
+  })
+}
