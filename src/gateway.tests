@@ -48,3 +48,54 @@ test "damaged entries are left out, and the first is described" {
     expect answer.damage is some(why) and why.starts_with(`packets[1]: "peak": `)
   }
 }
+
+fn read(body: Str) -> Answer {
+  with Http = web.FakeHttp { replies: [web.reply(200, body)] } {
+    at("http://gateway.example", 2s).ask("R 1&x", window, 7s)
+  }
+}
+
+// Returns the peak that's read, or none if the entry is damaged.
+fn read_peak(written: Str) -> Int? {
+  answer = read(answer_with(packet.replace(":7", ":{written}")))
+  expect answer.packets.is_empty() == (answer.damage is not none)
+  answer.packets.first()?.peak
+}
+
+type Places = Int where 0 <= it <= 25
+type Shift = Int where -25 <= it <= 25
+
+// The point is moved `shift` places to the left, and the exponent makes up for that.
+data Spelling { shift: Shift, trailing_zeros: Places, is_capital: Bool, has_plus: Bool }
+
+fn Spelling.write(self, whole: u64, fraction: Str) -> Text {
+  digits = "0".repeat(25) + "{whole}{fraction}" + "0".repeat(25)
+  point = 25 + "{whole}".size - @shift
+  after = ("1" + digits[point..]).trim_chars("0")[1..] + "0".repeat(@trailing_zeros)
+
+  var written = copy digits[min(digits.skip(0, "0"), point - 1)..point]
+  if not after.is_empty() { written.add(".{after}") }
+  written.add(if @is_capital { "E" } else { "e" })
+  if @has_plus and @shift >= 0 { written.add("+") }
+  "{written}{@shift}"
+}
+
+test "however a peak is spelled, it's sound exactly if it's whole, 0 or more, and less than 2^63" (
+  drawn: u64,
+  spelling: Spelling,
+  zeros: Places,
+) {
+  whole: u64 = each(drawn, drawn % 1000 * 1000, 0, (1 << 63) - 1, 1 << 63)
+  written = spelling.write(whole, "")
+  expect read_peak(written) == Int.of(whole)
+  expect read_peak("-{written}") == if whole == 0 { some(0) } else { none }
+  expect read_peak(spelling.write(whole, "0".repeat(zeros) + "1")) is none
+}
+
+test "no number of digits, and no size of exponent, changes a peak's value" {
+  (zeros, nines) = ("0".repeat(60_000), "9".repeat(60_000))
+  expect read_peak("9{zeros}e-59998") == 900 and read_peak("0.{zeros}9e60003") == 900
+  expect read_peak("9e{zeros}2") == 900 and read_peak("0e{nines}") == 0
+  expect read_peak("9e{nines}") is none and read_peak("9e-{nines}") is none
+  expect read_peak("9e18446744073709551618") is none  // That's 2^64 + 2.
+}
