@@ -18,8 +18,8 @@
 5. A page that's sent again is marked as the same event. So nobody is paged twice for one window,
    except by its escalation.
 6. No page, window or episode is dropped silently, not even when the monitor is stopped.
-7. A sound reading that arrives by its deadline counts, whatever is beside it in the answer. A late
-   or damaged one never does.
+7. A sound reading that arrives by its deadline counts, however its peak is written and whatever is
+   beside it in the answer. A late or damaged one never does.
 8. Alerts come before the log. If nobody reads it, lines are dropped as README.md says, the log gives
    their number, and the exit code isn't 0.
 9. Nothing is saved across a kill. An alert that was unconfirmed then is raised again only if a new
@@ -40,8 +40,8 @@
 ## Other rules that a user would notice
 - A peak that equals its site's threshold is quiet. A reading that arrives exactly at its deadline counts.
 - A reading arrives when the monitor has the gateway's whole answer, by the monitor's own clock.
-- An entry is damaged unless it has a station, two times and a whole peak of 0 or more, each just
-  once. Other fields are ignored.
+- An entry is damaged unless it has a station, two times and a sound peak, each just once. Other
+  fields are ignored. A peak in quotes is damaged, unless it has 16 or more significant digits.
 - If one answer has packets that disagree about a station's peak, any above its site's threshold counts.
 - What a request brings after the deadline is logged as late. So a window with a stalled station is
   closed `--timeout` after its deadline, and a stop waits for that.

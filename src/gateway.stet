@@ -1,4 +1,5 @@
 // The service that holds the stations' packets. README.md describes its API.
+import error
 import json { Json }
 import web
 import ./quorum { Packet }
@@ -21,6 +22,9 @@ pub fn at(url: Url, timeout: Duration) -> Gateway {
 // The entries are left unread here, so that nothing inside one can spoil the others.
 data Body is Json { packets: List<json.RawJson> }
 
+// The peak is left unread too, since the decoder refuses a whole number that has an exponent.
+data Entry is Json { station: Text, start: Moment, end: Moment, peak: json.RawJson }
+
 // `damage` says what's wrong with the first entry that isn't a packet.
 pub data Answer { packets: List<Packet>, damage: LogLine? }
 
@@ -37,11 +41,19 @@ fn read_entries(entries: [json.RawJson]) -> Answer {
     // An answer can have 32,000 scraps, and finding the fault in each would hold up other stations.
     if answer.damage is not none and entry.text().size < emptiest_packet.size { continue }
 
-    answer.packets.push(entry.decode<Packet>() catch e {
+    answer.packets.push(to_packet(entry.decode<Entry>()) catch e {
       if answer.damage is none { answer.damage = "packets[{index}]: {e}" }
       continue
     })
   }
 
   answer
+}
+
+fn to_packet(take entry: Entry) -> Packet {
+  peak = json.parse(entry.peak.text()).root().decimal(0, Int.max_value(), places: 0) catch _ {
+    fail error.other(`"peak": must be a whole number, 0 or more and less than 2^63`)
+  }
+
+  Packet { station: entry.station, start: entry.start, end: entry.end, peak }
 }

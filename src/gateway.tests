@@ -1,5 +1,3 @@
-import error
-
 const window = Window {
   start: Moment.from_seconds(100),
   end: Moment.from_seconds(110),

@@ -7,7 +7,6 @@ import server/scenarios {
   Behavior, set_peer_behavior, FakeResponse, HostProcess, PeerRequest, Peers, move_clock,
   peer_address, run_command, set_peer, start_command, wait,
 }
-import ./quorum { Packet }
 
 with scenarios
 
@@ -257,7 +256,7 @@ test "a damaged entry is logged, and neither counts nor costs the packet beside 
 
 test "a packet can't forge a line of the log" {
   with_stations([], () => {
-    packet = Packet { station: "F1\npaged x", start: began, end: began + 10s, peak: 1 }
+    packet = Entry { station: "F1\npaged x", start: began, end: began + 10s, peak: 1 }
     body = json.object().put("packets", [packet]).finish()
     set_peer_behavior("gateway", Behavior { body })
     process = start_monitor()

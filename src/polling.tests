@@ -4,7 +4,6 @@ import sim
 import web { Http }
 import ./gateway { at }
 import ./log { Lines }
-import ./quorum { Packet }
 
 with Lines = log.Pending.new()
 
@@ -15,8 +14,10 @@ fn window_ending_now() -> Window {
   Window { start: end - 10s, end, deadline: end + 5s }
 }
 
+data Entry is json.Json { station: Text, start: Moment, end: Moment, peak: Int }
+
 fn answer(window: Window, id: Str) -> web.SendResult {
-  packet = Packet { station: id, start: window.start, end: window.end, peak: 7 }
+  packet = Entry { station: id, start: window.start, end: window.end, peak: 7 }
   web.reply(200, json.object().put("packets", [packet]).finish())
 }
 

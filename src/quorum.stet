@@ -1,5 +1,4 @@
 // Counts the sites that shook in one window. Only this module can make an Alert.
-import json { Json }
 import ./network { Station }
 import ./windows { Window }
 
@@ -12,7 +11,6 @@ pub data Rule { threshold: Peak, quorum: Quorum }
 
 // What a station measured from `start` to `end`, as the gateway sends it.
 pub data Packet { station: Text, start: Moment, end: Moment, peak: Peak }
-pub Packet is Json
 
 // A packet that came in the answer to a request for `asked`.
 pub data Reading { asked: Station, packet: Packet, arrived: Moment }
