@@ -1637,6 +1637,34 @@ test "the log gives a peak in plain digits" {
   })
 }
 
+test "a NaN or an Infinity damages only the entry whose peak it is" {
+  with_story("-", () => {
+    answer_in(1, "R1", [`{$old,"peak": NaN}`, `{$own,"peak":900}`])
+    answer_in(1, "F1", [`{$own,"peak":501,"snr": -Infinity}`])
+    answer_in(1, "T1", [`{$own,"peak": Infinity}`])
+    process = start_monitor()
+    wait_until(19s)
+    expect Peers.posted is [post] and was_posted_at(post, 10s)
+    expect entries(page_at(0))
+      == [`{"site":"flank","station":"F1","peak":501}`, `{"site":"rim","station":"R1","peak":900}`]
+    expect logged(process, "closed") == ["closed window=00:00 reporting=3/4 shaking=2"]
+    expect headings(process, "damaged").sorted()
+      == ["damaged window=00:00 station=R1"]
+        + List<Text>.filled(Peers.asked_for("T1").size, "damaged window=00:00 station=T1")
+    expect headings(process, "missing") == ["missing window=00:00 station=T1"]
+  })
+}
+
+test "a station that's named NaN reports as any other does" {
+  name = each("NaN", "-Infinity", `a", NaN, "b\`, "a//b/*c")
+  with_stations([("R1", shaking), (name, shaking)], () => {
+    scenarios.write_file("etna.json", etna.replace(`"F1"`, json.quote(name)))
+    _ = start_monitor()
+    wait_until(19s)
+    expect Peers.posted is [post] and post.body.contains("\"station\":{json.quote(name)}")
+  })
+}
+
 test "the network's file may have neither an exponent nor a NaN" {
   (thresholds, quorum, message) = each(
     (`{"town": 2e3}`, 2, "exponent"),
