@@ -119,8 +119,10 @@ log give it in plain digits.
 
 The list is empty until the station has reported. It may repeat a packet, or have old ones. Asking
 changes nothing, and any answer without the packet is retried. Each entry of the list is judged alone,
-so a damaged one never counts and doesn't spoil the others. An answer that's over 64 KiB, or isn't
-whole JSON with a `packets` list, is dropped whole.
+so a damaged one never counts and doesn't spoil the others. A bare `NaN`, `Infinity` or `-Infinity`
+is taken as null, so it damages an entry whose peak it is, and does no harm in a field that's ignored. Also
+forgiven are `//` and `/* */` comments, a comma before `]` or `}`, a byte order mark and half a surrogate pair.
+An answer that's cut short, over 64 KiB, not UTF-8, or otherwise isn't JSON with a `packets` list, is dropped whole.
 
 A station is also asked again when an answer takes longer than `--timeout`. Its oldest unanswered
 request for the window stays open meanwhile, until `--timeout` after the deadline, so a slow gateway

@@ -32,7 +32,10 @@ pub data Answer { packets: List<Packet>, damage: LogLine? }
 pub fn Gateway.ask(self, station: Str, window: Window, time_limit: Duration) -> Answer {
   call = web.Request { timeout: time_limit, max_body: max_answer_bytes }
   response = @api.request("/packets?station={station}&start={window.start}&end={window.end}", call)
-  read_entries(response.parse_json<Body>().packets)
+
+  // `text` fails unless it's all UTF-8, even in a comment, which `make_strict` would drop unseen.
+  body = json.make_strict(response.text(), :null)
+  read_entries(web.Response { ..response, body }.parse_json<Body>().packets)
 }
 
 fn read_entries(entries: [json.RawJson]) -> Answer {

@@ -26,7 +26,7 @@ test "an error, or an answer that isn't whole JSON with a list, gives no packets
     web.reply(503, answer_with(packet)),
     web.reply(200, "<html>"),
     web.reply(200, answer_with(packet).trim_suffix("\}")),
-    web.reply(200, answer_with(packet + ",NaN")),
+    web.reply(200, answer_with(packet + ",nan")),
     web.reply(200, "[{packet}]"),
     web.reply(200, "\{\"packets\":{packet}\}"),
     web.reply(200, `{"packets":null}`),
@@ -38,7 +38,7 @@ test "an error, or an answer that isn't whole JSON with a list, gives no packets
 }
 
 test "damaged entries are left out, and the first is described" {
-  peak = each(":-7", ":1e99", ":null")
+  peak = each(":-7", ":1e99", ":null", ":NaN", ":Infinity", ":-Infinity")
   entries = [packet, packet.replace(":7", peak), "7", packet].join(",")
   with Http = web.FakeHttp { replies: [web.reply(200, answer_with(entries))] } {
     answer = at("http://gateway.example", 2s).ask("R 1&x", window, 7s)
@@ -47,10 +47,24 @@ test "damaged entries are left out, and the first is described" {
   }
 }
 
-fn read(body: Str) -> Answer {
-  with Http = web.FakeHttp { replies: [web.reply(200, body)] } {
+fn read(body: [u8]) -> Answer {
+  with Http = web.FakeHttp { replies: [:response(web.Response { status: 200, body })] } {
     at("http://gateway.example", 2s).ask("R 1&x", window, 7s)
   }
+}
+
+test "a NaN, a comment or a trailing comma costs no packet, unless the answer is cut short" {
+  body = "\{\"age\":NaN,/* x */\"packets\":[{packet},-Infinity,// y\n{packet},],\}"
+  expect read(body).packets == [read_packet, read_packet]
+  for size in 0..body.size { expect read(body[..size]) fails error.Error { .. } }
+}
+
+test "an answer that isn't UTF-8 is dropped whole, wherever the bad byte is" {
+  (before, after) = each((`"a":"`, `",`), ("/*", "*/"), ("//", "\n"))
+  var body = concat(["\{{before}?{after}\"packets\":[{packet}]\}"])
+  expect read(body).packets == [read_packet]
+  body[1 + before.size] = 0xff
+  expect read(body) fails error.Error { .. }
 }
 
 // Returns the peak that's read, or none if the entry is damaged.

@@ -801,6 +801,7 @@ type Worth = counts | is_quiet | is_not_own | is_damaged
 table Sample      | worth: Worth | json: Str {
   strong          | :counts      | `{$own,"peak":900}`
   with_odd_extras | :counts      | `{"a":{"b":1,"b":$deep},$own,"peak":900.0}`
+  with_nan_extra  | :counts      | `{$own,"peak":9e2,"snr":[NaN,-Infinity]}`
   weak            | :is_quiet    | `{$own,"peak":10}`
   old_window      | :is_not_own  | `{"station":"F1","start":"2020-01-01T00:00:00Z","end":"2020-01-01T00:00:10Z","peak":900}`
   null            | :is_damaged  | "null"
@@ -810,6 +811,7 @@ table Sample      | worth: Worth | json: Str {
   deep_list       | :is_damaged  | "$deep"
   no_peak         | :is_damaged  | `{$own}`
   null_peak       | :is_damaged  | `{$own,"peak":null}`
+  nan_peak        | :is_damaged  | `{$own,"peak":NaN}`
   negative_peak   | :is_damaged  | `{$own,"peak":-900}`
   fractional_peak | :is_damaged  | `{$own,"peak":900.5}`
   huge_peak       | :is_damaged  | `{$own,"peak":1e999}`
