@@ -1404,6 +1404,38 @@ test "with 8 MiB of the log waiting, an episode's lines are kept" {
   })
 }
 
+// ## A restart during an episode
+
+test "a run that's stopping sends no clear after the next run's onset" {
+  with_story("RFt t RFt RFt RFt RFt", () => {
+    first = start_monitor("--clear-after 1 --grace 10s")
+    wait_until(25s)
+    first.signal(:term)
+    _ = start_monitor("--clear-after 1 --grace 10s")
+    wait_until(69s)
+    expect pages_so_far() == "onset 1, onset 3" and first.exit_code() == 0
+    expect logged(first, "unfinished") == ["unfinished episode=etna/00:00/00:10/2/500"]
+  })
+}
+
+test "a clear that's being resent is withdrawn at the signal" {
+  with_story("RF - RF RF RF", () => {
+    first = start_monitor("--clear-after 1")
+    wait_until(19s)
+    Peers.refused = ["etna"]
+    wait_until(29s)
+    first.signal(:term)
+    _ = start_monitor("--clear-after 1")
+    wait_until(29900ms)
+    Peers.refused = []
+    wait_until(59s)
+    expect posted_clears().size > 3 and posted_clears().all(post => post.at <= began + 29s)
+    expect logged(first, "withdrawn") == ["withdrawn event=etna/00:10/00:20/2/500/clear"]
+    expect first.exit_code() == 0 and logged(first, "unfinished").is_empty()
+    expect pages_so_far() == "onset 1, clear 2, onset 3" and was_posted_at(page_at(2), 30s)
+  })
+}
+
 // ## A threshold for each site
 
 fn with_thresholds(network: Str, thresholds: Str) -> Text {
