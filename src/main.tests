@@ -1436,6 +1436,58 @@ test "a clear that's being resent is withdrawn at the signal" {
   })
 }
 
+// With the longest grace, the new run watches all three windows again.
+test "whenever a restart comes, neither run posts a clear after a page of later shaking" {
+  set_time_limit(120s)
+  with_story("RF - RF", () => {
+    Peers.script[(began + 10s, "T1")] = Habit { peak: 10, delay: each(0s, 1s, 11900ms) }
+    Peers.script[(began + 20s, "F1")] = Habit { delay: 1500ms }
+    Peers.refused = ["/clear"]
+    options = "--clear-after 1 --grace {each(5s, 12s, 30s)}"
+    first = start_monitor(options)
+    wait_until(each(20500ms, 29s, 33s))
+    first.signal(:term)
+    _ = start_monitor(options)
+    wait_until(45s)
+
+    var latest_shaking = 0
+    for post in Peers.posted {
+      if post.text_at("kind") == "clear" {
+        expect window_number(post) > latest_shaking
+      } else {
+        latest_shaking = max(latest_shaking, window_number(post))
+      }
+    }
+
+    expect first.exit_code() == 0
+  })
+}
+
+test "from its signal a run posts no clear, and the log says how its episode ended" (
+  stop_after: Tenths,
+  is_pager_stalled: Bool,
+) {
+  set_time_limit(120s)
+  with_story("RF -", () => {
+    // The clear falls due at 21 s, and is never confirmed.
+    Peers.script[(began + 10s, "T1")] = Habit { peak: 10, delay: 1s }
+    Peers.refused = ["/clear"]
+    process = start_monitor("--clear-after 1")
+    wait_until(19s)
+    if is_pager_stalled { set_peer_behavior("pager", Behavior { delay: 1m }) }
+    stop_at = each(20500ms, 20050ms + 100ms * stop_after)
+    wait_until(stop_at)
+    process.signal(:term)
+    expect process.wait_for_exit(1s) == 0
+
+    was_due = stop_at > 21s
+    expect posted_clears().is_empty() != was_due
+    expect posted_clears().all(post => post.at <= began + stop_at)
+    expect logged(process, "withdrawn").size == Int(was_due)
+    expect logged(process, "unfinished").size == Int(not was_due)
+  })
+}
+
 // ## A threshold for each site
 
 fn with_thresholds(network: Str, thresholds: Str) -> Text {
