@@ -29,7 +29,7 @@
 11. A stop opens no new window. It can take 10 s or more if the pager is down, so a restart that waits
     for it leaves windows unwatched. The `stopped` and `started` lines show which.
 12. No all-clear goes out without `--clear-after` calm windows in a row, or is posted once a quorum has
-    shaken again.
+    shaken again, even across a restart.
 13. A shaking window is held only while its episode has an onset or reminder that's less than `--remind`
     older and hasn't been given up.
 14. A sound reading that arrives in time makes its site shake exactly when its peak is above that site's
@@ -60,8 +60,8 @@
 - `--remind 0s` is allowed. It holds only a window that's earlier than the last onset's or reminder's.
 - Giving up an onset or reminder sends nothing by itself. The next shaking window sends the reminder.
   An escalation, clear or blind page that's given up isn't raised again.
-- An onset hangs up on a clear that's under way, even one from before a rewind. The pager may have
-  received it already.
+- An onset or a stop hangs up on a clear that's under way, even one from before a rewind. The pager may
+  have received it already. Its episode has ended, so it isn't logged as `unfinished` too.
 - A blind page's `episode` is the one that's open as its window is judged, even if that began later.
 - A `skipped` line breaks a row where the skipped windows would have been. A window from before them
   that closes afterward still adds to the earlier row.

@@ -55,7 +55,8 @@ The log's `rationed` line gives the least `--handshakes` that turns this off. On
 gateway can take it, since one that's swamped may never catch up.
 
 Ctrl-C, SIGTERM or SIGHUP stops it cleanly. Windows that are being gathered run to their end, each
-unconfirmed alert is resent for 10 s more, and no new window is opened. A second Ctrl-C ends it at
+unconfirmed alert is resent for 10 s more, and no new window is opened. From the signal on, it posts no
+clear, since it wouldn't see the ground shake again, and it hangs up on one that's being sent. A second Ctrl-C ends it at
 once. It exits with 0, with 1 if any alert of the run was never confirmed, with 2 for a bad setting,
 or with 3 if every alert was confirmed but part of the log was lost.
 
@@ -65,7 +66,7 @@ The log goes to standard error, and each line's first word says what happened:
 |-|-|
 | `alert`, `retrying`, `paged`, `unconfirmed` | A page was due, and how sending it went. With episodes, an `alert` line ends with its `kind` |
 | `held` | A shaking window joined its episode with no onset or reminder |
-| `withdrawn` | A new onset ended the sending of a clear, which doesn't count as unconfirmed |
+| `withdrawn` | A new onset or a stop ended the sending of a clear, which doesn't count as unconfirmed |
 | `unfinished` | A stop or a rewind left an episode open, so it gets no clear |
 | `closed` | A window is done, with how many sites reported in time and how many shook |
 | `late` | A reading arrived after its deadline, and wasn't counted. An earlier copy of it may have been |
@@ -103,7 +104,7 @@ eruption can destroy the stations that felt it, so a window is *calm* only if it
 miss the quorum even counting every silent site that shook in one of the episode's shaking windows.
 
 An episode ends as a window is judged, if the last N are calm and later than its latest shaking window,
-and no onset, reminder or escalation of it is still being sent. Skipped windows break a calm or blind
+no onset, reminder or escalation of it is still being sent, and the run isn't stopping. Skipped windows break a calm or blind
 row. Nothing is saved, so a new run, or a rewind, begins with no episode and no row.
 
 **An episode stays open for as long as a quorum of the sites that shook stay silent.** There's no time

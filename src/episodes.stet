@@ -9,7 +9,16 @@ pub type Count = Int where it >= 1, "must be at least 1"
 
 pub data Policy { clear_after: Count, remind: Duration, escalate: Int?, blind_after: Count? }
 
-pub shared port Episodes = Tracker { shake, escalate, close, is_withdrawn, finish, abandon, rewind }
+pub shared port Episodes = Tracker {
+  shake,
+  escalate,
+  close,
+  is_withdrawn,
+  finish,
+  stop,
+  abandon,
+  rewind,
+}
 
 // This is woken as an episode opens.
 pub const opened = tasks.Notify.new()
@@ -40,6 +49,7 @@ pub type Tracker {
   rewound_to: Mark? = none,
   lineup: Lineup = Lineup.new(),
   blind: Row = Row.new(),
+  is_stopping: Bool = false,
 }
   claim every summary in @blind.members { summary.reporting < summary.rule.quorum }
 
@@ -140,6 +150,9 @@ fn Tracker.judge(edit self, policy: Policy, number: Int, summary: Summary) -> Pa
     now.calm.size < policy.clear_after or now.sending > 0
   }
 
+  // A run that's stopping can't see whether the ground shakes again, so it ends no episode.
+  claim if old @is_stopping { not is_clear }
+
   // No window joins a calm row unless it's later than the latest shaking one.
   claim if old @latest is some(was) and was.is_open and number <= was.last_shaking {
     @latest?.calm.size == 0
@@ -161,7 +174,8 @@ fn Tracker.judge(edit self, policy: Policy, number: Int, summary: Summary) -> Pa
   var open: EpisodeId? = none
   if edit @latest is some(episode) and episode.is_open {
     open = episode.id
-    if episode.judge(policy, summary, is_current and number > episode.last_shaking) {
+    may_join_row = is_current and number > episode.last_shaking and not @is_stopping
+    if episode.judge(policy, summary, may_join_row) {
       return Page { news: :clear(summary), episode: open }
     }
   }
@@ -196,9 +210,11 @@ fn is_calm(summary: Summary, shaken_sites: Set<Text>) -> Bool {
   not summary.is_blind() and summary.shaking.size + lost < summary.rule.quorum
 }
 
-// Whether this is a clear, and a quorum has shaken since.
+// Whether this is a clear, and a quorum has shaken since, or could without this run's seeing it.
 fn Tracker.is_withdrawn(self, page: Page) -> Bool {
-  page.news is :clear(_) and page.episode != @latest?.id
+  claim if @is_stopping { result == (page.news is :clear(_)) }
+
+  page.news is :clear(_) and (page.episode != @latest?.id or @is_stopping)
 }
 
 // A page is no longer being sent.
@@ -224,6 +240,9 @@ fn Tracker.finish(edit self, page: Page, is_confirmed: Bool) {
     :plain(_) | :clear(_) | :blind(_) => {}
   }
 }
+
+// The run has had its signal to stop.
+fn Tracker.stop(edit self) { @is_stopping = true }
 
 // Ends the open episode with no clear, and returns it.
 fn Tracker.abandon(edit self) -> EpisodeId? {

@@ -1189,13 +1189,22 @@ test "skipped windows break a calm row" {
   })
 }
 
-test "a window that finishes during a stop can end the episode" {
+test "a window that finishes during a stop can't end the episode" {
   with_story("RF t", () => {
     process = start_monitor("--clear-after 1")
     wait_until(21s)
     process.signal(:term)
-    expect process.wait_for_exit(7s) == 0 and pages_so_far() == "onset 1, clear 2"
-    expect logged(process, "unfinished").is_empty()
+    expect process.wait_for_exit(7s) == 0 and pages_so_far() == "onset 1"
+    expect logged(process, "unfinished") == ["unfinished episode=etna/00:00/00:10/2/500"]
+  })
+}
+
+test "a window that finishes during a stop can send a blind page" {
+  with_story("RF fdt", () => {
+    process = start_monitor("--clear-after 1 --blind-after 1")
+    wait_until(21s)
+    process.signal(:term)
+    expect process.wait_for_exit(7s) == 0 and pages_so_far() == "onset 1, blind 2"
   })
 }
 
@@ -1218,7 +1227,7 @@ test "an onset withdraws a clear that's unconfirmed, and a stop leaves its episo
   })
 }
 
-test "an onset during a stop withdraws a clear from its last chance, even in mid-attempt" {
+test "a stop withdraws a clear even in mid-attempt, and an episode that opens later is unfinished" {
   with_story("RF - RF", () => {
     Peers.script[(began + 20s, "F1")] = Habit { delay: 2s }
     Peers.refused = ["/clear"]
@@ -1226,9 +1235,10 @@ test "an onset during a stop withdraws a clear from its last chance, even in mid
     process = start_monitor("--clear-after 1")
     wait_until(31s)
     process.signal(:term)
-    wait_until(32050ms)
+    wait_until(31050ms)
     expect logged(process, "withdrawn").size == 1
-    expect process.wait_for_exit(3s) == 0 and pages_so_far() == "onset 1, clear 2, onset 3"
+    expect process.wait_for_exit(4s) == 0 and pages_so_far() == "onset 1, clear 2, onset 3"
+    expect logged(process, "unfinished") == ["unfinished episode=etna/00:20/00:30/2/500"]
   })
 }
 
@@ -1433,6 +1443,23 @@ test "a clear that's being resent is withdrawn at the signal" {
     expect logged(first, "withdrawn") == ["withdrawn event=etna/00:10/00:20/2/500/clear"]
     expect first.exit_code() == 0 and logged(first, "unfinished").is_empty()
     expect pages_so_far() == "onset 1, clear 2, onset 3" and was_posted_at(page_at(2), 30s)
+  })
+}
+
+test "a signal that comes just as a clear falls due withdraws it or forestalls it, in any order of tasks" {
+  set_time_limit(120s)
+  with_story("RF -", () => {
+    Peers.script[(began + 10s, "T1")] = Habit { peak: 10, delay: 1s }
+    Peers.refused = ["/clear"]
+    process = start_monitor("--clear-after 1")
+    wait_until(21s + 1ms * each(-1..3))
+    simulate(only: [], () => {
+      process.signal(:term)
+      wait(100ms)
+    })
+
+    expect process.exit_code() == 0 and posted_clears().size <= 1
+    expect logged(process, "withdrawn").size + logged(process, "unfinished").size == 1
   })
 }
 

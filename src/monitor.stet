@@ -141,8 +141,7 @@ fn Monitor.watch(self, number: Int, window: Window) {
         })
 
         queue.close(outbox)
-        policy = @policy else return
-        _ = tasks.map(Episodes.close(policy, number, summary), page => @page(page))
+        _ = tasks.map(@close(number, summary), page => @page(page))
       },
       () => tasks.each_index(Milestone.all.size, _ => {
         if tasks.uncanceled(forever, () => queue.pop(outbox)) is :ok(page) { @page(page) }
@@ -175,6 +174,13 @@ fn Monitor.page_for(self, number: Int, milestone: Milestone, take alert: Alert) 
       none
     }
   }
+}
+
+// Returns the pages that are due now that this window has closed.
+fn Monitor.close(self, number: Int, take summary: Summary) -> List<Page> {
+  policy = @policy else return []
+  if tasks.is_canceled() { Episodes.stop() }
+  Episodes.close(policy, number, summary)
 }
 
 fn Monitor.page(self, page: Page) {
@@ -212,15 +218,16 @@ fn Monitor.page(self, page: Page) {
   }
 }
 
-// A stop interrupts the patient attempt, and a short last one takes its place.
+// A stop interrupts the patient attempt, and a short last one takes its place. A clear gets none.
 fn Monitor.deliver(self, page: Page) -> Bool {
   // However few resends are wanted, the first attempt gets its whole time.
   patience = max(@keep_paging, pager.attempt_timeout)
   var history = History.unsent
   if tasks.limit_waits(patience, () => @send_unless_withdrawn(page, edit history)) { return true }
 
-  tasks.is_canceled()
-    and tasks.uncanceled(last_chance, () => @send_unless_withdrawn(page, edit history))
+  if not tasks.is_canceled() { return false }
+  Episodes.stop()
+  tasks.uncanceled(last_chance, () => @send_unless_withdrawn(page, edit history))
 }
 
 // An onset stops a clear wherever it's waiting: for its turn, a connection, an answer or a pause.
