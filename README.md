@@ -66,7 +66,7 @@ The log goes to standard error, and each line's first word says what happened:
 |-|-|
 | `alert`, `retrying`, `paged`, `unconfirmed` | A page was due, and how sending it went. With episodes, an `alert` line ends with its `kind` |
 | `held` | A shaking window joined its episode with no onset or reminder |
-| `withdrawn` | A new onset or a stop ended the sending of a clear, which doesn't count as unconfirmed |
+| `withdrawn` | A new onset, a stop or a restart ended the sending of a clear, or forestalled it. That doesn't count as unconfirmed |
 | `unfinished` | A stop or a rewind left an episode open, so it gets no clear |
 | `closed` | A window is done, with how many sites reported in time and how many shook |
 | `late` | A reading arrived after its deadline, and wasn't counted. An earlier copy of it may have been |
@@ -106,6 +106,9 @@ miss the quorum even counting every silent site that shook in one of the episode
 An episode ends as a window is judged, if the last N are calm and later than its latest shaking window,
 no onset, reminder or escalation of it is still being sent, and the run isn't stopping. Skipped windows break a calm or blind
 row. Nothing is saved, so a new run, or a rewind, begins with no episode and no row.
+
+With a `--grace` of several windows, a new run watches some that the last run did too. It withdraws a clear
+unsent if a later window had already ended when it began, since the last run may have paged for that one.
 
 **An episode stays open for as long as a quorum of the sites that shook stay silent.** There's no time
 limit, and no page says so unless `--blind-after` sends one. **A restart ends the episode,** with no clear.

@@ -50,10 +50,11 @@ pub type Tracker {
   lineup: Lineup = Lineup.new(),
   blind: Row = Row.new(),
   is_stopping: Bool = false,
+  watched_until: Moment?,  // An earlier run may have seen any window up to here shake.
 }
   claim every summary in @blind.members { summary.reporting < summary.rule.quorum }
 
-pub fn Tracker.new() -> Tracker { Tracker {} }
+pub fn Tracker.new(watched_until: Moment? = none) -> Tracker { Tracker { watched_until } }
 
 pub type Decision = send(Page) | hold(EpisodeId)
 
@@ -210,11 +211,14 @@ fn is_calm(summary: Summary, shaken_sites: Set<Text>) -> Bool {
   not summary.is_blind() and summary.shaking.size + lost < summary.rule.quorum
 }
 
-// Whether this is a clear, and a quorum has shaken since, or could without this run's seeing it.
+// Whether this is a clear, and a quorum has shaken since, or may have without this run's knowing.
 fn Tracker.is_withdrawn(self, page: Page) -> Bool {
   claim if @is_stopping { result == (page.news is :clear(_)) }
 
-  page.news is :clear(_) and (page.episode != @latest?.id or @is_stopping)
+  :clear(summary) = page.news else return false
+  page.episode != @latest?.id
+    or @is_stopping
+    or (@watched_until is some(end) and summary.window.end < end)
 }
 
 // A page is no longer being sent.
@@ -253,6 +257,7 @@ fn Tracker.abandon(edit self) -> EpisodeId? {
 // Begins again from the window `first`, and returns the episode that this leaves unfinished.
 fn Tracker.rewind(edit self, first: Mark) -> EpisodeId? {
   @rewound_to = first
+  @watched_until = none
   @blind = Row.new()
   @abandon()
 }

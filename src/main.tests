@@ -1490,6 +1490,28 @@ test "whenever a restart comes, neither run posts a clear after a page of later 
   })
 }
 
+test "a run posts no clear for a window if a later one had ended before it began" {
+  (start_at, expected) = each((29s, "onset 1, clear 2"), (31s, "onset 1"))
+  with_story("RF -", () => {
+    Peers.script[(began + 10s, "T1")] = Habit { peak: 10, delay: 500ms }
+    wait_until(start_at)
+    process = start_monitor("--clear-after 1 --grace 25s")
+    wait_until(49s)
+    expect pages_so_far() == expected and logged(process, "withdrawn").size == 2 - Peers.pages.size
+  })
+}
+
+test "an episode after a rewind gets its clear, though its windows are earlier than the run's start" {
+  with_story("", () => {
+    for station in ["R1", "F1"] { Peers.script[(began - 1h + 10s, station)] = shaking }
+    _ = start_monitor("--clear-after 1")
+    wait(1s)
+    move_clock(-1h)
+    wait(30s)
+    expect pages_so_far() == "onset -358, clear -357"
+  })
+}
+
 test "from its signal a run posts no clear, and the log says how its episode ended" (
   stop_after: Tenths,
   is_pager_stalled: Bool,

@@ -71,7 +71,8 @@ pub fn Monitor.run(self) -> Int {
   // Only the lines about stations and resends may be crowded out, and none about the run's windows.
   claim never uses log.detail except [gathering.gather, Pager.send_until_confirmed]
 
-  first = @schedule.first_open(Clock.now())
+  began = Clock.now()
+  first = @schedule.first_open(began)
   log.event(
     "started window={first.start} sites={@network.site_count} stations={@network.stations.size}"
   )
@@ -79,7 +80,7 @@ pub fn Monitor.run(self) -> Int {
 
   with Run = Progress { next_window: first },
       Resends = Semaphore.new(@max_resends),
-      Episodes = Tracker.new() {
+      Episodes = Tracker.new(watched_until: @schedule.window_at(began).start) {
     tasks.workers(
       max_tasks: tasks.unlimited,
       () => @wait_for_window(),
