@@ -1812,3 +1812,57 @@ test "the network's file may have neither an exponent nor a NaN" {
     expect run.exit_code == 2 and run.stderr.contains(message) and run.stdout.is_empty()
   })
 }
+
+// ## Monitors that share a pager
+
+// Runs a monitor through windows 1 and 2, and returns its pages. The scene then begins again.
+fn pages_of_run(network: Str, options: Str) -> List<PeerRequest> {
+  scenarios.write_file("etna.json", network)
+  wait_until(6s)
+  process = start_command("etna.json --quorum 2 {options}")
+  wait_until(21s)
+  process.signal(:kill)
+  move_clock(-20s)
+  replace(edit Peers.pages, Map()).values()
+}
+
+fn episode_ids(network: Str) -> List<Text> {
+  pages = pages_of_run(network, "--threshold 500 --clear-after 1 --escalate 3")
+  ids = pages.map(post => post.text_at("event")).sorted()
+  [onset, escalation, clear] = ids else panic("there should be three pages")
+  expect escalation == "{onset}/escalation/3" and clear.ends_with("/clear")
+  expect pages.all(post => post.text_at("episode") == onset)
+  expect pages.all(post => post.header("idempotency-key") == post.text_at("event"))
+  ids
+}
+
+test "monitors share an episode's ids only if they judge every site by the same threshold" {
+  set_time_limit(120s)
+  with_story("", () => {
+    for station in ["R1", "R2", "F1", "D1", "T1"] {
+      Peers.script[(began, station)] = Habit { peak: 9000 }
+    }
+
+    plain = episode_ids(four_sites)
+    expect plain[0] == first_event
+    for thresholds in [`{}`, `{"town": 500}`] {
+      expect episode_ids(with_thresholds(four_sites, thresholds)) == plain
+    }
+
+    listed = episode_ids(with_thresholds(four_sites, `{"town": 2000, "ridge": 100}`))
+    expect episode_ids(with_thresholds(four_sites, `{"ridge": 100, "rim": 500, "town": 2000.0}`))
+      == listed
+
+    var seen = Set.of(plain + listed)
+    for thresholds in [
+      `{"town": 100, "ridge": 2000}`,
+      `{"town": 2000}`,
+      `{"town": 2001}`,
+      `{"rim": 2000}`,
+    ] {
+      seen.extend(episode_ids(with_thresholds(four_sites, thresholds)))
+    }
+
+    expect seen.size == 3 * 6
+  })
+}
