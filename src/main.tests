@@ -1866,3 +1866,44 @@ test "monitors share an episode's ids only if they judge every site by the same 
     expect seen.size == 3 * 6
   })
 }
+
+// A monitor's --threshold, its sites' own, and whether its file lists everything backward.
+data Judge { common: Level, own: [Level?; 3], is_reversed: Bool }
+
+fn Judge.event(self) -> Text {
+  var sites = Map<Text, List<Text>>(), thresholds = Map<Text, Int>()
+  for index in if @is_reversed { [2, 1, 0] } else { [0, 1, 2] } {
+    // These would run together in a careless list of names and numbers.
+    site = ["a", "a1", `a",1],["a1`][index]
+    sites[site] = ["S{index}"]
+    if @own[index] is some(threshold) { thresholds[site] = threshold }
+  }
+
+  file = json.object().put("name", "etna").put("sites", sites).put("thresholds", thresholds)
+  pages_of_run(file.finish(), "--threshold {@common}")[0].text_at("event")
+}
+
+fn Judge.levels(self) -> List<Int> { @own.map(own => own else @common) }
+
+test "for any thresholds, two monitors share an event exactly if they judge alike" (
+  judge: Judge,
+  other: Judge,
+) {
+  set_time_limit(120s)
+  with_stations([], () => {
+    event = judge.event()
+    plain = first_event.replace("/500", "/{judge.common}")
+    expect (event == plain) == judge.levels().all(level => level == judge.common)
+    expect event.size <= plain.size + 70
+
+    // Drawn ones seldom agree, so it's also compared with its nearest neighbors.
+    var spelled_out = Judge { ..judge, is_reversed: not judge.is_reversed }
+    for index, level in judge.levels() { spelled_out.own[index] = level }
+    var changed = copy judge
+    changed.own[other.common % 3] = (judge.levels()[other.common % 3] + 1) % 4
+    for second in [other, spelled_out, changed] {
+      expect (second.event() == event)
+        == (second.common == judge.common and second.levels() == judge.levels())
+    }
+  })
+}
