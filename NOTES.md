@@ -1,10 +1,7 @@
 # Notes
 
 ## Open questions about the spec
-- **Should an event's id change with `thresholds`?** The ticket doesn't name the id, so for now it has
-  only `--threshold`. A restart with new `thresholds` therefore pages nobody twice for a window. But if two
-  monitors of one network differ only in `thresholds`, the pager takes the second's page for a window as a
-  repeat of the first's. Giving them different network names keeps them apart.
+None.
 
 ## Rules that must always hold
 1. Nobody is paged unless a quorum of separate sites shook, each above its threshold, in the same window,
@@ -16,7 +13,7 @@
    waits for the log or for another page. Unless the run logged `rationed`, no stalled station delays an
    alert, an onset, a reminder or an escalation.
 5. A page that's sent again is marked as the same event. So nobody is paged twice for one window,
-   except by its escalation.
+   except by its escalation, or by a run with other thresholds or another quorum.
 6. No page, window or episode is dropped silently, not even when the monitor is stopped.
 7. A sound reading that arrives by its deadline counts, however its peak is written and whatever is
    beside it in the answer. A late or damaged one never does.
@@ -36,6 +33,7 @@
     threshold. That's the site's number in `thresholds`, or else `--threshold`.
 15. With no `thresholds`, or an empty one, every site goes by `--threshold`, and neither a page nor the
     log shows any trace of them.
+16. Monitors that judge any site by different thresholds don't share an `event`.
 
 ## Other rules that a user would notice
 - A peak that equals its site's threshold is quiet. A reading that arrives exactly at its deadline counts.

@@ -143,8 +143,10 @@ A page's `threshold` is always `--threshold`. The entry of a site in `thresholds
 `{"site": "ridge", "station": "D1", "peak": 101, "threshold": 100}`.
 
 `event` is also sent as the `Idempotency-Key` header. It's made of the network's name, the window,
-`--quorum` and `--threshold`, so it's the same after a restart or from a second monitor, even with other
-`thresholds`. The pager has to wake people only once for each event, and confirm a repeat even if its
+`--quorum` and `--threshold`. If any site's own threshold differs from `--threshold`, a slash and 64 hex
+digits follow, before any kind's suffix. They're the SHA-256 of those sites, sorted by name, as in
+`[["ridge",100],["town",2000]]`. So `event` is the same after a restart or from a second monitor, unless a site
+is judged by another threshold. **A restart with new thresholds may page again for a window.** The pager has to wake people only once for each event, and confirm a repeat even if its
 `sites` differ.
 An attempt gets 3 s. Once one has timed out, that alert's later ones get 10 s each.
 

@@ -127,7 +127,11 @@ fn configure(options: Options) -> Monitor {
   Monitor {
     network: watched,
     schedule,
-    rule: Rule { threshold: options.threshold, quorum: options.quorum },
+    rule: Rule {
+      threshold: options.threshold,
+      quorum: options.quorum,
+      exceptions: watched.digest_of_exceptions(options.threshold),
+    },
     gateway: gateway.at(gateway_url, options.timeout),
     rationing: if options.handshakes < needs { :on(needs) } else { :off },
     pager: pager.at(pager_url),

@@ -1592,7 +1592,11 @@ test "a listed site shakes only above its own threshold, be that higher or lower
       == ["shaking=1", "shaking=2", "shaking=1", "shaking=2"]
     expect Peers.posted.map(post => window_number(post)) == [2, 4]
     expect Peers.posted.all(post => post.int_at("threshold") == 500)
-    expect Peers.posted.all(post => post.text_at("event").ends_with("Z/2/500"))
+
+    // That's the SHA-256 of [["ridge",100],["town",2000]].
+    digest = "c0aebc13845d0c6a63619e10957a11932fc2dcb0d8bde30f3c004ba179b6e795"
+    expect Peers.posted.all(post => post.text_at("event").ends_with("Z/2/500/{digest}"))
+    expect logged(process, "paged")[0].contains(digest)
     expect entries(page_at(0)) == [
       `{"site":"rim","station":"R1","peak":900}`,
       `{"site":"town","station":"T1","peak":2001,"threshold":2000}`,
@@ -1656,12 +1660,12 @@ test "with no thresholds, or empty ones, a page and the log have no trace of the
   })
 }
 
-test "a restart with new thresholds pages nobody twice" {
+test "a restart pages nobody twice if the new thresholds judge every site as before" {
   with_stations(two_sites, () => {
     first = start_monitor()
     wait_until(12s)
     first.signal(:kill)
-    scenarios.write_file("etna.json", with_thresholds(etna, `{"rim": 100}`))
+    scenarios.write_file("etna.json", with_thresholds(etna, `{"rim": 500}`))
     _ = start_monitor()
     wait_until(19s)
     expect Peers.posted.size == 2 and Peers.pages.keys() == [first_event]

@@ -1,16 +1,18 @@
 // What the people on duty are told, and the id and the JSON that the pager gets for it.
 part event_id_proofs
 
+import codec
 import json { Json }
 import system
 import ./quorum { Alert, Reading, Rule, Summary }
 import ./windows { Window }
 
 // Leaves out which sites answered first, so that a restarted monitor, or a second one, names the
-// event in the same way. The rule is in it, so that a monitor with a lower --threshold can't mask
-// one with a higher. The sites' own thresholds aren't.
+// event in the same way. The rule is in it, so that a monitor can't mask one that judges
+// any site by another threshold.
 pub fn event_id(network: Str, window: Window, rule: Rule) -> Text {
-  "{network.percent_encode()}/{window.start}/{window.end}/{rule.quorum}/{rule.threshold}"
+  id = "{network.percent_encode()}/{window.start}/{window.end}/{rule.quorum}/{rule.threshold}"
+  if rule.exceptions is some(digest) { "{id}/{codec.hex(digest)}" } else { id }
 }
 
 // A plain alert is what a run without episodes sends.
