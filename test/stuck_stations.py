@@ -1,8 +1,9 @@
 #!/usr/bin/env python3
 # Runs the built monitor over real sockets, while 4,000 stations answer at once with about 60 KB of
-# old packets. Two others have no packet until 3 s after each window's end, and then shake. Each page
-# has to follow the gateway's answer within a second. The arguments say what the 4,000 answer with,
-# in one window after another, and STUCK sets their number.
+# old packets. Two others have no packet until 3 s after each window's end, and then shake, one of them
+# with old packets too. Each page has to follow the gateway's answer within a second.
+# The arguments say what the 4,000 answer with, in one window after another.
+# STUCK sets their number, and LAG the two others' seconds.
 import asyncio
 import datetime
 import json
@@ -14,6 +15,7 @@ import urllib.parse
 
 WINDOW = 10
 KINDS = sys.argv[1:] or ["damaged", "sound"]
+LAG = float(os.environ.get("LAG", 3))
 
 _, most_files = resource.getrlimit(resource.RLIMIT_NOFILE)
 resource.setrlimit(resource.RLIMIT_NOFILE, (most_files, most_files))
@@ -42,7 +44,22 @@ def old_packets(peak):
     return json.dumps(packets, separators=(",", ":"))[1:-1]
 
 
-OLD = {"sound": old_packets(10), "damaged": old_packets(1.5)}
+SOUND = old_packets(10)
+
+# $own stands for the station's own packet, which is quiet.
+ENTRIES = {
+    "sound": SOUND,
+    "damaged": old_packets(1.5),
+    "exponents": old_packets(1).replace(":1}", ":1e1}"),
+    "nans": old_packets(float("nan")),
+    "strays": SOUND.replace("2020", "2999"),
+    "bad_times": SOUND.replace("-01T", "-32T"),
+    "scraps": ",".join(["7"] * 30_000),
+    "history": f"{SOUND},$own",
+    "repeats": ",".join(["$own"] * 590),
+    "cut_short": f"{SOUND},[",
+    "too_long": f"{SOUND},{SOUND}",
+}
 
 
 def entries(query):
@@ -50,12 +67,14 @@ def entries(query):
     if not 1 <= window <= len(KINDS):
         return json.dumps({**query, "peak": 10})
     if station not in ("S1", "S2"):
-        return OLD[KINDS[window - 1]]
-    if time.time() < seconds(query["end"]) + 3:
+        own = json.dumps({**query, "peak": 10})
+        return ENTRIES[KINDS[window - 1]].replace("$own", own)
+    if time.time() < seconds(query["end"]) + LAG:
         return ""
 
     given.setdefault((window, station), time.time())
-    return json.dumps({**query, "peak": 900})
+    shaking = json.dumps({**query, "peak": 900})
+    return shaking if station == "S1" else f"{SOUND},{shaking}"
 
 
 async def serve(reader, writer):
