@@ -133,6 +133,10 @@ request for the window stays open meanwhile, until `--timeout` after the deadlin
 is still heard. A newer one is dropped at `--timeout`, so a station has at most two open for a window.
 Once its packet has come, the other is dropped.
 
+Answers of over 4 KiB take turns, so that stuck stations with hundreds of old packets can't hold up the rest.
+A station's own packet counts at once, wherever it stands. The others are logged when the answer's turn comes,
+and only then is that station asked again, or the window closed.
+
 **The pager** takes `POST /alerts`, with the token as a bearer token, and confirms with any 2xx.
 
     {"event": "etna/2027-03-01T09:00:00.000Z/2027-03-01T09:00:10.000Z/2/500", "network": "etna",

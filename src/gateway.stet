@@ -1,6 +1,7 @@
 // The service that holds the stations' packets. README.md describes its API.
 import error
 import json { Json }
+import time
 import web
 import ./quorum { Packet }
 import ./windows { Window }
@@ -9,6 +10,7 @@ import ./windows { Window }
 const max_answer_bytes = 64 << 10
 
 const emptiest_packet = `{"station":"","start":"","end":"","peak":0}`
+const shortest_time = "1970-01-01T00:00:00Z"
 
 // `timeout` is how long an answer has before the station is asked again.
 pub type Gateway { api: web.Client, pub readonly timeout: Duration }
@@ -28,14 +30,31 @@ data Entry is Json { station: Text, start: Moment, end: Moment, peak: json.RawJs
 // `damage` says what's wrong with the first entry that isn't a packet.
 pub data Answer { packets: List<Packet>, damage: LogLine? }
 
-// Asks once for a station's packet. The answer may lack it, repeat it or have others too.
-pub fn Gateway.ask(self, station: Str, window: Window, time_limit: Duration) -> Answer {
-  call = web.Request { timeout: time_limit, max_body: max_answer_bytes }
-  response = @api.request("/packets?station={station}&start={window.start}&end={window.end}", call)
+// An answer that has come, but hasn't been read.
+pub type Reply { response: web.Response }
 
-  // `text` fails unless it's all UTF-8, even in a comment, which `make_strict` would drop unseen.
-  body = json.make_strict(response.text(), :null)
-  read_entries(web.Response { ..response, body }.parse_json<Body>().packets)
+// Asks once for a station's packet. The answer may lack it, repeat it or have others too.
+pub fn Gateway.ask(self, station: Str, window: Window, time_limit: Duration) -> Reply {
+  // An answer that's too long is a reply too, so that its size is seen. It's dropped as it's read.
+  call = web.Request { timeout: time_limit, max_body: max_answer_bytes, truncate_body: true }
+  response = @api.request("/packets?station={station}&start={window.start}&end={window.end}", call)
+  Reply { response }
+}
+
+pub fn Reply.size(self) -> Size { @response.body.size }
+
+// Returns false only if there's no packet for this window, since no string is the time of its end.
+// That takes a fraction of the time that reading does.
+pub fn Reply.may_be_for(self, window: Window) -> Bool {
+  @response.body.split('"').any(piece => {
+    piece.size >= shortest_time.size and (piece.has('\\') or time.parse(piece) == window.end)
+  })
+}
+
+pub fn Reply.read(take self) -> Answer {
+  // `text` fails unless it's whole and UTF-8, even in a comment, which `make_strict` would drop.
+  @response.body = json.make_strict(@response.text(), :null)
+  read_entries(@response.parse_json<Body>().packets)
 }
 
 fn read_entries(entries: [json.RawJson]) -> Answer {

@@ -11,11 +11,14 @@ const read_packet = Packet { station: "R 1&x", start: window.start, end: window.
 
 fn answer_with(packet_json: Str) -> Text { "\{\"packets\":[{packet_json}]\}" }
 
+fn ask_and_read() -> Answer {
+  at("http://gateway.example", 2s).ask("R 1&x", window, 7s).read()
+}
+
 test "the request names the station and the window, and the packets are read" {
   var http = web.FakeHttp { replies: [web.reply(200, answer_with(packet))] }
   with Http = edit http {
-    expect at("http://gateway.example", 2s).ask("R 1&x", window, 7s)
-      == Answer { packets: [read_packet], damage: none }
+    expect ask_and_read() == Answer { packets: [read_packet], damage: none }
   }
 
   expect http.sent[0].url.contains("/packets?station=R%201%26x&start=1970-01-01T00%3A01%3A40")
@@ -32,16 +35,14 @@ test "an error, or an answer that isn't whole JSON with a list, gives no packets
     web.reply(200, `{"packets":null}`),
     web.reply(200, `{}`),
   )
-  with Http = web.FakeHttp { replies: [reply] } {
-    expect at("http://gateway.example", 2s).ask("R 1&x", window, 7s) fails error.Error { .. }
-  }
+  with Http = web.FakeHttp { replies: [reply] } { expect ask_and_read() fails error.Error { .. } }
 }
 
 test "damaged entries are left out, and the first is described" {
   peak = each(":-7", ":1e99", ":null", ":NaN", ":Infinity", ":-Infinity")
   entries = [packet, packet.replace(":7", peak), "7", packet].join(",")
   with Http = web.FakeHttp { replies: [web.reply(200, answer_with(entries))] } {
-    answer = at("http://gateway.example", 2s).ask("R 1&x", window, 7s)
+    answer = ask_and_read()
     expect answer.packets == [read_packet, read_packet]
     expect answer.damage is some(why) and why.starts_with(`packets[1]: "peak": `)
   }
@@ -49,7 +50,7 @@ test "damaged entries are left out, and the first is described" {
 
 fn read(body: [u8]) -> Answer {
   with Http = web.FakeHttp { replies: [:response(web.Response { status: 200, body })] } {
-    at("http://gateway.example", 2s).ask("R 1&x", window, 7s)
+    ask_and_read()
   }
 }
 
@@ -65,6 +66,25 @@ test "an answer that isn't UTF-8 is dropped whole, wherever the bad byte is" {
   expect read(body).packets == [read_packet]
   body[1 + before.size] = 0xff
   expect read(body) fails error.Error { .. }
+}
+
+test "a glance at an answer finds the window's packet, however its times are spelled" {
+  end = each(
+    "1970-01-01T00:01:50Z",
+    "1970-01-01t00:01:50.000000000z",
+    "1970-01-01 00:01:50.0000001Z",
+    "1969-12-31T23:31:50-00:30",
+    `1970-01-01T01:01:50\u002b01:00`,
+  )
+  own = packet.replace("1970-01-01T01:01:50+01:00", end)
+  earlier = packet.replace("01:50+", "01:40+")
+  for (entries, has_own) in [(earlier, false), ("{earlier},\"\\\"\",{own}", true)] {
+    with Http = web.FakeHttp { replies: [web.reply(200, answer_with(entries))] } {
+      reply = at("http://gateway.example", 2s).ask("R 1&x", window, 7s)
+      expect reply.may_be_for(window) == has_own
+        and reply.read().packets.has(read_packet) == has_own
+    }
+  }
 }
 
 // Returns the peak that's read, or none if the entry is damaged.

@@ -1,10 +1,11 @@
 // Gathers one window's readings from all the stations, and logs what came of it.
 import queue
+import semaphore { Semaphore }
 import tasks
 import ./gateway { Gateway }
 import ./log
 import ./network { Network }
-import ./polling { SteadyClock }
+import ./polling { LongAnswers, SteadyClock }
 import ./quorum { Alert, Reading, Rule, Summary, Tally }
 import ./turns { Outcome }
 import ./windows { Window }
@@ -30,11 +31,13 @@ pub fn gather(
       () => while queue.pop(inbox) is :ok(reading) { count(edit tally, reading, raise) },
       () => {
         // There's no `max_tasks`, since stalled stations would fill the slots and hold up the rest.
-        polled = tasks.map(network.stations, station => {
-          polling.poll(gateway, station, window, time, reading => {
-            if not queue.put(inbox, reading) { panic("gathering is never canceled") }
+        polled = with LongAnswers = Semaphore.new(1) {
+          tasks.map(network.stations, station => {
+            polling.poll(gateway, station, window, time, reading => {
+              if not queue.put(inbox, reading) { panic("gathering is never canceled") }
+            })
           })
-        })
+        }
 
         queue.close(inbox)
         polled

@@ -190,6 +190,18 @@ test "a packet that reaches the gateway just before the deadline counts" {
   })
 }
 
+test "a stuck station is still heard just before the deadline, and its old packets are logged" {
+  set_time_limit(120s)
+  old_packet = json.encode(Entry { station: "F1", start: began - 10s, end: began, peak: 10 })
+  stuck = Habit { first_entries: List.filled(600, old_packet), ready_after: 4900ms }
+  with_stations([("R1", shaking), ("F1", stuck)], () => {
+    process = start_monitor()
+    wait_until(19s)
+    expect Peers.pages.keys() == [first_event]
+    expect logged(process, "late").size == 600 * Peers.asked_for("F1").size
+  })
+}
+
 test "a reading that arrives after its deadline is logged, and counts in no window" {
   with_stations([("R1", shaking), ("F1", Habit { delay: 12s })], () => {
     process = start_monitor("--timeout 20s")

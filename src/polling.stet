@@ -1,17 +1,28 @@
 // Asks for one station's reading until it comes, or the window's deadline passes.
 import backoff
 import clock
+import semaphore
 import tasks
-import ./gateway { Gateway }
+import ./gateway { Gateway, Reply }
 import ./log
 import ./network { Station }
-import ./quorum { Reading }
+import ./quorum { Packet, Reading }
 import ./turns { Asker, Outcome, Turns }
 import ./windows { Window }
 
 const first_pause = 100ms
 const longest_pause = 1s
 const shortest_pause = 50ms
+
+// Thousands of stations can each answer with hundreds of old packets, and reading and logging those
+// would hold up the readings that count. So long answers take turns, and a station isn't asked
+// again until its answer has had one.
+pub shared port LongAnswers = semaphore.Semaphore
+
+const longest_short_answer = 4 << 10
+
+// Each turn begins with a rest, which leaves time for the other stations, here and at the gateway.
+const rest_per_kib = 8us
 
 // The time of day while a window is open. It follows the machine's clock forward, as after a
 // suspend, but not back, so that setting the clock back can't put off a deadline.
@@ -38,12 +49,6 @@ fn pause_after(failures: Int, time_left: Duration, chance: Int) -> Duration {
 // A claim can't name the calls of a closure, so they're all made through this.
 fn pass_on(reading: Reading, deliver: fn(take Reading)) { deliver(reading) }
 
-fn pass_on_all(readings: [Reading], deliver: fn(take Reading)) {
-  claim every reading in readings { pass_on(reading, _) called }
-
-  for reading in readings { pass_on(reading, deliver) }
-}
-
 // Passes every packet that comes to `deliver`. No request starts after the deadline, but the oldest
 // that's under way has until a timeout after it, so that a late reading is seen and can be logged.
 pub fn poll(
@@ -54,16 +59,14 @@ pub fn poll(
   deliver: concurrent fn(take Reading),
 ) -> Outcome {
   claim never uses Gateway.ask except [ask_once]
+  claim never uses log.event except [deliver]
 
   changed = tasks.Notify.new()
   with Turns = turns.Rota.new(changed) {
     _ = tasks.map(
       Asker.all,
       asker => while wait_for_turn(asker, changed, window, time) {
-        tasks.cancel_when(
-          () => ask_once(gateway, station, window, time, deliver),
-          () => wait_until_unwanted(changed, gateway.timeout),
-        )
+        ask_and_take_in(asker, changed, gateway, station, window, time, deliver)
       },
     )
 
@@ -73,7 +76,6 @@ pub fn poll(
 
 // Returns true when it's time for this asker's next request, or false if there are to be no more.
 fn wait_for_turn(asker: Asker, changed: tasks.Notify, window: Window, time: SteadyClock) -> Bool {
-  Turns.stand_by(asker)
   if not changed.wait_until(forever, () => Turns.is_up(asker) or Turns.is_over()) { return false }
 
   failures = Turns.take_turn()
@@ -91,33 +93,37 @@ fn wait_until_unwanted(changed: tasks.Notify, timeout: Duration) {
   if Turns.hand_over() { _ = changed.wait_until(forever, () => Turns.has_packet()) }
 }
 
-fn ask_once(
+// A reply to a request for `asked`, and when it came.
+data Arrival { asked: Station, reply: Reply, at: Moment }
+
+fn ask_and_take_in(
+  asker: Asker,
+  changed: tasks.Notify,
   gateway: Gateway,
   station: Station,
   window: Window,
   time: SteadyClock,
   deliver: fn(take Reading),
 ) {
-  // No packet is lost, wherever it stands in an answer.
-  claim after Gateway.ask(_, _, _, _) returned answer {
-    any pass_on_all(readings, _) returned _ {
-      readings.map(reading => reading.packet) == answer.packets
-    }
+  // A request may be dropped, but what it brought mustn't be.
+  claim after ask_once(_, _, _, _) returned some(arrival) { take_in(arrival, window, _) called }
+
+  outcome = tasks.cancel_when(
+    () => ask_once(gateway, station, window, time),
+    () => wait_until_unwanted(changed, gateway.timeout),
+  )
+  Turns.stand_by(asker)
+  if outcome is some(arrival) { take_in(arrival, window, deliver) }
+}
+
+fn ask_once(gateway: Gateway, station: Station, window: Window, time: SteadyClock) -> Arrival? {
+  // Every reply is returned. Its stamp is taken once it's in, so it's never too early.
+  claim after Gateway.ask(_, _, _, _) returned reply {
+    result is some(arrival) and arrival.reply == reply and SteadyClock.now called
   }
 
-  // An answer with damage is logged once, but not in the room that's kept for alerts and windows.
-  claim after Gateway.ask(_, _, _, _) returned answer { answer.damage is none or log.detail called }
-  claim log.detail.calls.size <= 1 except [deliver]
-  claim never uses log.event except [deliver]
-
-  // A reading's stamp is taken once its answer is in, so it's never too early.
-  claim before pass_on_all(_, _) {
-    after Gateway.ask(_, _, _, _) returned _ { SteadyClock.now called }
-  }
-
-  claim before pass_on_all(readings, _) {
-    last SteadyClock.now returned now
-      and every reading in readings { reading.arrived == now and reading.asked == station }
+  claim if result is some(arrival) {
+    arrival.asked == station and last SteadyClock.now returned now and arrival.at == now
   }
 
   claim before Gateway.ask(_, _, _, _) {
@@ -125,21 +131,93 @@ fn ask_once(
   }
 
   began = time.now()
-  if began >= window.deadline { return Turns.close() }
+  if began >= window.deadline {
+    Turns.close()
+    return none
+  }
 
-  answer = gateway.ask(station.id, window, window.deadline + gateway.timeout - began) catch e {
+  reply = gateway.ask(station.id, window, window.deadline + gateway.timeout - began) catch e {
     if not tasks.is_canceled() { Turns.note(:missing("{e}")) }
-    return
+    return none
   }
 
-  arrived = time.now()
+  Arrival { asked: station, reply, at: time.now() }
+}
+
+// Passes on the station's own packet at once, and the others when the answer's turn in line comes.
+fn take_in(take arrival: Arrival, window: Window, deliver: fn(take Reading)) {
+  spec asked = (old arrival).asked
+  spec arrived = (old arrival).at
+
+  // No packet is lost, wherever it stands in an answer, and however long it waits it keeps its
+  // stamp.
+  claim read_reply(reply: (old arrival).reply) called
+  claim after read_reply(_, _, _, _) returned packets {
+    every packet in packets { pass_on(Reading { asked, packet, arrived }, _) called }
+  }
+
+  claim before pass_on(reading, _) { reading.asked == asked and reading.arrived == arrived }
+
+  // Once an answer has been read, a packet that could count never waits in line.
+  claim before wait_in_line(_) {
+    after read_reply(_, _, _, _) returned packets {
+      every packet in packets {
+        not packet.answers(asked, window) or pass_on(Reading { asked, packet, arrived }, _) called
+      }
+    }
+  }
+
+  Arrival { asked: station, reply, at } = take arrival
+  (size, is_urgent) = (reply.size(), reply.may_be_for(window))
+  if not is_urgent { wait_in_line(size) }
+
+  packets = read_reply(reply, station, window, at)
+  for packet in packets {
+    if packet.answers(station, window) {
+      pass_on(Reading { asked: station, packet, arrived: at }, deliver)
+    }
+  }
+
+  if is_urgent { wait_in_line(size) }
+  for packet in packets {
+    if not packet.answers(station, window) {
+      pass_on(Reading { asked: station, packet, arrived: at }, deliver)
+    }
+  }
+}
+
+fn wait_in_line(answer_size: Size) {
+  if answer_size <= longest_short_answer { return }
+
+  _ = semaphore.with_permit(
+    LongAnswers,
+    () => tasks.sleep(rest_per_kib * (answer_size >> 10)),
+  ) catch _ {
+    panic("gathering is never canceled")
+  }
+}
+
+// Returns the answer's packets, and notes how its request ended.
+fn read_reply(take reply: Reply, asked: Station, window: Window, arrived: Moment) -> List<Packet> {
+  claim Reply.read(old reply) called
+  claim after Reply.read(_) returned answer { result == answer.packets }
+
+  // An answer with damage is logged once, but not in the room that's kept for alerts and windows.
+  claim after Reply.read(_) returned answer { answer.damage is none or log.detail called }
+  claim log.detail.calls.size <= 1
+  claim never uses log.event
+
+  answer = reply.read() catch e {
+    Turns.note(:missing("{e}"))
+    return []
+  }
+
   if answer.damage is some(why) {
-    log.detail("damaged window={window.start} station={station.id}: {why}")
+    log.detail("damaged window={window.start} station={asked.id}: {why}")
   }
 
-  readings = answer.packets.map(packet => Reading { asked: station, packet, arrived })
   Turns.note(
-    if not readings.any(reading => reading.answers(window)) {
+    if not answer.packets.any(packet => packet.answers(asked, window)) {
       :missing(answer.damage else "the gateway had no packet")
     } else if arrived <= window.deadline {
       :in_time
@@ -148,6 +226,5 @@ fn ask_once(
     }
   )
 
-  // The request may be dropped from here on, but what it brought mustn't be.
-  tasks.uncanceled(forever, () => pass_on_all(readings, deliver))
+  answer.packets
 }

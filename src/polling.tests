@@ -5,7 +5,7 @@ import web { Http }
 import ./gateway { at }
 import ./log { Lines }
 
-with Lines = log.Pending.new()
+with Lines = log.Pending.new(), LongAnswers = semaphore.Semaphore.new(1)
 
 const station = Station { id: "R1", site: "rim" }
 
@@ -67,15 +67,68 @@ test "pauses double up to a second, less up to half, and shrink near the deadlin
   expect pause_after(1000, each(10ms, -1s), chance) == 50ms
 }
 
+// ## Long answers
+
+// Polls while other stations' answers keep the line busy for 3 s. Returns when each packet was
+// stamped and when it was passed on, both from the window's end.
+fn poll_behind_others(window: Window) -> List<(Duration, Duration)> {
+  sim.set_max_delay(0ms)
+  queue.Queue<(Duration, Duration)>.new(100).with_handle(times => {
+    _ = tasks.all(
+      () => semaphore.with_permit(LongAnswers, () => tasks.sleep(3s)),
+      () => {
+        _ = tasks.sleep(1ms)
+        poll(at("http://gateway.example", 2s), station, window, SteadyClock.start(), reading => {
+          expect queue.put(times, (reading.arrived - window.end, Clock.now() - window.end))
+        })
+      },
+    )
+    queue.drain(times)
+  })
+}
+
+// Returns an answer of `size` bytes, with R1's packet for each of these windows.
+fn padded_answer(windows: [Window], size: Size) -> web.SendResult {
+  entries =
+    windows.map(window => Entry { station: "R1", start: window.start, end: window.end, peak: 7 })
+  web.reply(200, json.object().put("packets", entries).finish().pad_end(size))
+}
+
+fn earlier(window: Window) -> Window {
+  Window { ..window, start: window.start - 10s, end: window.start }
+}
+
+test "a station's own packet doesn't wait in line, and the old one before it keeps its stamp" {
+  window = window_ending_now()
+  with Http = web.FakeHttp { replies: [padded_answer([earlier(window), window], 60_000)] } {
+    expect poll_behind_others(window) is [own, old_one]
+      and own == (1ms, 1ms)
+      and old_one.0 == 1ms
+      and old_one.1 > 3s
+  }
+}
+
+test "a station is only asked again once its answer has had its turn, unless that was short" {
+  (size, waits) = each((4096, false), (4097, true), (60_000, true))
+  window = window_ending_now()
+  with Http = web.FakeHttp {
+    replies: [padded_answer([earlier(window)], size), answer(window, "R1")],
+  } {
+    [old_one, own] = poll_behind_others(window) else panic("there are two packets")
+    expect old_one.0 == 1ms and (old_one.1 > 3s) == waits
+    expect old_one.1 + 50ms <= own.0 <= old_one.1 + 100ms
+  }
+}
+
 // ## A gateway that takes any time over each request
 
-type Reply = own_packet | no_packet | refusal | silence
+type Response = own_packet | no_packet | refusal | silence
 type Tenths = Int where 0 <= it <= 75
 
-data Handling { reply: Reply, tenths: Tenths }
+data Handling { reply: Response, tenths: Tenths }
 
 // A request as the gateway saw it. It `ended` when it was answered, or when the monitor hung up.
-data Seen { began: Moment, ended: Moment, reply: Reply, was_answered: Bool }
+data Seen { began: Moment, ended: Moment, reply: Response, was_answered: Bool }
 
 shared port Visits = VisitLog { next_handling, note, seen }
 
@@ -179,8 +232,8 @@ test "however long answers take, the oldest request is heard out while the stati
 
 test "a request that becomes the oldest is heard out too" {
   check_requests([
-    Handling { reply: each(Reply.no_packet, :refusal), tenths: 25 },
-    Handling { reply: each(Reply.own_packet, :no_packet, :silence), tenths: 26 },
+    Handling { reply: each(Response.no_packet, :refusal), tenths: 25 },
+    Handling { reply: each(Response.own_packet, :no_packet, :silence), tenths: 26 },
   ])
 }
 

@@ -17,8 +17,8 @@ pub data Packet { station: Text, start: Moment, end: Moment, peak: Peak }
 pub data Reading { asked: Station, packet: Packet, arrived: Moment }
 
 // Whether this is the packet that was asked for, and not another station's or another window's.
-pub fn Reading.answers(self, window: Window) -> Bool {
-  @packet.station == @asked.id and @packet.start == window.start and @packet.end == window.end
+pub fn Packet.answers(self, asked: Station, window: Window) -> Bool {
+  @station == asked.id and @start == window.start and @end == window.end
 }
 
 // A packet that's left over from an earlier window is judged by that window's deadline.
@@ -117,7 +117,7 @@ pub fn Tally.record(edit self, reading: Reading) -> Verdict {
   claim if not is_own(reading, @window) { result is :late | :stray }
 
   if reading.is_late(@window) { return :late }
-  if not reading.answers(@window) { return :stray }
+  if not reading.packet.answers(reading.asked, @window) { return :stray }
   if reading.packet.peak <= (reading.asked.threshold else @rule.threshold) { return :quiet }
   if @shaking.any(earlier => earlier.asked.site == reading.asked.site) { return :already_counted }
 
