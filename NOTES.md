@@ -48,6 +48,8 @@ None.
 - Retries to the gateway are 100 ms apart at first, double up to 1 s, and close up to 50 ms as the
   deadline nears. Those to the pager go from 250 ms to 15 s. Pauses are cut by up to half at random,
   and Retry-After is ignored.
+- After an answer of over 4 KiB without its packet, a station also stays away for as long as that answer
+  took, times the network's stations in thousands. On a large network it may not be asked again in that window.
 - An attempt at the pager that runs out of time while it connects has timed out too. One that's refused,
   or that a stop interrupts, hasn't. `--keep-paging` and a stop can cut a 10 s attempt short.
 - `rationed` is logged whatever the gateway's address is, though over plain http nothing is held back.

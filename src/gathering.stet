@@ -33,7 +33,7 @@ pub fn gather(
         // There's no `max_tasks`, since stalled stations would fill the slots and hold up the rest.
         polled = with LongAnswers = Semaphore.new(1) {
           tasks.map(network.stations, station => {
-            polling.poll(gateway, station, window, time, reading => {
+            polling.poll(gateway, station, window, time, network.stations.size, reading => {
               if not queue.put(inbox, reading) { panic("gathering is never canceled") }
             })
           })

@@ -24,6 +24,10 @@ const longest_short_answer = 4 << 10
 // Each turn begins with a rest, which leaves time for the other stations, here and at the gateway.
 const rest_per_kib = 8us
 
+// A slow gateway can't keep up even with that. So a station with a long answer also stays away for
+// as long as that took to come, once for every this many stations that the gateway serves.
+const crowd = 1000
+
 // The time of day while a window is open. It follows the machine's clock forward, as after a
 // suspend, but not back, so that setting the clock back can't put off a deadline.
 pub type SteadyClock { started_at: Moment, started: MonotonicTime }
@@ -56,6 +60,7 @@ pub fn poll(
   station: Station,
   window: Window,
   time: SteadyClock,
+  station_count: Size,
   deliver: concurrent fn(take Reading),
 ) -> Outcome {
   claim never uses Gateway.ask except [ask_once]
@@ -66,7 +71,7 @@ pub fn poll(
     _ = tasks.map(
       Asker.all,
       asker => while wait_for_turn(asker, changed, window, time) {
-        ask_and_take_in(asker, changed, gateway, station, window, time, deliver)
+        ask_and_take_in(asker, changed, gateway, station, window, time, station_count, deliver)
       },
     )
 
@@ -103,17 +108,25 @@ fn ask_and_take_in(
   station: Station,
   window: Window,
   time: SteadyClock,
+  station_count: Size,
   deliver: fn(take Reading),
 ) {
   // A request may be dropped, but what it brought mustn't be.
   claim after ask_once(_, _, _, _) returned some(arrival) { take_in(arrival, window, _) called }
 
+  began = time.now()
   outcome = tasks.cancel_when(
     () => ask_once(gateway, station, window, time),
     () => wait_until_unwanted(changed, gateway.timeout),
   )
   Turns.stand_by(asker)
-  if outcome is some(arrival) { take_in(arrival, window, deliver) }
+  arrival = outcome else return
+  is_long = arrival.reply.size() > longest_short_answer
+  back_at = min(arrival.at + (arrival.at - began) * station_count / crowd, window.deadline)
+  take_in(arrival, window, deliver)
+  if is_long {
+    _ = changed.wait_until(back_at - time.now(), () => Turns.is_over())
+  }
 }
 
 fn ask_once(gateway: Gateway, station: Station, window: Window, time: SteadyClock) -> Arrival? {

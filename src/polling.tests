@@ -22,13 +22,18 @@ fn answer(window: Window, id: Str) -> web.SendResult {
 }
 
 // Returns the outcome, and the station of each packet that was passed on.
-fn poll_for(window: Window, delivery_time: Duration = 0s) -> (Outcome, List<Text>) {
+fn poll_for(
+  window: Window,
+  delivery_time: Duration = 0s,
+  station_count: Size = 1,
+) -> (Outcome, List<Text>) {
   queue.Queue<Text>.new(100).with_handle(ids => {
     outcome = poll(
       at("http://gateway.example", 2s),
       station,
       window,
       SteadyClock.start(),
+      station_count,
       reading => {
         if delivery_time > 0s { expect tasks.sleep(delivery_time) is :woke }
         expect queue.put(ids, reading.packet.station)
@@ -78,7 +83,7 @@ fn poll_behind_others(window: Window) -> List<(Duration, Duration)> {
       () => semaphore.with_permit(LongAnswers, () => tasks.sleep(3s)),
       () => {
         _ = tasks.sleep(1ms)
-        poll(at("http://gateway.example", 2s), station, window, SteadyClock.start(), reading => {
+        poll(at("http://gateway.example", 2s), station, window, SteadyClock.start(), 1, reading => {
           expect queue.put(times, (reading.arrived - window.end, Clock.now() - window.end))
         })
       },
@@ -142,7 +147,7 @@ fn VisitLog.next_handling(edit self) -> Handling {
 fn VisitLog.note(edit self, request: Seen) { @requests.push(request) }
 fn VisitLog.seen(self) -> List<Seen> { @requests.sorted_by(request => request.began) }
 
-type SlowGateway { window: Window }
+type SlowGateway { window: Window, empty_size: Size = 0 }
 
 SlowGateway is Http {
   fn send(self, _url: Url, _via: web.Route, request: web.Request) -> Http.send {
@@ -157,7 +162,7 @@ SlowGateway is Http {
 
     :ok(match reply {
       :own_packet => answer(@window, "R1")
-      :no_packet => web.reply(200, `{"packets":[]}`)
+      :no_packet => padded_answer([], @empty_size)
       :refusal | :silence => web.reply(503)
     })
   }
@@ -246,5 +251,28 @@ test "a packet that's being passed on isn't lost when the other request is dropp
     }
 
     expect outcome is :in_time and ids.size == Visits.seen().count(request => request.was_answered)
+  }
+}
+
+test "on a large network, a station stays away longer after a long answer that was slow to come" {
+  (station_count, empty_size, tenths, next_at) = each(
+    (4000, 60_000, 8, some(4s)),
+    (1000, 60_000, 8, some(1600ms)),
+    (1, 60_000, 8, some(800ms)),
+    (4000, 4096, 8, some(800ms)),
+    (4000, 60_000, 15, none),
+  )
+  sim.set_max_delay(0ms)
+  window = window_ending_now()
+  plan = [Handling { reply: :no_packet, tenths }, Handling { reply: :own_packet, tenths: 0 }]
+  with Visits = VisitLog { plan }, Http = web.FakeHttp {} {
+    _ = with Http = SlowGateway { window, empty_size } {
+      poll_for(window, station_count: station_count)
+    }
+
+    match next_at {
+      some(elapsed) => expect 50ms <= Visits.seen()[1].began - (window.end + elapsed) < 110ms
+      none => expect Visits.seen().size == 1 and Clock.now() < window.deadline + 100ms
+    }
   }
 }
