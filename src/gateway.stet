@@ -52,7 +52,11 @@ pub fn Reply.may_be_for(self, window: Window) -> Bool {
 }
 
 pub fn Reply.read(take self) -> Answer {
-  // `text` fails unless it's whole and UTF-8, even in a comment, which `make_strict` would drop.
+  if @response.truncated {
+    fail error.other("the response was too large, because it's over 64 KiB")
+  }
+
+  // `text` fails unless it's all UTF-8, even in a comment, which `make_strict` would drop unseen.
   @response.body = json.make_strict(@response.text(), :null)
   read_entries(@response.parse_json<Body>().packets)
 }

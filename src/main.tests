@@ -328,7 +328,8 @@ test "an answer of 64 KiB is read, and a longer one is dropped and retried" {
     process = start_monitor()
     wait_until(19s)
     expect logged(process, "closed") == ["closed window=00:00 reporting=2/3 shaking=1"]
-    expect logged(process, "missing") is [line] and line.contains("station=F1: ")
+    expect logged(process, "missing") is [line]
+      and line.contains("station=F1: the response was too large")
     expect Peers.asked.count(request => request.query["station"] == "F1") > 1
     expect Peers.posted.is_empty()
   })
