@@ -53,6 +53,13 @@ fn pause_after(failures: Int, time_left: Duration, chance: Int) -> Duration {
 // A claim can't name the calls of a closure, so they're all made through this.
 fn pass_on(reading: Reading, deliver: fn(take Reading)) { deliver(reading) }
 
+fn pass_on_all(packets: [Packet], asked: Station, arrived: Moment, deliver: fn(take Reading)) {
+  claim every packet in packets { pass_on(Reading { asked, packet, arrived }, _) called }
+  claim before pass_on(reading, _) { reading.asked == asked and reading.arrived == arrived }
+
+  for packet in packets { pass_on(Reading { asked, packet, arrived }, deliver) }
+}
+
 // Passes every packet that comes to `deliver`. No request starts after the deadline, but the oldest
 // that's under way has until a timeout after it, so that a late reading is seen and can be logged.
 pub fn poll(
@@ -166,17 +173,21 @@ fn take_in(take arrival: Arrival, window: Window, deliver: fn(take Reading)) {
   // stamp.
   claim read_reply(reply: (old arrival).reply) called
   claim after read_reply(_, _, _, _) returned packets {
-    every packet in packets { pass_on(Reading { asked, packet, arrived }, _) called }
+    pass_on_all(packets.filter(packet => packet.answers(asked, window)), asked, arrived, _) called
+      and pass_on_all(
+        packets.filter(packet => not packet.answers(asked, window)),
+        asked,
+        arrived,
+        _,
+      ) called
   }
 
-  claim before pass_on(reading, _) { reading.asked == asked and reading.arrived == arrived }
+  claim before pass_on_all(_, station, at, _) { station == asked and at == arrived }
 
   // Once an answer has been read, a packet that could count never waits in line.
   claim before wait_in_line(_) {
     after read_reply(_, _, _, _) returned packets {
-      every packet in packets {
-        not packet.answers(asked, window) or pass_on(Reading { asked, packet, arrived }, _) called
-      }
+      pass_on_all(packets.filter(packet => packet.answers(asked, window)), asked, arrived, _) called
     }
   }
 
@@ -185,18 +196,9 @@ fn take_in(take arrival: Arrival, window: Window, deliver: fn(take Reading)) {
   if not is_urgent { wait_in_line(size) }
 
   packets = read_reply(reply, station, window, at)
-  for packet in packets {
-    if packet.answers(station, window) {
-      pass_on(Reading { asked: station, packet, arrived: at }, deliver)
-    }
-  }
-
+  pass_on_all(packets.filter(packet => packet.answers(station, window)), station, at, deliver)
   if is_urgent { wait_in_line(size) }
-  for packet in packets {
-    if not packet.answers(station, window) {
-      pass_on(Reading { asked: station, packet, arrived: at }, deliver)
-    }
-  }
+  pass_on_all(packets.filter(packet => not packet.answers(station, window)), station, at, deliver)
 }
 
 fn wait_in_line(answer_size: Size) {
