@@ -35,6 +35,8 @@ pub proof fn one_id_has_one_event(network: Str, page: Page, other_network: Str, 
   id_splits_into_fields(other_network, other.news.window(), other.news.rule())
   moments_print_differently(page.news.window().start, other.news.window().start)
   moments_print_differently(page.news.window().end, other.news.window().end)
+  if page.news.rule().exceptions is some(digest) { codec.hex_round_trip(digest) }
+  if other.news.rule().exceptions is some(digest) { codec.hex_round_trip(digest) }
 }
 
 spec fn suffix_fields(news: News) -> [[u8]] {
@@ -73,11 +75,23 @@ proof fn id_splits_into_fields(network: Str, window: Window, rule: Rule) {
   spec end = "{window.end}".bytes
   spec quorum = signed_decimal(rule.quorum)
   spec threshold = signed_decimal(rule.threshold)
-  claim event_id(network, window, rule).bytes.parts('/') == [name, start, end, quorum, threshold]
+  claim event_id(network, window, rule).bytes.parts('/')
+    == [name, start, end, quorum, threshold] + digest_fields(rule)
 
   moment_reads_back(window.start)
   moment_reads_back(window.end)
   five_fields_split(name, start, end, quorum, threshold)
+  if rule.exceptions is some(digest) {
+    codec.hex_digits_match_bytes(digest)
+    one_more_field(
+      name + ['/'] + start + ['/'] + end + ['/'] + quorum + ['/'] + threshold,
+      codec.hex_of(digest),
+    )
+  }
+}
+
+spec fn digest_fields(rule: Rule) -> [[u8]] {
+  if rule.exceptions is some(digest) { [codec.hex_of(digest)] } else { [] }
 }
 
 proof fn five_fields_split(a: [u8], b: [u8], c: [u8], d: [u8], e: [u8]) {
