@@ -1514,6 +1514,22 @@ test "a run posts no clear for a window if a later one had ended before it began
   })
 }
 
+test "a new run doesn't hold shaking that follows a calm row which the last run may have cleared" {
+  (story, expected) =
+    each(("RF - RF RF", "onset 1, clear 2, reminder 3"), ("RF RF RF RF", "onset 1"))
+  with_story(story, () => {
+    // The new run's onset for window 1 is still being sent as it judges window 2.
+    Peers.script[(began, "F1")] = Habit { delay: 500ms }
+    set_peer_behavior("pager", Behavior { delay: 100ms })
+    first = start_monitor("--clear-after 1 --grace 20s")
+    wait_until(25s)
+    first.signal(:term)
+    _ = start_monitor("--clear-after 1 --grace 20s")
+    wait_until(45s)
+    expect pages_so_far() == expected
+  })
+}
+
 test "an episode after a rewind gets its clear, though its windows are earlier than the run's start" {
   with_story("", () => {
     for station in ["R1", "F1"] { Peers.script[(began - 1h + 10s, station)] = shaking }
