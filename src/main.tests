@@ -1477,12 +1477,14 @@ test "a signal that comes just as a clear falls due withdraws it or forestalls i
 }
 
 // With the longest grace, the new run watches all three windows again.
-test "whenever a restart comes, neither run posts a clear after a page of later shaking" {
+test "whenever a restart comes, no clear follows a page of later shaking, or is the last word on it" {
   set_time_limit(120s)
-  with_story("RF - RF", () => {
+  with_story("RF - RF RF", () => {
+    Peers.script[(began, "F1")] = Habit { delay: 500ms }
     Peers.script[(began + 10s, "T1")] = Habit { peak: 10, delay: each(0s, 1s, 11900ms) }
     Peers.script[(began + 20s, "F1")] = Habit { delay: 1500ms }
     Peers.refused = ["/clear"]
+    set_peer_behavior("pager", Behavior { delay: 100ms })
     options = "--clear-after 1 --grace {each(5s, 12s, 30s)}"
     first = start_monitor(options)
     wait_until(each(20500ms, 29s, 33s))
@@ -1499,7 +1501,7 @@ test "whenever a restart comes, neither run posts a clear after a page of later 
       }
     }
 
-    expect first.exit_code() == 0
+    expect Peers.pages.values().last()?.text_at("kind") != "clear" and first.exit_code() == 0
   })
 }
 
