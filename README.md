@@ -107,8 +107,10 @@ An episode ends as a window is judged, if the last N are calm and later than its
 no onset, reminder or escalation of it is still being sent, and the run isn't stopping. Skipped windows break a calm or blind
 row. Nothing is saved, so a new run, or a rewind, begins with no episode and no row.
 
-With a `--grace` of several windows, a new run watches some that the last run did too. It withdraws a clear
-unsent if a later window had already ended when it began, since the last run may have paged for that one.
+With a `--grace` that's longer than a window, a new run may watch several that had ended before it began, and
+that the last run paged for. So it withdraws a clear unsent if one of those is later than the clear's window.
+And if N of them lie between a shaking window and the latest that's known to have shaken, the last run may have
+sent a clear, so that window sends a reminder and isn't held.
 
 **An episode stays open for as long as a quorum of the sites that shook stay silent.** There's no time
 limit, and no page says so unless `--blind-after` sends one. **A restart ends the episode,** with no clear.

@@ -50,11 +50,12 @@ pub type Tracker {
   lineup: Lineup = Lineup.new(),
   blind: Row = Row.new(),
   is_stopping: Bool = false,
-  watched_until: Moment?,  // An earlier run may have seen any window up to here shake.
+  inherited: Int,  // how many windows had ended before this run, which the last may have watched
+  is_clear_stale: Bool = false,  // whether one of those is later than the latest clear's window
 }
   claim every summary in @blind.members { summary.reporting < summary.rule.quorum }
 
-pub fn Tracker.new(watched_until: Moment? = none) -> Tracker { Tracker { watched_until } }
+pub fn Tracker.new(inherited: Int = 0) -> Tracker { Tracker { inherited } }
 
 pub type Decision = send(Page) | hold(EpisodeId)
 
@@ -86,9 +87,13 @@ fn Tracker.shake(edit self, policy: Policy, number: Int, take alert: Alert) -> D
 
   mark = Mark { number, start: alert.window.start }
   if edit @latest is some(episode) and episode.is_open {
+    // The last run may have found a calm row since the latest shaking, and sent a clear.
+    may_be_cleared = min(number, @inherited) - episode.last_shaking > policy.clear_after
     episode.last_shaking = max(episode.last_shaking, number)
     episode.calm = Row.new()
-    if episode.announced is some(last) and time_between(last, mark, @rewound_to) < policy.remind {
+    if not may_be_cleared
+        and episode.announced is some(last)
+        and time_between(last, mark, @rewound_to) < policy.remind {
       return :hold(episode.id)
     }
 
@@ -177,6 +182,7 @@ fn Tracker.judge(edit self, policy: Policy, number: Int, summary: Summary) -> Pa
     open = episode.id
     may_join_row = is_current and number > episode.last_shaking and not @is_stopping
     if episode.judge(policy, summary, may_join_row) {
+      @is_clear_stale = number + 1 < @inherited
       return Page { news: :clear(summary), episode: open }
     }
   }
@@ -215,10 +221,7 @@ fn is_calm(summary: Summary, shaken_sites: Set<Text>) -> Bool {
 fn Tracker.is_withdrawn(self, page: Page) -> Bool {
   claim if @is_stopping { result == (page.news is :clear(_)) }
 
-  :clear(summary) = page.news else return false
-  page.episode != @latest?.id
-    or @is_stopping
-    or (@watched_until is some(end) and summary.window.end < end)
+  page.news is :clear(_) and (page.episode != @latest?.id or @is_stopping or @is_clear_stale)
 }
 
 // A page is no longer being sent.
@@ -257,7 +260,6 @@ fn Tracker.abandon(edit self) -> EpisodeId? {
 // Begins again from the window `first`, and returns the episode that this leaves unfinished.
 fn Tracker.rewind(edit self, first: Mark) -> EpisodeId? {
   @rewound_to = first
-  @watched_until = none
   @blind = Row.new()
   @abandon()
 }

@@ -1517,11 +1517,14 @@ test "a run posts no clear for a window if a later one had ended before it began
 }
 
 test "a new run doesn't hold shaking that follows a calm row which the last run may have cleared" {
-  (story, expected) =
-    each(("RF - RF RF", "onset 1, clear 2, reminder 3"), ("RF RF RF RF", "onset 1"))
+  (story, second_window, expected) = each(
+    ("RF - RF RF", quiet, "onset 1, clear 2, reminder 3"),
+    ("RF RF RF RF", Habit { delay: 700ms }, "onset 1"),
+  )
   with_story(story, () => {
-    // The new run's onset for window 1 is still being sent as it judges window 2.
+    // The new run's onset for window 1 is still being sent as it judges a calm window 2.
     Peers.script[(began, "F1")] = Habit { delay: 500ms }
+    Peers.script[(began + 10s, "F1")] = second_window
     set_peer_behavior("pager", Behavior { delay: 100ms })
     first = start_monitor("--clear-after 1 --grace 20s")
     wait_until(25s)

@@ -78,9 +78,10 @@ pub fn Monitor.run(self) -> Int {
   )
   if @rationing is :on(needs) { log.event("rationed needs={needs}") }
 
+  inherited = (began - first.start).micros() / @schedule.length.micros()
   with Run = Progress { next_window: first },
       Resends = Semaphore.new(@max_resends),
-      Episodes = Tracker.new(watched_until: @schedule.window_at(began).start) {
+      Episodes = Tracker.new(inherited) {
     tasks.workers(
       max_tasks: tasks.unlimited,
       () => @wait_for_window(),
