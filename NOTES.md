@@ -1,7 +1,8 @@
 # Notes
 
 ## Open questions about the spec
-None.
+- **Should a peak in quotes ever count?** The ticket's "however JSON spells it" is taken to mean a number. As
+  before, `"900"` is damaged, but a peak in quotes with 16 or more significant digits is read.
 
 ## Rules that must always hold
 1. Nobody is paged unless a quorum of separate sites shook, each above its threshold, in the same window,
@@ -39,7 +40,7 @@ None.
 - A peak that equals its site's threshold is quiet. A reading that arrives exactly at its deadline counts.
 - A reading arrives when the monitor has the gateway's whole answer, by the monitor's own clock.
 - An entry is damaged unless it has a station, two times and a sound peak, each just once. Other
-  fields are ignored. A peak in quotes is damaged, unless it has 16 or more significant digits.
+  fields are ignored.
 - If one answer has packets that disagree about a station's peak, any above its site's threshold counts.
 - What a request brings after the deadline is logged as late. So a window with a stalled station is
   closed `--timeout` after its deadline, and a stop waits for that.
@@ -73,8 +74,8 @@ None.
   Nobody is told so, unless the windows are blind too. A restart ends it, with no clear.
 - An alert, onset or reminder lists only the sites that completed the quorum. The `closed` line counts them all.
 - Windows are counted from the start of 1970, in UTC. A run begins with the earliest whose deadline
-  is still ahead, so none is missed if a new run starts within `--grace` of the signal that stopped
-  the last. A window that hasn't ended at that signal is left to the next run.
+  is still ahead, and has only what's left of that one's grace. A window that hasn't ended at the signal
+  that stops a run is left to the next.
 - If the clock is set back by over a second, the monitor begins again as a new run would, and may
   watch a window again as the same event. The deadline of one that's being gathered is never put off.
 - The monitor refuses to start if a name is blank, a site or station is listed twice, a site has no

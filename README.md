@@ -56,9 +56,9 @@ gateway can take it, since one that's swamped may never catch up.
 
 Ctrl-C, SIGTERM or SIGHUP stops it cleanly. Windows that are being gathered run to their end, each
 unconfirmed alert is resent for 10 s more, and no new window is opened. From the signal on, it posts no
-clear, since it wouldn't see the ground shake again, and it hangs up on one that's being sent. A second Ctrl-C ends it at
-once. It exits with 0, with 1 if any alert of the run was never confirmed, with 2 for a bad setting,
-or with 3 if every alert was confirmed but part of the log was lost.
+clear, since it wouldn't see the ground shake again, and it hangs up on one that's being sent. A second
+Ctrl-C ends it at once. It exits with 0, with 1 if any alert of the run was never confirmed, with 2 for
+a bad setting, or with 3 if every alert was confirmed but part of the log was lost.
 
 The log goes to standard error, and each line's first word says what happened:
 
@@ -66,7 +66,7 @@ The log goes to standard error, and each line's first word says what happened:
 |-|-|
 | `alert`, `retrying`, `paged`, `unconfirmed` | A page was due, and how sending it went. With episodes, an `alert` line ends with its `kind` |
 | `held` | A shaking window joined its episode with no onset or reminder |
-| `withdrawn` | A new onset, a stop or a restart ended the sending of a clear, or forestalled it. That doesn't count as unconfirmed |
+| `withdrawn` | A new onset or a stop ended the sending of a clear, or a new run held a stale one back. That doesn't count as unconfirmed |
 | `unfinished` | A stop or a rewind left an episode open, so it gets no clear |
 | `closed` | A window is done, with how many sites reported in time and how many shook |
 | `late` | A reading arrived after its deadline, and wasn't counted. An earlier copy of it may have been |
@@ -104,8 +104,8 @@ eruption can destroy the stations that felt it, so a window is *calm* only if it
 miss the quorum even counting every silent site that shook in one of the episode's shaking windows.
 
 An episode ends as a window is judged, if the last N are calm and later than its latest shaking window,
-no onset, reminder or escalation of it is still being sent, and the run isn't stopping. Skipped windows break a calm or blind
-row. Nothing is saved, so a new run, or a rewind, begins with no episode and no row.
+no onset, reminder or escalation of it is still being sent, and the run isn't stopping. Skipped windows
+break a calm or blind row. Nothing is saved, so a new run, or a rewind, begins with no episode and no row.
 
 With a `--grace` that's longer than a window, a new run may watch several that had ended before it began, and
 that the last run paged for. So it withdraws a clear unsent if one of those is later than the clear's window.
@@ -124,7 +124,7 @@ log give it in plain digits.
     {"packets": [{"station": "R1", "start": "2027-03-01T09:00:00Z", "end": "2027-03-01T09:00:10Z", "peak": 900}]}
 
 The list is empty until the station has reported. It may repeat a packet, or have old ones. Asking
-changes nothing, and any answer without the packet is retried. Each entry of the list is judged alone,
+changes nothing, and an answer without the packet is retried. Each entry of the list is judged alone,
 so a damaged one never counts and doesn't spoil the others. A bare `NaN`, `Infinity` or `-Infinity`
 is taken as null, so it damages an entry whose peak it is, and does no harm in a field that's ignored. Also
 forgiven are `//` and `/* */` comments, a comma before `]` or `}`, a byte order mark and half a surrogate pair.
@@ -137,7 +137,7 @@ Once its packet has come, the other is dropped.
 
 Answers of over 4 KiB take turns, so that stuck stations with hundreds of old packets can't hold up the rest.
 A station's own packet counts at once, wherever it stands. The others are logged when the answer's turn comes,
-and only then is that station asked again, or the window closed.
+and only then is that station asked again, or the window closed. [Limits](#limits) has what that costs.
 
 **The pager** takes `POST /alerts`, with the token as a bearer token, and confirms with any 2xx.
 
@@ -152,13 +152,64 @@ A page's `threshold` is always `--threshold`. The entry of a site in `thresholds
 `--quorum` and `--threshold`. If any site's own threshold differs from `--threshold`, a slash and 64 hex
 digits follow, before any kind's suffix. They're the SHA-256 of those sites, sorted by name, as in
 `[["ridge",100],["town",2000]]`. So `event` is the same after a restart or from a second monitor, unless a site
-is judged by another threshold. **A restart with new thresholds may page again for a window.** The pager has to wake people only once for each event, and confirm a repeat even if its
-`sites` differ.
+is judged by another threshold. **A restart with new thresholds may page again for a window.**
+
+The pager has to wake people only once for each event, and confirm a repeat even if its `sites` differ.
 An attempt gets 3 s. Once one has timed out, that alert's later ones get 10 s each.
 
 With episodes, a page also has `kind` and `episode`, which is the onset's `event`, or null outside an
 episode. A clear or blind page is for the window just judged. Its `sites` is empty, and `silent` names
 that window's silent sites, in the file's order.
+
+## Limits
+**Load.** These were measured on four cores that the gateway shared, over plain http and with the default times.
+4,000 stations each answered at once with about 60 KB, while two others shook.
+
+| The 4,000 answer with | From the gateway's answer to the page, if the two report 3 s later | If they report in the first flood |
+|-|-|-|
+| Old, stray or damaged packets, or an answer that's cut short or too long | under 0.01 s | up to 0.5 s |
+| Their own packet, and 690 old ones | under 0.01 s | 0.7 s |
+| Their own packet 590 times | under 0.01 s | **1.1 s** |
+| Their own packet, and 30,000 entries that aren't packets | not measured | **2.6 s** |
+
+- A long answer that may have the window's packet is read at once, which is why the last three rows take longer.
+  4,900 stuck stations, the most that 20,000 open files allow, were no worse than 4,000. More weren't tried.
+- **A stuck station's own packet can be missed.** Long answers get about 1,200 turns a second. So 500 stuck stations
+  are each asked some ten times in a window, and 4,000 two or three times, the last perhaps 2 s after its end.
+  With more, or a slower gateway, some are asked only once.
+- With 4,000 stuck, a window closes about 8.5 s after its end, which delays a clear, a blind page and a stop. The
+  monitor takes about 400 MB. Every old packet is logged as `late` each time that it comes, which is 600 MB of log
+  for each window, and about 1 MB for a single stuck station.
+
+**Restarts**
+- A new run has only what's left of a window's grace, so **even a quick restart can lose a window.** It's then
+  logged as `blind`, and with `--blind-after 1` that pages.
+- A kill loses an alert that's unconfirmed. The next run doesn't mention it, and only raises it again if it starts
+  in time to gather that window.
+
+**The gateway**
+- A byte that isn't UTF-8, or old packets that take an answer over 64 KiB, cost the sound packet beside them.
+- A station isn't asked again once it has a packet, so a peak that's revised upward is missed.
+- A gateway that's slower than `--timeout` is heard only through the oldest request. If that one hangs, the
+  reading is lost.
+- Name lookups that are slower than `--timeout` blind the monitor, even within the grace.
+- A firewall that silently drops idle connections delays every other alert by `--timeout`, or loses it if `--grace`
+  is no longer than that.
+
+**The pager**
+- One that can't be reached isn't noticed until the first page.
+- One that takes over 10 s never confirms, and if a stop comes during the first attempt, nor may one that takes 8 s.
+
+**The clock**
+- One that's ahead by more than `--grace` makes every window blind, with nothing to point at the clock. Only
+  `--blind-after` pages for that.
+- Setting it back by as little as 1.5 s can leave an episode `unfinished`, with no clear. Setting it back an hour
+  can page an onset for shaking that's an hour old.
+
+**Clears**
+- If an onset is given up, its clear can be all that anyone hears of the episode.
+- Losing the station that shook doesn't hold back a clear, if another at its site still reports.
+- A clear that's being resent can come after a blind page.
 
 ## What's proved, and what's tested
 **Counting** (src/quorum.stet, src/network.stet). Proved, for any readings in any order:
@@ -182,15 +233,17 @@ checked at run time: that the count takes every reading, and that there's room t
 pages. If either failed, that window's task would panic.
 
 **Asking** (src/polling.stet). Proved:
-- Every packet that's read from an answer is passed on, wherever it stands in that answer.
+- Every answer that the gateway gives with a 2xx is read, and every packet that's read from it is passed on,
+  wherever it stands. Once it has been read, the station's own packet is passed on before any wait for a turn.
 - A packet is never stamped earlier than its answer came, even if the clock is set back while its window
   is being gathered. So a late one can't pass for one in time.
 - An answer that's found to have damage is given to the log once, as a line that can be dropped at 8 MiB.
 - A station is only asked after a check that the deadline is still ahead.
 
 Only tested: that a packet which came in time isn't stamped as late; that a station is asked and retried at
-all; the pauses; which requests stay open and for how long; and reading an answer, which includes its limit
-of 64 KiB and telling packets from damage.
+all; the pauses; which requests stay open and for how long; that a long answer with the station's packet is read
+without waiting for a turn; how soon a page follows under load; and reading an answer, which includes its limit
+of 64 KiB, a peak's value, `NaN` and telling packets from damage.
 
 **Windows** (src/windows.stet). Proved, within 10,000 years of 1970 and for a window and a grace of up
 to 1,000 years: a window has the set length and grace, and starts a multiple of that length from 1970.
@@ -208,27 +261,34 @@ loop that reads the clock and follows the schedule, are only tested.
 - Reaching `--escalate` gives an escalation exactly if the episode has none on record, and records it.
 - A blind page rests on `--blind-after` blind windows in a row, with no gap, and is given when the count
   reaches that number.
-- The sending of a clear begins, or resumes at a stop, only after a check that it isn't withdrawn.
+- The sending of a clear begins, or resumes, only after a check that it isn't withdrawn.
+- Once a stop is on record, no judged window ends an episode, and every clear counts as withdrawn.
 
 That every calm or blind window is counted is only tested. **So it isn't proved that a clear or a blind
 page ever comes,** or that a long row of blind windows pages just once.
 
 Also only tested: finding which sites reported, shook or were silent; that an episode keeps its record
 from one decision to the next; that no reminder comes early; the count of pages being sent; rewinds; that
-an onset withdraws a clear and interrupts it; and that the monitor reports each event and acts on each
-decision. src/episodes.tests compares the decisions with a slow model, as windows shake and close out of order.
+an onset withdraws a clear and interrupts it; that the signal is put on record in time, and interrupts a
+clear; what a new run does about windows that the last may have watched; and that the monitor reports each
+event and acts on each decision. src/episodes.tests compares the decisions with a slow model, as windows shake and close out of order.
 
-**Paging** (src/pager.stet, src/event_id_proofs.stet, src/monitor.stet). Proved:
+**Paging** (src/pager.stet, src/event_id_proofs.stet, src/network.stet, src/monitor.stet). Proved:
 - Every attempt to send an alert has its event's id as its key.
 - The id is the same for one network, window, rule and kind, whichever sites shook. If any of those four
   differs, so does the id, for windows in the years 0 to 9999. Here a plain alert, an onset and a
-  reminder are one kind, and escalations of different sizes are not. The rule is `--quorum` and
-  `--threshold`, and leaves out `thresholds`.
+  reminder are one kind, and escalations of different sizes are not. The rule is `--quorum`,
+  `--threshold` and the digest of the sites' own thresholds, if there is one.
+- There's a digest exactly if some station's threshold differs from `--threshold`. If two networks with the
+  same `--threshold` judge a site that they both have by different thresholds, the texts that are hashed differ.
 - An alert is noted as unconfirmed before it's sent. That note is only lifted after a 2xx from the pager,
   or if the alert is found to be withdrawn.
 
-Only tested: that nothing but a clear is ever withdrawn, the alert's JSON, that it's sent at once and
-resent, how long each attempt gets, and the exit code that follows.
+**That different texts have different digests isn't proved.** It rests on SHA-256, which has no known collision.
+
+Only tested: that the file's order and spelling don't change the digest, that the run's rule has it, the id's
+length, that nothing but a clear is ever withdrawn, the alert's JSON, that it's sent at once and resent, how
+long each attempt gets, and the exit code that follows.
 
 **The log** (src/backlog.stet, src/monitor.stet, src/gathering.stet). Proved, or checked by the compiler:
 - The code that watches and pages makes none of the calls that block on a full standard error or
@@ -252,6 +312,8 @@ standard error again, so the real log is only tried by the scripts, which run th
 - test/large_network.py stalls 2,000 stations.
 - test/large_episode.py goes from an onset to a withdrawn clear, with 500 stations stalled and a
   threshold for nearly every site.
+- test/stuck_stations.py times the pages while 4,000 stations answer with old packets. slow/stuck_stations.sh
+  does so for every kind of long answer, and isn't part of the gate.
 - test/slow_gateway.py counts the requests that are open at a gateway that's slower than `--timeout`.
 - test/unread_log.py floods a log that nobody reads, in a pipe, a socket and a terminal.
 - test/stalled_pager.py piles up alerts under a low limit on open files.

@@ -1,4 +1,6 @@
 # Reviews
+The three bugs below have since been fixed, and so have gap 10 and the `NaN` in gap 5. The other gaps remain, and
+README.md gives them.
 
 ## 2027-01-07, at 85075f2
 I ran the built program against fake services. I found one bug, and none in the thresholds or the episodes.

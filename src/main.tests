@@ -582,7 +582,7 @@ test "a stop waits for a request that's under way, however long its timeout is" 
   })
 }
 
-test "a run that starts within the grace of a stop watches the window that was left" {
+test "a run that starts after a stop watches the window that was left, for what's left of its grace" {
   with_stations(two_sites, () => {
     first = start_monitor()
     wait_until(9900ms)

@@ -29,8 +29,8 @@ pub fn Schedule.window_at(self, moment: Moment) -> Window {
   Window { start, end, deadline: end + @grace }
 }
 
-// Returns the earliest window whose deadline is still ahead. A run begins there, so that a quick
-// restart leaves no gap.
+// Returns the earliest window whose deadline is still ahead. A run begins there, so that after a
+// restart it has what's left of that window's grace.
 pub fn Schedule.first_open(self, now: Moment) -> Window { @window_at(now - @grace) }
 
 pub type Step =
