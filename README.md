@@ -170,10 +170,10 @@ that window's silent sites, in the file's order.
 | Old, stray or damaged packets, or an answer that's cut short or too long | under 0.01 s | up to 0.5 s |
 | Their own packet, and 690 old ones | under 0.01 s | 0.7 s |
 | Their own packet 590 times | under 0.01 s | **1.1 s** |
-| Their own packet, and 30,000 entries that aren't packets | not measured | **2.6 s** |
+| Their own packet, and 30,000 entries that aren't packets | under 0.01 s | **2.6 s** |
 
 - A long answer that may have the window's packet is read at once, which is why the last three rows take longer.
-  4,900 stuck stations, the most that 20,000 open files allow, were no worse than 4,000. More weren't tried.
+  4,900 stuck stations, about the most that 20,000 open files allow, were no worse than 4,000. More weren't tried.
 - **A stuck station's own packet can be missed.** Long answers get about 1,200 turns a second. So 500 stuck stations
   are each asked some ten times in a window, and 4,000 two or three times, the last perhaps 2 s after its end.
   With more, or a slower gateway, some are asked only once.
@@ -233,7 +233,7 @@ checked at run time: that the count takes every reading, and that there's room t
 pages. If either failed, that window's task would panic.
 
 **Asking** (src/polling.stet). Proved:
-- Every answer that the gateway gives with a 2xx is read, and every packet that's read from it is passed on,
+- Every answer that a request brings back is read, and every packet that's read from it is passed on,
   wherever it stands. Once it has been read, the station's own packet is passed on before any wait for a turn.
 - A packet is never stamped earlier than its answer came, even if the clock is set back while its window
   is being gathered. So a late one can't pass for one in time.

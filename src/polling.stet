@@ -184,6 +184,9 @@ fn take_in(take arrival: Arrival, window: Window, deliver: fn(take Reading)) {
 
   claim before pass_on_all(_, station, at, _) { station == asked and at == arrived }
 
+  // Damage is logged at most once for an answer.
+  claim log.detail.calls.size <= 1 except [deliver]
+
   // Once an answer has been read, a packet that could count never waits in line.
   claim before wait_in_line(_) {
     after read_reply(_, _, _, _) returned packets {
