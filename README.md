@@ -119,7 +119,8 @@ limit, and no page says so unless `--blind-after` sends one. **A restart ends th
 **The gateway** takes `GET /packets?station=R1&start=…&end=…`, with times in RFC 3339, and answers
 with up to 64 KiB of JSON. `peak` is the ground's greatest speed, as a whole number of nm/s, 0 or more and
 less than 2^63. It goes by its exact value, so `1.0E7` is ten million and `5.005e2` is damaged. Pages and the
-log give it in plain digits.
+log give it in plain digits. A peak in quotes is damaged, unless it has 16 or more significant digits and no
+exponent. So `"900"` is damaged, and `"1234567890123456"` is read.
 
     {"packets": [{"station": "R1", "start": "2027-03-01T09:00:00Z", "end": "2027-03-01T09:00:10Z", "peak": 900}]}
 
