@@ -131,3 +131,11 @@ test "no number of digits, and no size of exponent, changes a peak's value" {
   expect read_peak("9e{nines}") is none and read_peak("9e-{nines}") is none
   expect read_peak("9e18446744073709551618") is none  // That's 2^64 + 2.
 }
+
+test "a peak in quotes is read only if it has 16 or more significant digits, and no exponent" {
+  expect read_peak(`"1000000000000000"`) == 1_000_000_000_000_000
+  expect read_peak(`"900.0000000000000"`) == 900
+  for written in [`"100000000000000"`, `"0000000000000900"`, `"1.234567890123456e15"`] {
+    expect read_peak(written) is none
+  }
+}

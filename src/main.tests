@@ -28,6 +28,7 @@ data Habit {
   only_from: Moment? = none,  // the start of the only window that has this peak
   decoy: Decoy? = none,
   padded_to: Size = 0,             // the least size of an answer, in bytes
+  prefix: Text = "",               // what comes before an answer's JSON
   first_entries: List<Text> = [],  // JSON that comes before the packets in every answer
   first_peak: Int? = none,         // the peak in the first answer alone
 }
@@ -114,7 +115,7 @@ fn packets_for(request: PeerRequest, station: Str, habit: Habit) -> FakeResponse
   }
 
   packets = (decoys + List.filled(copies, packet) + decoys).map(entry => json.encode(entry))
-  body = "\{\"packets\":[{(habit.first_entries + packets).join(",")}]\}"
+  body = "{habit.prefix}\{\"packets\":[{(habit.first_entries + packets).join(",")}]\}"
   FakeResponse { body: body.pad_end(habit.padded_to), delay_ms: habit.delay.ms() }
 }
 
@@ -765,6 +766,36 @@ test "sites whose names look alike are refused, and no others are" {
     process = start_command("net.json --threshold 500 --quorum {quorum}")
     expect process.wait_for_exit(1s) == 2
     expect process.stderr().contains(message) and process.stdout().is_empty()
+  })
+}
+
+test "a station that's listed twice, an empty site, a blank name and no grace are refused" {
+  (file, options, message) = each(
+    (etna.replace(`["F1"]`, `["F1", "R2"]`), "", "twice"),
+    (etna.replace(`"town": ["T1"]`, `"summit": []`), "", "summit"),
+    (etna.replace("etna", " "), "", "blank"),
+    (copy etna, "--grace 0s", "zero"),
+  )
+  with_stations([], () => {
+    scenarios.write_file("net.json", file)
+    run = run_command("net.json --threshold 500 --quorum 2 {options}")
+    expect run.exit_code == 2 and run.stderr.contains(message) and run.stdout.is_empty()
+  })
+}
+
+test "it doesn't start without both addresses and the token, or with a distant pager on plain http" {
+  (gateway_url, pager_url) = ("GATEWAY_URL=http://127.0.0.1:1", "PAGER_URL=http://127.0.0.1:2")
+  token = "PAGER_TOKEN=placeholder-token"
+  (variables, message) = each(
+    ("{pager_url} {token}", "GATEWAY_URL"),
+    ("{gateway_url} {token}", "PAGER_URL"),
+    ("{gateway_url} {pager_url}", "PAGER_TOKEN"),
+    ("{gateway_url} PAGER_URL=http://pager.example {token}", "https"),
+  )
+  scenarios.run(main, autostart: false, files: [("etna.json", four_sites)], () => {
+    run = run_command("{variables} etna.json --threshold 500 --quorum 2")
+    expect run.exit_code == 2 and run.stderr.contains(message)
+    expect not run.stderr.contains("started")
   })
 }
 
@@ -1798,6 +1829,56 @@ test "a peak with an exponent goes by its exact value" {
     expect Set.of(headings(process, "damaged"))
       == Set.of(["R1", "R2", "F1", "D1"].map(id => "damaged window=00:30 station={id}"))
     expect headings(process, "blind") == ["blind window=00:30"]
+  })
+}
+
+test "a peak in quotes is damaged, unless it has 16 or more digits" {
+  with_story("-", () => {
+    answer_in(1, "R1", [`{$own,"peak":"1234567890123456"}`])
+    answer_in(1, "F1", [`{$own,"peak":900}`])
+    answer_in(1, "D1", [`{$own,"peak":"900"}`])
+    answer_in(1, "T1", [`{$own,"peak":"123456789012345"}`])
+    process = start_monitor()
+    wait_until(19s)
+    expect Peers.posted is [post]
+      and entries(post) == [
+        `{"site":"flank","station":"F1","peak":900}`,
+        `{"site":"rim","station":"R1","peak":1234567890123456}`,
+      ]
+    expect Set.of(headings(process, "damaged"))
+      == Set.of(["D1", "T1"].map(id => "damaged window=00:00 station={id}"))
+  })
+}
+
+test "a page gives the first of a station's peaks that's above the threshold, even behind old ones" {
+  old_count = each(0, 100)
+  own = [10, 700, 900].map(peak => "\{$own,\"peak\":{peak}\}")
+  with_story("F", () => {
+    packets = List<Text>.filled(old_count, `{$old,"peak":9999}`) + own
+    answer_in(1, "R1", packets.map(packet => packet[..]))
+    process = start_monitor()
+    wait_until(19s)
+    expect Peers.posted is [post]
+      and entries(post) == [
+        `{"site":"flank","station":"F1","peak":900}`,
+        `{"site":"rim","station":"R1","peak":700}`,
+      ]
+    expect logged(process, "late").size == old_count
+  })
+}
+
+test "a byte order mark or half a surrogate pair damages nothing" {
+  with_story("-", () => {
+    Peers.script[(began, "R1")] = Habit { prefix: "\u{feff}" }
+    answer_in(1, "F1", [`{$own,"peak":501,"note": "\ud800"}`])
+    process = start_monitor()
+    wait_until(19s)
+    expect Peers.posted is [post]
+      and entries(post) == [
+        `{"site":"flank","station":"F1","peak":501}`,
+        `{"site":"rim","station":"R1","peak":900}`,
+      ]
+    expect logged(process, "damaged").is_empty()
   })
 }
 
