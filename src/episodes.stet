@@ -1,6 +1,7 @@
 // Decides which pages are due, as windows shake and close. Windows go by their numbers, which are
 // in the order that they were watched, even if the clock is set back.
 import tasks
+import ./last_run { LastRun }
 import ./pages { EpisodeId, Page }
 import ./quorum { Alert, Summary }
 import ./rows { Lineup, Row }
@@ -26,9 +27,12 @@ pub const opened = tasks.Notify.new()
 // A window's number and its start.
 pub data Mark { number: Int, start: Moment }
 
+// A cleared episode has the number of the window that its clear is for.
+type Stage = open | cleared(at: Int) | unfinished
+
 type Episode {
   id: EpisodeId,
-  is_open: Bool = true,
+  stage: Stage = :open,
   has_escalated: Bool = false,
   announced: Mark?,  // the window of the last onset or reminder, unless that was given up
   last_shaking: Int,  // the highest number of a shaking window
@@ -50,20 +54,22 @@ pub type Tracker {
   lineup: Lineup = Lineup.new(),
   blind: Row = Row.new(),
   is_stopping: Bool = false,
-  inherited: Int,  // how many windows had ended before this run, which the last may have watched
-  is_clear_stale: Bool = false,  // whether one of those is later than the latest clear's window
+  last_run: LastRun,
 }
   claim every summary in @blind.members { summary.reporting < summary.rule.quorum }
 
-pub fn Tracker.new(inherited: Int = 0) -> Tracker { Tracker { inherited } }
+pub fn Tracker.new(last_run: LastRun) -> Tracker { Tracker { last_run } }
 
 pub type Decision = send(Page) | hold(EpisodeId)
 
 // A window has just reached the quorum.
 fn Tracker.shake(edit self, policy: Policy, number: Int, take alert: Alert) -> Decision {
   // It's in an open episode, whose calm has to begin again after it.
-  claim @latest is some(now) and now.is_open and now.calm.size == 0 and now.last_shaking >= number
-  claim if old @latest is some(was) and was.is_open {
+  claim @latest is some(now)
+    and now.stage is :open
+    and now.calm.size == 0
+    and now.last_shaking >= number
+  claim if old @latest is some(was) and was.stage is :open {
     @latest is some(now)
       and now.id == was.id
       and now.last_shaking >= was.last_shaking
@@ -86,9 +92,10 @@ fn Tracker.shake(edit self, policy: Policy, number: Int, take alert: Alert) -> D
     }
 
   mark = Mark { number, start: alert.window.start }
-  if edit @latest is some(episode) and episode.is_open {
-    // The last run may have found a calm row since the latest shaking, and sent a clear.
-    may_be_cleared = min(number, @inherited) - episode.last_shaking > policy.clear_after
+  if edit @latest is some(episode) and episode.stage is :open {
+    // If people may have had an all-clear since the latest shaking, they have to hear of this.
+    may_be_cleared =
+      @last_run.may_have_cleared_between(episode.last_shaking, number, policy.clear_after)
     episode.last_shaking = max(episode.last_shaking, number)
     episode.calm = Row.new()
     if not may_be_cleared
@@ -144,7 +151,8 @@ fn Tracker.close(edit self, policy: Policy, number: Int, take summary: Summary) 
 fn Tracker.judge(edit self, policy: Policy, number: Int, summary: Summary) -> Page? {
   // An episode ends here exactly if it gets a clear, which rests on a calm row up to this window.
   spec is_clear = result?.news is some(:clear(_))
-  claim is_clear == ((old @latest)?.is_open == true and @latest?.is_open == false)
+  claim is_clear
+    == ((old @latest)?.stage is some(:open) and @latest is some(after) and after.stage is not :open)
   claim if is_clear {
     @latest is some(ended)
       and ended.calm.members.size >= policy.clear_after
@@ -152,7 +160,7 @@ fn Tracker.judge(edit self, policy: Policy, number: Int, summary: Summary) -> Pa
       and ended.sending == 0
   }
 
-  claim if @latest is some(now) and now.is_open {
+  claim if @latest is some(now) and now.stage is :open {
     now.calm.size < policy.clear_after or now.sending > 0
   }
 
@@ -160,7 +168,7 @@ fn Tracker.judge(edit self, policy: Policy, number: Int, summary: Summary) -> Pa
   claim if old @is_stopping { not is_clear }
 
   // No window joins a calm row unless it's later than the latest shaking one.
-  claim if old @latest is some(was) and was.is_open and number <= was.last_shaking {
+  claim if old @latest is some(was) and was.stage is :open and number <= was.last_shaking {
     @latest?.calm.size == 0
   }
 
@@ -178,11 +186,11 @@ fn Tracker.judge(edit self, policy: Policy, number: Int, summary: Summary) -> Pa
   if is_current and summary.is_blind() { @blind.extend(summary) } else { @blind = Row.new() }
 
   var open: EpisodeId? = none
-  if edit @latest is some(episode) and episode.is_open {
+  if edit @latest is some(episode) and episode.stage is :open {
     open = episode.id
     may_join_row = is_current and number > episode.last_shaking and not @is_stopping
     if episode.judge(policy, summary, may_join_row) {
-      @is_clear_stale = number + 1 < @inherited
+      episode.stage = :cleared(number)
       return Page { news: :clear(summary), episode: open }
     }
   }
@@ -191,7 +199,7 @@ fn Tracker.judge(edit self, policy: Policy, number: Int, summary: Summary) -> Pa
   Page { news: :blind(summary), episode: open }
 }
 
-// Takes the next window into account, and returns whether that ends the episode.
+// Takes the next window into account, and returns whether the episode is due its clear.
 fn Episode.judge(edit self, policy: Policy, summary: Summary, may_join_row: Bool) -> Bool {
   // No site that shook in a shaking window is forgotten.
   claim every site in old @shaken_sites { @shaken_sites.has(site) }
@@ -206,9 +214,7 @@ fn Episode.judge(edit self, policy: Policy, summary: Summary, may_join_row: Bool
   }
 
   @calm.extend(summary)
-  if @calm.size < policy.clear_after or @sending > 0 { return false }
-  @is_open = false
-  true
+  @calm.size >= policy.clear_after and @sending == 0
 }
 
 // An eruption can destroy the very stations that felt it, so their silence counts as shaking.
@@ -221,7 +227,9 @@ fn is_calm(summary: Summary, shaken_sites: Set<Text>) -> Bool {
 fn Tracker.is_withdrawn(self, page: Page) -> Bool {
   claim if @is_stopping { result == (page.news is :clear(_)) }
 
-  page.news is :clear(_) and (page.episode != @latest?.id or @is_stopping or @is_clear_stale)
+  if page.news is not :clear(_) { return false }
+  if @is_stopping or page.episode != @latest?.id { return true }
+  @latest?.stage is some(:cleared(number)) and @last_run.may_have_watched_past(number)
 }
 
 // A page is no longer being sent.
@@ -254,7 +262,10 @@ fn Tracker.stop(edit self) { @is_stopping = true }
 // Ends the open episode with no clear, and returns it.
 fn Tracker.abandon(edit self) -> EpisodeId? {
   edit episode = @latest else return none
-  if replace(edit episode.is_open, false) { episode.id } else { none }
+  if episode.stage is not :open { return none }
+
+  episode.stage = :unfinished
+  episode.id
 }
 
 // Begins again from the window `first`, and returns the episode that this leaves unfinished.

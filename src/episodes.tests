@@ -3,7 +3,7 @@
 import random
 import ./network { Station }
 import ./quorum { Packet, Reading, Rule, Tally }
-import ./windows { Window }
+import ./windows { Schedule, Window }
 
 const sites: List<Text> = ["rim", "flank", "ridge", "town"]
 const rule = Rule { threshold: 500, quorum: 2 }
@@ -152,7 +152,11 @@ test "the tracker agrees with the model" (seed: u32) {
     blind_after: Count.of(rng.below(3)),
   }
 
-  var tracker = Tracker.new(), model = Model { policy }, sent = List<Page>()
+  // The run begins with its first window, so no other run has watched any of them.
+  first = Schedule { length: 10s, grace: 5s }.window_at(Moment.epoch())
+  var tracker = Tracker.new(LastRun.before(first.start, first))
+  var model = Model { policy }
+  var sent = List<Page>()
   for _ in 0..300 {
     open = List
       .filled_by(model.windows.size, at => at)

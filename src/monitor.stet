@@ -10,6 +10,7 @@ import ./episodes { Episodes, Mark, Policy, Tracker }
 import ./gateway { Gateway }
 import ./gathering { Milestone }
 import ./handshakes
+import ./last_run { LastRun }
 import ./log
 import ./network { Network }
 import ./pager { History, Pager, Resends }
@@ -78,10 +79,9 @@ pub fn Monitor.run(self) -> Int {
   )
   if @rationing is :on(needs) { log.event("rationed needs={needs}") }
 
-  inherited = (began - first.start).micros() / @schedule.length.micros()
   with Run = Progress { next_window: first },
       Resends = Semaphore.new(@max_resends),
-      Episodes = Tracker.new(inherited) {
+      Episodes = Tracker.new(LastRun.before(began, first)) {
     tasks.workers(
       max_tasks: tasks.unlimited,
       () => @wait_for_window(),
