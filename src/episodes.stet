@@ -256,7 +256,7 @@ fn Tracker.finish(edit self, page: Page, is_confirmed: Bool) {
   }
 }
 
-// The run has had its signal to stop.
+// The run has had its signal to stop. From now on no episode ends, and every clear is withdrawn.
 fn Tracker.stop(edit self) { @is_stopping = true }
 
 // Ends the open episode with no clear, and returns it.

@@ -178,10 +178,21 @@ fn Monitor.page_for(self, number: Int, milestone: Milestone, take alert: Alert) 
   }
 }
 
+// Puts the signal to stop on record if it has come, and returns whether it has. It cancels every
+// task at once, and they wake in any order. So the one that logs `stopping` can't record it for the
+// others, and each has to call this before it asks for a decision that a stop changes.
+fn record_any_stop() -> Bool {
+  is_stopping = tasks.is_canceled()
+  if is_stopping { Episodes.stop() }
+  is_stopping
+}
+
 // Returns the pages that are due now that this window has closed.
 fn Monitor.close(self, number: Int, take summary: Summary) -> List<Page> {
   policy = @policy else return []
-  if tasks.is_canceled() { Episodes.stop() }
+
+  // A window that closes after the signal mustn't end an episode.
+  _ = record_any_stop()
   Episodes.close(policy, number, summary)
 }
 
@@ -220,15 +231,15 @@ fn Monitor.page(self, page: Page) {
   }
 }
 
-// A stop interrupts the patient attempt, and a short last one takes its place. A clear gets none.
+// A stop interrupts the patient attempt, and a short last one takes its place.
 fn Monitor.deliver(self, page: Page) -> Bool {
   // However few resends are wanted, the first attempt gets its whole time.
   patience = max(@keep_paging, pager.attempt_timeout)
   var history = History.unsent
   if tasks.limit_waits(patience, () => @send_unless_withdrawn(page, edit history)) { return true }
 
-  if not tasks.is_canceled() { return false }
-  Episodes.stop()
+  // Once it's on record, the stop withdraws a clear, which so gets no last attempt.
+  if not record_any_stop() { return false }
   tasks.uncanceled(last_chance, () => @send_unless_withdrawn(page, edit history))
 }
 
