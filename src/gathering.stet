@@ -5,8 +5,9 @@ import tasks
 import ./gateway { Gateway }
 import ./log
 import ./network { Network }
-import ./polling { LongAnswers, SteadyClock }
+import ./polling { LongAnswers }
 import ./quorum { Alert, Reading, Rule, Summary, Tally }
+import ./steady_clock { SteadyClock }
 import ./turns { Outcome }
 import ./windows { Window }
 

@@ -1,12 +1,12 @@
 // Asks for one station's reading until it comes, or the window's deadline passes.
 import backoff
-import clock
 import semaphore
 import tasks
 import ./gateway { Gateway, Reply }
 import ./log
 import ./network { Station }
 import ./quorum { Packet, Reading }
+import ./steady_clock { SteadyClock }
 import ./turns { Asker, Outcome, Turns }
 import ./windows { Window }
 
@@ -27,21 +27,6 @@ const rest_per_kib = 8us
 // A slow gateway can't keep up even with that. So a station with a long answer also stays away for
 // as long as that took to come, once for every this many stations that the gateway serves.
 const crowd = 1000
-
-// The time of day while a window is open. It follows the machine's clock forward, as after a
-// suspend, but not back, so that setting the clock back can't put off a deadline.
-pub type SteadyClock { started_at: Moment, started: MonotonicTime }
-
-pub fn SteadyClock.start() -> SteadyClock {
-  SteadyClock { started_at: Clock.now(), started: Clock.monotonic() }
-}
-
-pub fn SteadyClock.now(self) -> Moment {
-  claim any Clock.now() returned time_of_day { result >= time_of_day }
-  claim any Clock.monotonic() returned ticks { result >= @started_at + (ticks - @started) }
-
-  max(Clock.now(), @started_at + clock.since(@started))
-}
 
 // Pauses grow, to spare a gateway that's struggling. They shrink again near the deadline, so that a
 // packet that reaches the gateway at the last moment is still fetched.
