@@ -6,7 +6,8 @@ import web
 import ./quorum { Packet }
 import ./windows { Window }
 
-// Room for hundreds of packets. It keeps one babbling station from taking the others' time.
+// Room for hundreds of packets. It bounds the memory that one answer takes, and the work of reading
+// it.
 const max_answer_bytes = 64 << 10
 
 const emptiest_packet = `{"station":"","start":"","end":"","peak":0}`

@@ -1,11 +1,11 @@
 // Gathers one window's readings from all the stations, and logs what came of it.
 import queue
-import semaphore { Semaphore }
 import tasks
 import ./gateway { Gateway }
 import ./log
+import ./long_answers { LongAnswers }
 import ./network { Network }
-import ./polling { LongAnswers }
+import ./polling
 import ./quorum { Alert, Reading, Rule, Summary, Tally }
 import ./steady_clock { SteadyClock }
 import ./turns { Outcome }
@@ -32,9 +32,9 @@ pub fn gather(
       () => while queue.pop(inbox) is :ok(reading) { count(edit tally, reading, raise) },
       () => {
         // There's no `max_tasks`, since stalled stations would fill the slots and hold up the rest.
-        polled = with LongAnswers = Semaphore.new(1) {
+        polled = with LongAnswers = long_answers.Line.new(network.stations.size) {
           tasks.map(network.stations, station => {
-            polling.poll(gateway, station, window, time, network.stations.size, reading => {
+            polling.poll(gateway, station, window, time, reading => {
               if not queue.put(inbox, reading) { panic("gathering is never canceled") }
             })
           })

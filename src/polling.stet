@@ -1,9 +1,9 @@
 // Asks for one station's reading until it comes, or the window's deadline passes.
 import backoff
-import semaphore
 import tasks
 import ./gateway { Gateway, Reply }
 import ./log
+import ./long_answers { Delay, wait_in_line }
 import ./network { Station }
 import ./quorum { Packet, Reading }
 import ./steady_clock { SteadyClock }
@@ -13,20 +13,6 @@ import ./windows { Window }
 const first_pause = 100ms
 const longest_pause = 1s
 const shortest_pause = 50ms
-
-// Thousands of stations can each answer with hundreds of old packets, and reading and logging those
-// would hold up the readings that count. So long answers take turns, and a station isn't asked
-// again until its answer has had one.
-pub shared port LongAnswers = semaphore.Semaphore
-
-const longest_short_answer = 4 << 10
-
-// Each turn begins with a rest, which leaves time for the other stations, here and at the gateway.
-const rest_per_kib = 8us
-
-// A slow gateway can't keep up even with that. So a station with a long answer also stays away for
-// as long as that took to come, once for every this many stations that the gateway serves.
-const crowd = 1000
 
 // Pauses grow, to spare a gateway that's struggling. They shrink again near the deadline, so that a
 // packet that reaches the gateway at the last moment is still fetched.
@@ -52,7 +38,6 @@ pub fn poll(
   station: Station,
   window: Window,
   time: SteadyClock,
-  station_count: Size,
   deliver: concurrent fn(take Reading),
 ) -> Outcome {
   claim never uses Gateway.ask except [ask_once]
@@ -63,7 +48,7 @@ pub fn poll(
     _ = tasks.map(
       Asker.all,
       asker => while wait_for_turn(asker, changed, window, time) {
-        ask_and_take_in(asker, changed, gateway, station, window, time, station_count, deliver)
+        ask_and_take_in(asker, changed, gateway, station, window, time, deliver)
       },
     )
 
@@ -100,11 +85,10 @@ fn ask_and_take_in(
   station: Station,
   window: Window,
   time: SteadyClock,
-  station_count: Size,
   deliver: fn(take Reading),
 ) {
   // A request may be dropped, but what it brought mustn't be.
-  claim after ask_once(_, _, _, _) returned some(arrival) { take_in(arrival, window, _) called }
+  claim after ask_once(_, _, _, _) returned some(arrival) { take_in(arrival, window, _, _) called }
 
   began = time.now()
   outcome = tasks.cancel_when(
@@ -113,10 +97,11 @@ fn ask_and_take_in(
   )
   Turns.stand_by(asker)
   arrival = outcome else return
-  is_long = arrival.reply.size() > longest_short_answer
-  back_at = min(arrival.at + (arrival.at - began) * station_count / crowd, window.deadline)
-  take_in(arrival, window, deliver)
-  if is_long {
+  came_at = arrival.at
+  delay = long_answers.delay_for(arrival.reply.size(), took: came_at - began)
+  take_in(arrival, window, delay, deliver)
+  if delay?.away is some(away) {
+    back_at = min(came_at + away, window.deadline)
     _ = changed.wait_until(back_at - time.now(), () => Turns.is_over())
   }
 }
@@ -149,8 +134,8 @@ fn ask_once(gateway: Gateway, station: Station, window: Window, time: SteadyCloc
   Arrival { asked: station, reply, at: time.now() }
 }
 
-// Passes on the station's own packet at once, and the others when the answer's turn in line comes.
-fn take_in(take arrival: Arrival, window: Window, deliver: fn(take Reading)) {
+// Passes on the station's own packet at once, and the others once the answer has waited in line.
+fn take_in(take arrival: Arrival, window: Window, delay: Delay?, deliver: fn(take Reading)) {
   spec asked = (old arrival).asked
   spec arrived = (old arrival).at
 
@@ -180,24 +165,13 @@ fn take_in(take arrival: Arrival, window: Window, deliver: fn(take Reading)) {
   }
 
   Arrival { asked: station, reply, at } = take arrival
-  (size, is_urgent) = (reply.size(), reply.may_be_for(window))
-  if not is_urgent { wait_in_line(size) }
+  is_urgent = reply.may_be_for(window)
+  if not is_urgent { wait_in_line(delay) }
 
   packets = read_reply(reply, station, window, at)
   pass_on_all(packets.filter(packet => packet.answers(station, window)), station, at, deliver)
-  if is_urgent { wait_in_line(size) }
+  if is_urgent { wait_in_line(delay) }
   pass_on_all(packets.filter(packet => not packet.answers(station, window)), station, at, deliver)
-}
-
-fn wait_in_line(answer_size: Size) {
-  if answer_size <= longest_short_answer { return }
-
-  _ = semaphore.with_permit(
-    LongAnswers,
-    () => tasks.sleep(rest_per_kib * (answer_size >> 10)),
-  ) catch _ {
-    panic("gathering is never canceled")
-  }
 }
 
 // Returns the answer's packets, and notes how its request ended.

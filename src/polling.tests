@@ -4,8 +4,9 @@ import sim
 import web { Http }
 import ./gateway { at }
 import ./log { Lines }
+import ./long_answers { Delay, Line, LongAnswers }
 
-with Lines = log.Pending.new(), LongAnswers = semaphore.Semaphore.new(1)
+with Lines = log.Pending.new(), LongAnswers = Line.new(station_count: 1)
 
 const station = Station { id: "R1", site: "rim" }
 
@@ -22,18 +23,13 @@ fn answer(window: Window, id: Str) -> web.SendResult {
 }
 
 // Returns the outcome, and the station of each packet that was passed on.
-fn poll_for(
-  window: Window,
-  delivery_time: Duration = 0s,
-  station_count: Size = 1,
-) -> (Outcome, List<Text>) {
+fn poll_for(window: Window, delivery_time: Duration = 0s) -> (Outcome, List<Text>) {
   queue.Queue<Text>.new(100).with_handle(ids => {
     outcome = poll(
       at("http://gateway.example", 2s),
       station,
       window,
       SteadyClock.start(),
-      station_count,
       reading => {
         if delivery_time > 0s { expect tasks.sleep(delivery_time) is :woke }
         expect queue.put(ids, reading.packet.station)
@@ -80,10 +76,10 @@ fn poll_behind_others(window: Window) -> List<(Duration, Duration)> {
   sim.set_max_delay(0ms)
   queue.Queue<(Duration, Duration)>.new(100).with_handle(times => {
     _ = tasks.all(
-      () => semaphore.with_permit(LongAnswers, () => tasks.sleep(3s)),
+      () => long_answers.wait_in_line(Delay { rest: 3s, away: 0s }),
       () => {
         _ = tasks.sleep(1ms)
-        poll(at("http://gateway.example", 2s), station, window, SteadyClock.start(), 1, reading => {
+        poll(at("http://gateway.example", 2s), station, window, SteadyClock.start(), reading => {
           expect queue.put(times, (reading.arrived - window.end, Clock.now() - window.end))
         })
       },
@@ -113,7 +109,7 @@ test "a station's own packet doesn't wait in line, and the old one before it kee
   }
 }
 
-test "a station is only asked again once its answer has had its turn, unless that was short" {
+test "a station is only asked again once its answer is through the line, unless that was short" {
   (size, waits) = each((4096, false), (4097, true), (60_000, true))
   window = window_ending_now()
   with Http = web.FakeHttp {
@@ -266,8 +262,8 @@ test "on a large network, a station stays away longer after a long answer that w
   window = window_ending_now()
   plan = [Handling { reply: :no_packet, tenths }, Handling { reply: :own_packet, tenths: 0 }]
   with Visits = VisitLog { plan }, Http = web.FakeHttp {} {
-    _ = with Http = SlowGateway { window, empty_size } {
-      poll_for(window, station_count: station_count)
+    _ = with Http = SlowGateway { window, empty_size }, LongAnswers = Line.new(station_count) {
+      poll_for(window)
     }
 
     match next_at {
