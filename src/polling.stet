@@ -1,11 +1,12 @@
 // Asks for one station's reading until it comes, or the window's deadline passes.
 import backoff
 import tasks
-import ./gateway { Gateway, Reply }
+import ./gateway { Gateway }
 import ./log
-import ./long_answers { Delay, wait_in_line }
+import ./long_answers
 import ./network { Station }
-import ./quorum { Packet, Reading }
+import ./quorum { Reading }
+import ./replies { Arrival, take_in }
 import ./steady_clock { SteadyClock }
 import ./turns { Asker, Outcome, Turns }
 import ./windows { Window }
@@ -19,16 +20,6 @@ const shortest_pause = 50ms
 fn pause_after(failures: Int, time_left: Duration, chance: Int) -> Duration {
   grown = backoff.with_jitter(backoff.delay_after(failures, first_pause, longest_pause), chance)
   max(min(grown, time_left / 2), shortest_pause)
-}
-
-// A claim can't name the calls of a closure, so they're all made through this.
-fn pass_on(reading: Reading, deliver: fn(take Reading)) { deliver(reading) }
-
-fn pass_on_all(packets: [Packet], asked: Station, arrived: Moment, deliver: fn(take Reading)) {
-  claim every packet in packets { pass_on(Reading { asked, packet, arrived }, _) called }
-  claim before pass_on(reading, _) { reading.asked == asked and reading.arrived == arrived }
-
-  for packet in packets { pass_on(Reading { asked, packet, arrived }, deliver) }
 }
 
 // Passes every packet that comes to `deliver`. No request starts after the deadline, but the oldest
@@ -74,9 +65,6 @@ fn wait_until_unwanted(changed: tasks.Notify, timeout: Duration) {
   if changed.wait_until(timeout, () => Turns.has_packet()) or tasks.is_canceled() { return }
   if Turns.hand_over() { _ = changed.wait_until(forever, () => Turns.has_packet()) }
 }
-
-// A reply to a request for `asked`, and when it came.
-data Arrival { asked: Station, reply: Reply, at: Moment }
 
 fn ask_and_take_in(
   asker: Asker,
@@ -132,76 +120,4 @@ fn ask_once(gateway: Gateway, station: Station, window: Window, time: SteadyCloc
   }
 
   Arrival { asked: station, reply, at: time.now() }
-}
-
-// Passes on the station's own packet at once, and the others once the answer has waited in line.
-fn take_in(take arrival: Arrival, window: Window, delay: Delay?, deliver: fn(take Reading)) {
-  spec asked = (old arrival).asked
-  spec arrived = (old arrival).at
-
-  // No packet is lost, wherever it stands in an answer, and however long it waits it keeps its
-  // stamp.
-  claim read_reply(reply: (old arrival).reply) called
-  claim after read_reply(_, _, _, _) returned packets {
-    pass_on_all(packets.filter(packet => packet.answers(asked, window)), asked, arrived, _) called
-      and pass_on_all(
-        packets.filter(packet => not packet.answers(asked, window)),
-        asked,
-        arrived,
-        _,
-      ) called
-  }
-
-  claim before pass_on_all(_, station, at, _) { station == asked and at == arrived }
-
-  // Damage is logged at most once for an answer.
-  claim log.detail.calls.size <= 1 except [deliver]
-
-  // Once an answer has been read, a packet that could count never waits in line.
-  claim before wait_in_line(_) {
-    after read_reply(_, _, _, _) returned packets {
-      pass_on_all(packets.filter(packet => packet.answers(asked, window)), asked, arrived, _) called
-    }
-  }
-
-  Arrival { asked: station, reply, at } = take arrival
-  is_urgent = reply.may_be_for(window)
-  if not is_urgent { wait_in_line(delay) }
-
-  packets = read_reply(reply, station, window, at)
-  pass_on_all(packets.filter(packet => packet.answers(station, window)), station, at, deliver)
-  if is_urgent { wait_in_line(delay) }
-  pass_on_all(packets.filter(packet => not packet.answers(station, window)), station, at, deliver)
-}
-
-// Returns the answer's packets, and notes how its request ended.
-fn read_reply(take reply: Reply, asked: Station, window: Window, arrived: Moment) -> List<Packet> {
-  claim Reply.read(old reply) called
-  claim after Reply.read(_) returned answer { result == answer.packets }
-
-  // An answer with damage is logged once, but not in the room that's kept for alerts and windows.
-  claim after Reply.read(_) returned answer { answer.damage is none or log.detail called }
-  claim log.detail.calls.size <= 1
-  claim never uses log.event
-
-  answer = reply.read() catch e {
-    Turns.note(:missing("{e}"))
-    return []
-  }
-
-  if answer.damage is some(why) {
-    log.detail("damaged window={window.start} station={asked.id}: {why}")
-  }
-
-  Turns.note(
-    if not answer.packets.any(packet => packet.answers(asked, window)) {
-      :missing(answer.damage else "the gateway had no packet")
-    } else if arrived <= window.deadline {
-      :in_time
-    } else {
-      :late
-    }
-  )
-
-  answer.packets
 }
