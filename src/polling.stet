@@ -22,6 +22,16 @@ fn pause_after(failures: Int, time_left: Duration, chance: Int) -> Duration {
   max(min(grown, time_left / 2), shortest_pause)
 }
 
+// The asking of one station for one window, which its two askers share. `changed` is woken when
+// the turn passes, and when the asking is over.
+type Poll {
+  gateway: read Gateway,
+  station: read Station,
+  window: Window,
+  time: SteadyClock,
+  changed: tasks.Notify,
+}
+
 // Passes every packet that comes to `deliver`. No request starts after the deadline, but the oldest
 // that's under way has until a timeout after it, so that a late reading is seen and can be logged.
 pub fn poll(
@@ -31,16 +41,14 @@ pub fn poll(
   time: SteadyClock,
   deliver: concurrent fn(take Reading),
 ) -> Outcome {
-  claim never uses Gateway.ask except [ask_once]
+  claim never uses Gateway.ask except [Poll.ask_once]
   claim never uses log.event except [deliver]
 
-  changed = tasks.Notify.new()
-  with Turns = turns.Rota.new(changed) {
+  asking = Poll { gateway, station, window, time, changed: tasks.Notify.new() }
+  with Turns = turns.Rota.new(asking.changed) {
     _ = tasks.map(
       Asker.all,
-      asker => while wait_for_turn(asker, changed, window, time) {
-        ask_and_take_in(asker, changed, gateway, station, window, time, deliver)
-      },
+      asker => while asking.wait_for_turn(asker) { asking.ask_and_take_in(asker, deliver) },
     )
 
     Turns.outcome()
@@ -48,76 +56,68 @@ pub fn poll(
 }
 
 // Returns true when it's time for this asker's next request, or false if there are to be no more.
-fn wait_for_turn(asker: Asker, changed: tasks.Notify, window: Window, time: SteadyClock) -> Bool {
-  if not changed.wait_until(forever, () => Turns.is_up(asker) or Turns.is_over()) { return false }
+fn Poll.wait_for_turn(self, asker: Asker) -> Bool {
+  if not @changed.wait_until(forever, () => Turns.is_up(asker) or Turns.is_over()) { return false }
 
   failures = Turns.take_turn()
   if failures > 0 {
-    pause = pause_after(failures, window.deadline - time.now(), Random.below(1 << 30))
-    _ = changed.wait_until(pause, () => Turns.is_over())
+    @pause(pause_after(failures, @window.deadline - @time.now(), Random.below(1 << 30)))
   }
 
   not Turns.is_over() and not tasks.is_canceled()
 }
 
-// Returns when the request that has just begun is to be dropped.
-fn wait_until_unwanted(changed: tasks.Notify, timeout: Duration) {
-  if changed.wait_until(timeout, () => Turns.has_packet()) or tasks.is_canceled() { return }
-  if Turns.hand_over() { _ = changed.wait_until(forever, () => Turns.has_packet()) }
-}
+// Ends early if the asking is over.
+fn Poll.pause(self, length: Duration) { _ = @changed.wait_until(length, () => Turns.is_over()) }
 
-fn ask_and_take_in(
-  asker: Asker,
-  changed: tasks.Notify,
-  gateway: Gateway,
-  station: Station,
-  window: Window,
-  time: SteadyClock,
-  deliver: fn(take Reading),
-) {
+fn Poll.ask_and_take_in(self, asker: Asker, deliver: fn(take Reading)) {
   // A request may be dropped, but what it brought mustn't be.
-  claim after ask_once(_, _, _, _) returned some(arrival) { take_in(arrival, window, _, _) called }
+  claim after Poll.ask_once(_) returned some(arrival) { take_in(arrival, @window, _, _) called }
 
-  began = time.now()
-  outcome = tasks.cancel_when(
-    () => ask_once(gateway, station, window, time),
-    () => wait_until_unwanted(changed, gateway.timeout),
-  )
+  began = @time.now()
+  outcome = tasks.cancel_when(() => @ask_once(), () => @wait_until_unwanted())
   Turns.stand_by(asker)
+
   arrival = outcome else return
   came_at = arrival.at
   delay = long_answers.delay_for(arrival.reply.size(), took: came_at - began)
-  take_in(arrival, window, delay, deliver)
-  if delay?.away is some(away) {
-    back_at = min(came_at + away, window.deadline)
-    _ = changed.wait_until(back_at - time.now(), () => Turns.is_over())
-  }
+  take_in(arrival, @window, delay, deliver)
+  if delay?.away is some(away) { @pause(min(came_at + away, @window.deadline) - @time.now()) }
 }
 
-fn ask_once(gateway: Gateway, station: Station, window: Window, time: SteadyClock) -> Arrival? {
+// Returns when the request that has just begun is to be dropped.
+fn Poll.wait_until_unwanted(self) {
+  if @changed.wait_until(@gateway.timeout, () => Turns.has_packet()) or tasks.is_canceled() {
+    return
+  }
+
+  if Turns.hand_over() { _ = @changed.wait_until(forever, () => Turns.has_packet()) }
+}
+
+fn Poll.ask_once(self) -> Arrival? {
   // Every reply is returned. Its stamp is taken once it's in, so it's never too early.
   claim after Gateway.ask(_, _, _, _) returned reply {
     result is some(arrival) and arrival.reply == reply and SteadyClock.now called
   }
 
   claim if result is some(arrival) {
-    arrival.asked == station and last SteadyClock.now returned now and arrival.at == now
+    arrival.asked == @station and last SteadyClock.now returned now and arrival.at == now
   }
 
   claim before Gateway.ask(_, _, _, _) {
-    last SteadyClock.now returned now and now < window.deadline
+    last SteadyClock.now returned now and now < @window.deadline
   }
 
-  began = time.now()
-  if began >= window.deadline {
+  began = @time.now()
+  if began >= @window.deadline {
     Turns.close()
     return none
   }
 
-  reply = gateway.ask(station.id, window, window.deadline + gateway.timeout - began) catch e {
+  reply = @gateway.ask(@station.id, @window, @window.deadline + @gateway.timeout - began) catch e {
     if not tasks.is_canceled() { Turns.note(:missing("{e}")) }
     return none
   }
 
-  Arrival { asked: station, reply, at: time.now() }
+  Arrival { asked: @station, reply, at: @time.now() }
 }
