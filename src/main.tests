@@ -18,28 +18,45 @@ const began = time.parse("2027-03-01T09:00:00Z") else panic("that's a time")
 // A packet that the gateway sends both before and after a station's own.
 type Decoy = last_window | next_window | other_station | disagreeing
 
-// How a station behaves, in every window.
+// How a station behaves in a window.
 data Habit {
   peak: Int = 900,
+  first_peak: Int? = none,     // the peak in the first answer alone
   ready_after: Duration = 0s,  // from the window's end until the gateway has the packet
   delay: Duration = 0s,        // how long each answer takes
   copies: Size = 1,
   windows_behind: Int = 0,
-  only_from: Moment? = none,  // the start of the only window that has this peak
   decoy: Decoy? = none,
-  padded_to: Size = 0,             // the least size of an answer, in bytes
-  prefix: Text = "",               // what comes before an answer's JSON
-  first_entries: List<Text> = [],  // JSON that comes before the packets in every answer
-  first_peak: Int? = none,         // the peak in the first answer alone
+  prefix: Text = "",    // what comes before an answer's JSON
+  padded_to: Size = 0,  // the least size of an answer, in bytes
+
+  // JSON that comes before the packets in every answer. In it, $own stands for the station and the
+  // times of its own packet, and $old for those of the one before.
+  first_entries: List<Text> = [],
 }
+
+// Each is a station's name and its habit.
+type Habits = List<(Text, Habit)>
 
 const shaking = Habit {}
 const quiet = Habit { peak: 500 }
+const still = Habit { peak: 10 }
 const stalled = Habit { delay: 1h }
+
+// The habit of answering with these entries alone.
+fn sending(entries: List<Text>) -> Habit { Habit { first_entries: entries, copies: 0 } }
+
+// Gives these stations other habits for one window.
+fn in_window(number: Int, habits: Habits) {
+  for (station, habit) in habits { Peers.script[(number, station)] = habit }
+}
+
+// Window 1 begins with the scene.
+fn number_of(start: Moment, end: Moment) -> Int { (end - began) / (end - start) }
 
 shared type Services {
   habits: Map<Text, Habit> = Map(),  // A station with no habit is quiet.
-  script: Map<(Moment, Text), Habit> = Map(),  // a station's habit in the window with this start
+  script: Map<(Int, Text), Habit> = Map(),  // a station's habit in the window with this number
   refused: List<Text> = [],  // The pager answers 500 to a key that has one of these in it.
   asked: List<PeerRequest> = [],  // the calls to the gateway
   posted: List<PeerRequest> = [],  // the calls to the pager
@@ -54,8 +71,8 @@ Services is Peers {
     expect request.route == ["GET", "packets"] and request.header("authorization") is none
     @asked.push(request)
     station = request.query["station"]
-    habit =
-      @script.get((moment(request.query["start"]), station)) else @habits.get(station) else quiet
+    window = number_of(moment(request.query["start"]), moment(request.query["end"]))
+    habit = @script.get((window, station)) else @habits.get(station) else quiet
     if habit.first_peak is some(peak) and @asked_for(station).size == 1 {
       return packets_for(request, station, Habit { ..habit, peak })
     }
@@ -98,8 +115,7 @@ fn packets_for(request: PeerRequest, station: Str, habit: Habit) -> FakeResponse
   start = moment(request.query["start"])
   end = moment(request.query["end"])
   lag = (end - start) * habit.windows_behind
-  peak = if (habit.only_from else start) == start { habit.peak } else { 0 }
-  packet = Entry { station, start: start - lag, end: end - lag, peak }
+  packet = Entry { station, start: start - lag, end: end - lag, peak: habit.peak }
   copies = if request.at - end >= habit.ready_after or habit.ready_after == 0s {
     habit.copies
   } else {
@@ -115,17 +131,24 @@ fn packets_for(request: PeerRequest, station: Str, habit: Habit) -> FakeResponse
   }
 
   packets = (decoys + List.filled(copies, packet) + decoys).map(entry => json.encode(entry))
-  body = "{habit.prefix}\{\"packets\":[{(habit.first_entries + packets).join(",")}]\}"
+  own = fields_for(station, start, end)
+  earlier = fields_for(station, start - (end - start), start)
+  list = (habit.first_entries + packets).join(",").replace("$own", own).replace("$old", earlier)
+  body = "{habit.prefix}\{\"packets\":[{list}]\}"
   FakeResponse { body: body.pad_end(habit.padded_to), delay_ms: habit.delay.ms() }
+}
+
+fn fields_for(station: Str, start: Moment, end: Moment) -> Text {
+  "\"station\":{json.quote(station)},\"start\":\"{start}\",\"end\":\"{end}\""
 }
 
 // ## Running the monitor
 
 const etna = `{"name": "etna", "sites": {"rim": ["R1", "R2"], "flank": ["F1"], "town": ["T1"]}}`
 
-fn with_stations(habits: List<(Text, Habit)>, scene: fn()) { with_program(main, habits, scene) }
+fn with_stations(habits: Habits, scene: fn()) { with_program(main, habits, scene) }
 
-fn with_program(program: concurrent fn() -> u8, habits: List<(Text, Habit)>, scene: fn()) {
+fn with_program(program: concurrent fn() -> u8, habits: Habits, scene: fn()) {
   sim.set_max_delay(0ms)
   Peers.habits = Map.of_pairs(habits)
   variables: [Str] = [
@@ -193,8 +216,7 @@ test "a packet that reaches the gateway just before the deadline counts" {
 
 test "a stuck station is still heard just before the deadline, and its old packets are logged" {
   set_time_limit(120s)
-  old_packet = json.encode(Entry { station: "F1", start: began - 10s, end: began, peak: 10 })
-  stuck = Habit { first_entries: List.filled(600, old_packet), ready_after: 4900ms }
+  stuck = Habit { first_entries: List.filled(600, `{$old,"peak":10}`), ready_after: 4900ms }
   with_stations([("R1", shaking), ("F1", stuck)], () => {
     process = start_monitor()
     wait_until(19s)
@@ -246,13 +268,11 @@ test "a packet for another window or station is logged as stray, and doesn't cou
 }
 
 test "a damaged entry is logged, and neither counts nor costs the packet beside it" {
-  old_packet =
-    `{"station":"R1","start":"2027-03-01T08:59:50Z","end":"2027-03-01T09:00:00Z","peak":null}`
-  habits: List<(Text, Habit)> = [
-    ("R1", Habit { first_entries: ["7", old_packet] }),
+  habits: Habits = [
+    ("R1", Habit { first_entries: ["7", `{$old,"peak":null}`] }),
     ("F1", Habit { first_peak: -1, peak: 501 }),
-    ("R2", Habit { peak: 10 }),
-    ("T1", Habit { peak: 10 }),
+    ("R2", still),
+    ("T1", still),
   ]
   with_stations(habits, () => {
     process = start_monitor()
@@ -300,7 +320,7 @@ test "a stalled station is retried until the deadline, and then logged as missin
   })
 }
 
-fn all_stations(habit: Habit) -> List<(Text, Habit)> {
+fn all_stations(habit: Habit) -> Habits {
   [("R1", habit), ("R2", habit), ("F1", habit), ("T1", habit)]
 }
 
@@ -350,7 +370,7 @@ test "a window with no gateway is logged as blind, and the next one is watched" 
 
 // ## Paging
 
-const two_sites: List<(Text, Habit)> = [("R1", shaking), ("F1", Habit { peak: 501, delay: 300ms })]
+const two_sites: Habits = [("R1", shaking), ("F1", Habit { peak: 501, delay: 300ms })]
 const first_event = "etna/2027-03-01T09:00:00.000Z/2027-03-01T09:00:10.000Z/2/500"
 
 test "the alert goes out as the quorum completes, while other stations are stalled" {
@@ -408,7 +428,8 @@ test "alerts outlast a pager that's out of order, and the watch goes on meanwhil
 test "resends go from 250 ms to 15 s apart for an hour, whatever the pager's refusal says" {
   set_time_limit(120s)
   (status, header) = each((429, ("retry-after", "600")), (302, ("location", "/alerts")))
-  with_stations([("R1", shaking), ("F1", Habit { only_from: began })], () => {
+  with_stations([("R1", shaking)], () => {
+    in_window(1, [("F1", shaking)])
     set_peer_behavior("pager", Behavior { response: :status(status), headers: [header] })
     calls = scenarios.checkpoint()
     process = start_monitor("--window 10m")
@@ -460,7 +481,8 @@ test "a short --keep-paging doesn't cut off an alert's first attempt" {
 }
 
 test "a pager that takes 3.3 s confirms the second attempt" {
-  with_stations([("R1", shaking), ("F1", Habit { only_from: began })], () => {
+  with_stations([("R1", shaking)], () => {
+    in_window(1, [("F1", shaking)])
     set_peer_behavior("pager", Behavior { delay: 3300ms })
     process = start_monitor()
     wait_until(39s)
@@ -839,7 +861,7 @@ test "the page is sent when the quorum's last site answers in time, and otherwis
   })
 }
 
-// What can stand in F1's list of packets. $own is the station and the times of its own packet.
+// What can stand in F1's list of packets.
 type Worth = counts | is_quiet | is_not_own | is_damaged
 
 table Sample      | worth: Worth | json: Str {
@@ -865,11 +887,10 @@ table Sample      | worth: Worth | json: Str {
 }
 
 fn check_entries(samples: [Sample]) {
-  own = `"station":"F1","start":"2027-03-01T09:00:00Z","end":"2027-03-01T09:00:10Z"`
   deep = "[".repeat(150) + "]".repeat(150)
-  first_entries = samples.map(sample => sample.json.replace("$own", own).replace("$deep", deep))
+  answer = sending(samples.map(sample => sample.json.replace("$deep", deep)))
   worths = samples.map(sample => sample.worth)
-  with_stations([("R1", shaking), ("F1", Habit { first_entries, copies: 0 })], () => {
+  with_stations([("R1", shaking), ("F1", answer)], () => {
     process = start_monitor()
     wait_until(19s)
     answers = Peers.asked_for("F1").size
@@ -957,7 +978,8 @@ fn check_attempts(plan: [Handling]) {
     posts += 1
   }
 
-  with_stations([("R1", shaking), ("F1", Habit { only_from: began })], () => {
+  with_stations([("R1", shaking)], () => {
+    in_window(1, [("F1", shaking)])
     Peers.replies = plan.map(handling => FakeResponse {
       status: if handling.confirms { 202 } else { 500 },
       delay_ms: handling.speed.ms,
@@ -1025,8 +1047,9 @@ test "after any jump of the clock, each window that's open or still to come is p
 
 test "whatever fails, a window that a quorum reported is paged once, and no other is" {
   set_time_limit(120s)
-  once = Habit { only_from: began, delay: 300ms }
-  with_stations([("R1", Habit { copies: 2 }), ("R2", shaking), ("F1", once)], () => {
+  slow = Habit { peak: 0, delay: 300ms }
+  with_stations([("R1", Habit { copies: 2 }), ("R2", shaking), ("F1", slow)], () => {
+    in_window(1, [("F1", Habit { ..slow, peak: 900 })])
     process = start_monitor()
     wait_until(9s)
     simulate(() => wait_until(19s))
@@ -1061,32 +1084,35 @@ test "with flaky services, each alert that's raised is paged once" {
 // ## Episodes
 
 const four_sites = `{"name": "etna", "sites": {"rim": ["R1", "R2"], "flank": ["F1"], "ridge": ["D1"], "town": ["T1"]}}`
+const five_stations: List<Text> = ["R1", "R2", "F1", "D1", "T1"]
 
-// `story` has a word for each window, from window 1, which begins with the scene. The first letter
-// of a station's name makes it shake, or in lower case stall. The others report 10 at once.
-fn with_story(story: Str, length: Duration = 10s, scene: fn()) {
+// Watches four sites. `story` is short for a call of `in_window` for each of its words, from window
+// 1. The first letter of a station's name makes it shake, or in lower case stall. The others are
+//    still.
+fn with_story(story: Str, scene: fn()) {
   with_stations([], () => {
     scenarios.write_file("etna.json", four_sites)
     for index, word in story.words().list() {
-      for station in ["R1", "R2", "F1", "D1", "T1"] {
-        letter = station.first_bytes(1)
-        Peers.script[(began + length * index, station)] = if word.contains(letter) {
-          shaking
-        } else if word.contains(letter.lower_ascii()) {
-          stalled
-        } else {
-          Habit { peak: 10 }
-        }
-      }
+      in_window(index + 1, five_stations.map(station => (copy station, habit_in(word, station))))
     }
 
     scene()
   })
 }
 
+fn habit_in(word: Str, station: Str) -> Habit {
+  letter = station.first_bytes(1)
+  if word.contains(letter) {
+    shaking
+  } else if word.contains(letter.lower_ascii()) {
+    stalled
+  } else {
+    still
+  }
+}
+
 fn window_number(post: PeerRequest) -> Int {
-  (start, end) = (moment(post.text_at("start")), moment(post.text_at("end")))
-  (end - began).ms() / (end - start).ms()
+  number_of(moment(post.text_at("start")), moment(post.text_at("end")))
 }
 
 // Returns the pages so far, as in "onset 1, clear 4".
@@ -1113,7 +1139,7 @@ test "an episode holds its shaking windows until a reminder is due, which is 15 
     ("--remind 901s", "onset 1, reminder 5"),
     ("--remind 0s", "onset 1, reminder 2, reminder 3, reminder 4, reminder 5"),
   )
-  with_story("RF RF RF RF RF", 5m, () => {
+  with_story("RF RF RF RF RF", () => {
     process = start_monitor("--clear-after 3 --window 5m {option}")
     for window in 1..=5 { wait_until(5m * window + 1s) }
     expect pages_so_far() == expected and logged(process, "held").size == 5 - Peers.pages.size
@@ -1123,7 +1149,7 @@ test "an episode holds its shaking windows until a reminder is due, which is 15 
 
 test "a window that shakes after a later one's onset is held" {
   with_story("RF RF", () => {
-    Peers.script[(began, "F1")] = Habit { delay: 12s }
+    in_window(1, [("F1", Habit { delay: 12s })])
     process = start_monitor("--clear-after 3 --remind 0s --grace 15s")
     wait_until(29s)
     expect pages_so_far() == "onset 2"
@@ -1146,7 +1172,7 @@ test "once an onset is given up, the next shaking window sends a reminder" {
 
 test "a rewind leaves its episode unfinished, and a window from before it puts off no reminder" {
   with_story("RF RF", () => {
-    Peers.script[(began + 10s, "F1")] = Habit { delay: 4s }
+    in_window(2, [("F1", Habit { delay: 4s })])
     process = start_monitor("--clear-after 3 --remind 20s")
     wait_until(20500ms)
     move_clock(5s - 1h)
@@ -1165,7 +1191,7 @@ fn was_posted_at(post: PeerRequest, elapsed: Duration) -> Bool {
 
 test "a window is judged once it has closed, and gives no clear if a later one has shaken" {
   // The monitor starts 6 s in, so the shaking begins in window 7.
-  with_story("t t t t t t RFt t t t t RFt t t t t t t t t t t t t t", 1s, () => {
+  with_story("t t t t t t RFt t t t t RFt t t t t t t t t t t t t t", () => {
     process = start_monitor("--clear-after 3 --window 1s")
     wait_until(30s)
     expect pages_so_far() == "onset 7, clear 15"
@@ -1207,7 +1233,7 @@ test "an episode stays open while a quorum of the sites that shook are silent, u
     expect logged(first, "unfinished") == ["unfinished episode=etna/00:00/00:10/2/500"]
 
     // The new run sends no clear, and takes the next shaking for an onset.
-    for station in ["D1", "T1"] { Peers.script[(began + 120s, station)] = shaking }
+    in_window(13, [("D1", shaking), ("T1", shaking)])
     _ = start_monitor("--clear-after 1 --remind 20s")
     wait_until(149s)
     expect pages_so_far() == "onset 1, onset 13, clear 14"
@@ -1273,7 +1299,7 @@ test "an onset withdraws a clear that's unconfirmed, and a stop leaves its episo
 
 test "a stop withdraws a clear even in mid-attempt, and an episode that opens later is unfinished" {
   with_story("RF - RF", () => {
-    Peers.script[(began + 20s, "F1")] = Habit { delay: 2s }
+    in_window(3, [("F1", Habit { delay: 2s })])
     Peers.refused = ["/clear"]
     set_peer_behavior("pager", Behavior { delay: each(0s, 2500ms) })
     process = start_monitor("--clear-after 1")
@@ -1290,8 +1316,8 @@ test "a clear that falls due just as a quorum shakes is never resent after it, i
   set_time_limit(120s)
   with_story("RF - RF", () => {
     // Window 2 closes at 32 s, and window 3 reaches the quorum within a millisecond of that.
-    Peers.script[(began + 10s, "T1")] = Habit { peak: 10, delay: 12s }
-    Peers.script[(began + 20s, "F1")] = Habit { delay: 2s + 1ms * each(-1..2) }
+    in_window(2, [("T1", Habit { peak: 10, delay: 12s })])
+    in_window(3, [("F1", Habit { delay: 2s + 1ms * each(-1..2) })])
     Peers.refused = ["/clear"]
     process = start_monitor("--clear-after 1 --grace 15s --timeout 20s")
     wait_until(31990ms)
@@ -1327,7 +1353,7 @@ test "a long tremor pages its onset, its first spread, reminders and its end" {
 
 test "an escalation waits for neither its window's onset nor a stalled station, and lists M sites" {
   with_story(each("RFt", "RFT"), () => {
-    Peers.script[(began, "D1")] = shaking
+    in_window(1, [("D1", shaking)])
     set_peer_behavior("pager", Behavior { delay: 2s })
     _ = start_monitor("--clear-after 3 --escalate 3")
     wait_until(19s)
@@ -1432,7 +1458,7 @@ test "whatever fails, each onset is followed by one clear for a later window, or
 
 test "a window that spreads just after a rewind still escalates" {
   with_story("RF", () => {
-    Peers.script[(began, "D1")] = Habit { delay: 3s }
+    in_window(1, [("D1", Habit { delay: 3s })])
     process = start_monitor("--clear-after 1 --escalate 3")
     wait_until(10500ms)
     move_clock(-1h)
@@ -1445,7 +1471,7 @@ test "a window that spreads just after a rewind still escalates" {
 test "with 8 MiB of the log waiting, an episode's lines are kept" {
   set_time_limit(120s)
   with_program(main_with_log_behind, two_sites, () => {
-    Peers.script[(began + 20s, "F1")] = quiet
+    in_window(3, [("F1", quiet)])
     Peers.refused = ["/clear"]
     process = start_monitor("--clear-after 1")
     wait_until(41s)
@@ -1493,7 +1519,7 @@ test "a clear that's being resent is withdrawn at the signal" {
 test "a signal that comes just as a clear falls due withdraws it or forestalls it, in any order of tasks" {
   set_time_limit(120s)
   with_story("RF -", () => {
-    Peers.script[(began + 10s, "T1")] = Habit { peak: 10, delay: 1s }
+    in_window(2, [("T1", Habit { peak: 10, delay: 1s })])
     Peers.refused = ["/clear"]
     process = start_monitor("--clear-after 1")
     wait_until(21s + 1ms * each(-1..3))
@@ -1511,9 +1537,9 @@ test "a signal that comes just as a clear falls due withdraws it or forestalls i
 test "whenever a restart comes, no clear follows a page of later shaking, or is the last word on it" {
   set_time_limit(120s)
   with_story("RF - RF RF", () => {
-    Peers.script[(began, "F1")] = Habit { delay: 500ms }
-    Peers.script[(began + 10s, "T1")] = Habit { peak: 10, delay: each(0s, 1s, 11900ms) }
-    Peers.script[(began + 20s, "F1")] = Habit { delay: 1500ms }
+    in_window(1, [("F1", Habit { delay: 500ms })])
+    in_window(2, [("T1", Habit { peak: 10, delay: each(0s, 1s, 11900ms) })])
+    in_window(3, [("F1", Habit { delay: 1500ms })])
     Peers.refused = ["/clear"]
     set_peer_behavior("pager", Behavior { delay: 100ms })
     options = "--clear-after 1 --grace {each(5s, 12s, 30s)}"
@@ -1539,7 +1565,7 @@ test "whenever a restart comes, no clear follows a page of later shaking, or is 
 test "a run posts no clear for a window if a later one had ended before it began" {
   (start_at, expected) = each((29s, "onset 1, clear 2"), (31s, "onset 1"))
   with_story("RF -", () => {
-    Peers.script[(began + 10s, "T1")] = Habit { peak: 10, delay: 500ms }
+    in_window(2, [("T1", Habit { peak: 10, delay: 500ms })])
     wait_until(start_at)
     process = start_monitor("--clear-after 1 --grace 25s")
     wait_until(49s)
@@ -1554,8 +1580,8 @@ test "a new run doesn't hold shaking that follows a calm row which the last run 
   )
   with_story(story, () => {
     // The new run's onset for window 1 is still being sent as it judges a calm window 2.
-    Peers.script[(began, "F1")] = Habit { delay: 500ms }
-    Peers.script[(began + 10s, "F1")] = second_window
+    in_window(1, [("F1", Habit { delay: 500ms })])
+    in_window(2, [("F1", second_window)])
     set_peer_behavior("pager", Behavior { delay: 100ms })
     first = start_monitor("--clear-after 1 --grace 20s")
     wait_until(25s)
@@ -1568,7 +1594,7 @@ test "a new run doesn't hold shaking that follows a calm row which the last run 
 
 test "an episode after a rewind gets its clear, though its windows are earlier than the run's start" {
   with_story("", () => {
-    for station in ["R1", "F1"] { Peers.script[(began - 1h + 10s, station)] = shaking }
+    in_window(-358, [("R1", shaking), ("F1", shaking)])
     _ = start_monitor("--clear-after 1")
     wait(1s)
     move_clock(-1h)
@@ -1584,7 +1610,7 @@ test "from its signal a run posts no clear, and the log says how its episode end
   set_time_limit(120s)
   with_story("RF -", () => {
     // The clear falls due at 21 s, and is never confirmed.
-    Peers.script[(began + 10s, "T1")] = Habit { peak: 10, delay: 1s }
+    in_window(2, [("T1", Habit { peak: 10, delay: 1s })])
     Peers.refused = ["/clear"]
     process = start_monitor("--clear-after 1")
     wait_until(19s)
@@ -1622,18 +1648,10 @@ test "a threshold for no site, or a negative one, is refused at the start" {
   })
 }
 
-// The town is noisy and the ridge is still. `peaks` has the stations that don't report 10, for each
-// window from window 1.
-fn with_peaks(peaks: List<List<(Text, Int)>>, scene: fn()) {
-  with_stations([], () => {
+// The town's threshold is high and the ridge's is low. Every station is still.
+fn with_noisy_town(scene: fn()) {
+  with_stations(five_stations.map(station => (copy station, copy still)), () => {
     scenarios.write_file("etna.json", with_thresholds(four_sites, `{"town": 2000, "ridge": 100}`))
-    for station in ["R1", "R2", "F1", "D1", "T1"] { Peers.habits[station] = Habit { peak: 10 } }
-    for index, window in peaks {
-      for (station, peak) in window {
-        Peers.script[(began + 10s * index, station)] = Habit { peak }
-      }
-    }
-
     scene()
   })
 }
@@ -1644,13 +1662,11 @@ fn entries(post: PeerRequest) -> List<Text> {
 }
 
 test "a listed site shakes only above its own threshold, be that higher or lower" {
-  peaks: List<List<(Text, Int)>> = [
-    [("R1", 900), ("T1", 2000)],
-    [("R1", 900), ("T1", 2001)],
-    [("F1", 501), ("D1", 100)],
-    [("F1", 501), ("D1", 101)],
-  ]
-  with_peaks(peaks, () => {
+  with_noisy_town(() => {
+    in_window(1, [("R1", shaking), ("T1", Habit { peak: 2000 })])
+    in_window(2, [("R1", shaking), ("T1", Habit { peak: 2001 })])
+    in_window(3, [("F1", Habit { peak: 501 }), ("D1", Habit { peak: 100 })])
+    in_window(4, [("F1", Habit { peak: 501 }), ("D1", Habit { peak: 101 })])
     process = start_monitor()
     wait_until(49s)
     expect logged(process, "closed").map(line => copy line.words().list()[3])
@@ -1674,13 +1690,10 @@ test "a listed site shakes only above its own threshold, be that higher or lower
 }
 
 test "a noisy town neither escalates an episode nor keeps it open, and a still ridge counts" {
-  peaks: List<List<(Text, Int)>> = [
-    [("F1", 900), ("R2", 900)],
-    [("F1", 900), ("R2", 900), ("D1", 150)],
-    [("F1", 900)],
-    [("F1", 900)],
-  ]
-  with_peaks(peaks, () => {
+  with_noisy_town(() => {
+    in_window(1, [("F1", shaking), ("R2", shaking)])
+    in_window(2, [("F1", shaking), ("R2", shaking), ("D1", Habit { peak: 150 })])
+    for number in 3..=4 { in_window(number, [("F1", shaking)]) }
     Peers.habits["T1"] = Habit { peak: 1500 }
     _ = start_monitor("--clear-after 2 --escalate 3")
     wait_until(69s)
@@ -1697,8 +1710,9 @@ test "a noisy town neither escalates an episode nor keeps it open, and a still r
 test "a silent site counts against calm only if it had shaken by its own threshold" {
   (station, peak, expected) =
     each(("D1", 101, "onset 1, clear 3"), ("T1", 2000, "onset 1, clear 2"))
-  with_peaks([[("R1", 900), ("F1", 900), (station, peak)], [("F1", 900)]], () => {
-    Peers.script[(began + 10s, station)] = stalled
+  with_noisy_town(() => {
+    in_window(1, [("R1", shaking), ("F1", shaking), (station, Habit { peak })])
+    in_window(2, [("F1", shaking), (station, stalled)])
     _ = start_monitor("--clear-after 1")
     wait_until(39s)
     expect pages_so_far() == expected
@@ -1787,33 +1801,21 @@ test "for any thresholds and peaks, the sites that shook are counted, and a page
 
 // ## However a packet is spelled
 
-// Has the station answer with these entries alone, in the window with this number. In each, $own
-// stands for the station and the times of its own packet, and $old for those of the one before.
-fn answer_in(number: Int, station: Str, entries: [Str]) {
-  start = began + 10s * (number - 1)
-  own = "\"station\":\"{station}\",\"start\":\"{start}\",\"end\":\"{start + 10s}\""
-  earlier = "\"station\":\"{station}\",\"start\":\"{start - 10s}\",\"end\":\"{start}\""
-  first_entries = entries.map(entry => entry.replace("$own", own).replace("$old", earlier))
-  Peers.script[(start, station)] = Habit { first_entries, copies: 0 }
-}
-
 // Returns the start of each line of one kind, up to its colon.
 fn headings(process: HostProcess, kind: Str) -> List<Text> {
   logged(process, kind).map(line => copy line.cut_text(": ").0)
 }
 
-test "a peak with an exponent goes by its exact value" {
-  peaks: List<List<(Text, Text)>> = [
-    [("R1", "1.0E7"), ("F1", "50100e-2")],
-    [("R1", "1.2345678E7"), ("F1", "5e2")],
-    [("R1", "9.223372036854775807e18"), ("F1", "9e+2")],
-    [("R1", "5.005e2"), ("R2", "-1e3"), ("F1", "1e19"), ("D1", "1e999999999")],
-  ]
-  with_story("- - - -", () => {
-    for index, window in peaks {
-      for (station, peak) in window { answer_in(index + 1, station, ["\{$own,\"peak\":{peak}\}"]) }
-    }
+// The habit of sending a peak that's written this way.
+fn writing(peak: Str) -> Habit { sending(["\{$own,\"peak\":{peak}\}"]) }
 
+test "a peak with an exponent goes by its exact value" {
+  with_story("- - - -", () => {
+    in_window(1, [("R1", writing("1.0E7")), ("F1", writing("50100e-2"))])
+    in_window(2, [("R1", writing("1.2345678E7")), ("F1", writing("5e2"))])
+    in_window(3, [("R1", writing("9.223372036854775807e18")), ("F1", writing("9e+2"))])
+    in_window(4, [("R1", writing("5.005e2")), ("R2", writing("-1e3"))])
+    in_window(4, [("F1", writing("1e19")), ("D1", writing("1e999999999"))])
     process = start_monitor()
     wait_until(49s)
     expect Peers.posted.map(post => window_number(post)) == [1, 3]
@@ -1834,10 +1836,8 @@ test "a peak with an exponent goes by its exact value" {
 
 test "a peak in quotes is damaged, unless it has 16 or more digits" {
   with_story("-", () => {
-    answer_in(1, "R1", [`{$own,"peak":"1234567890123456"}`])
-    answer_in(1, "F1", [`{$own,"peak":900}`])
-    answer_in(1, "D1", [`{$own,"peak":"900"}`])
-    answer_in(1, "T1", [`{$own,"peak":"123456789012345"}`])
+    in_window(1, [("R1", writing(`"1234567890123456"`)), ("F1", shaking)])
+    in_window(1, [("D1", writing(`"900"`)), ("T1", writing(`"123456789012345"`))])
     process = start_monitor()
     wait_until(19s)
     expect Peers.posted is [post]
@@ -1854,8 +1854,7 @@ test "a page gives the first of a station's peaks that's above the threshold, ev
   old_count = each(0, 100)
   own = [10, 700, 900].map(peak => "\{$own,\"peak\":{peak}\}")
   with_story("F", () => {
-    packets = List<Text>.filled(old_count, `{$old,"peak":9999}`) + own
-    answer_in(1, "R1", packets.map(packet => packet[..]))
+    in_window(1, [("R1", sending(List<Text>.filled(old_count, `{$old,"peak":9999}`) + own))])
     process = start_monitor()
     wait_until(19s)
     expect Peers.posted is [post]
@@ -1869,8 +1868,8 @@ test "a page gives the first of a station's peaks that's above the threshold, ev
 
 test "a byte order mark or half a surrogate pair damages nothing" {
   with_story("-", () => {
-    Peers.script[(began, "R1")] = Habit { prefix: "\u{feff}" }
-    answer_in(1, "F1", [`{$own,"peak":501,"note": "\ud800"}`])
+    in_window(1, [("R1", Habit { prefix: "\u{feff}" })])
+    in_window(1, [("F1", sending([`{$own,"peak":501,"note": "\ud800"}`]))])
     process = start_monitor()
     wait_until(19s)
     expect Peers.posted is [post]
@@ -1884,7 +1883,7 @@ test "a byte order mark or half a surrogate pair damages nothing" {
 
 test "the log gives a peak in plain digits" {
   with_story("-", () => {
-    answer_in(1, "R1", [`{$old,"peak":1.0E7}`, `{$own,"peak":1e1}`])
+    in_window(1, [("R1", sending([`{$old,"peak":1.0E7}`, `{$own,"peak":1e1}`]))])
     process = start_monitor()
     wait_until(19s)
     expect logged(process, "late") is [line] and line.contains(" station=R1 peak=10000000 ")
@@ -1893,9 +1892,9 @@ test "the log gives a peak in plain digits" {
 
 test "a NaN or an Infinity damages only the entry whose peak it is" {
   with_story("-", () => {
-    answer_in(1, "R1", [`{$old,"peak": NaN}`, `{$own,"peak":900}`])
-    answer_in(1, "F1", [`{$own,"peak":501,"snr": -Infinity}`])
-    answer_in(1, "T1", [`{$own,"peak": Infinity}`])
+    in_window(1, [("R1", sending([`{$old,"peak": NaN}`, `{$own,"peak":900}`]))])
+    in_window(1, [("F1", sending([`{$own,"peak":501,"snr": -Infinity}`]))])
+    in_window(1, [("T1", sending([`{$own,"peak": Infinity}`]))])
     process = start_monitor()
     wait_until(19s)
     expect Peers.posted is [post] and was_posted_at(post, 10s)
@@ -1958,10 +1957,7 @@ fn episode_ids(network: Str) -> List<Text> {
 test "monitors share an episode's ids only if they judge every site by the same threshold" {
   set_time_limit(120s)
   with_story("", () => {
-    for station in ["R1", "R2", "F1", "D1", "T1"] {
-      Peers.script[(began, station)] = Habit { peak: 9000 }
-    }
-
+    in_window(1, five_stations.map(station => (copy station, Habit { peak: 9000 })))
     plain = episode_ids(four_sites)
     expect plain[0] == first_event
     for thresholds in [`{}`, `{"town": 500}`] {
