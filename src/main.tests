@@ -167,10 +167,57 @@ fn start_monitor(options: Str = "") -> HostProcess {
 
 fn wait_until(elapsed: Duration) { wait(max(began + elapsed - Clock.now(), 0s)) }
 
-// Returns the log's lines of one kind, with the date and the hour left out.
+// ## Reading the log
+
+// Leaves out the date and the hour.
+fn shorten_times(text: Str) -> Text { text.replace("2027-03-01T09:", "").replace(".000Z", "") }
+
+// Returns the log's lines of one kind, with their times shortened.
 fn logged(process: HostProcess, kind: Str) -> List<Text> {
-  log = process.stderr().replace("2027-03-01T09:", "").replace(".000Z", "")
+  log = shorten_times(process.stderr())
   log.lines().filter(line => line.starts_with("{kind} ")).map(line => copy line)
+}
+
+// Returns the start of each line of one kind, up to its colon.
+fn headings(process: HostProcess, kind: Str) -> List<Text> {
+  logged(process, kind).map(line => copy line.cut_text(": ").0)
+}
+
+// Returns the word at `index` in each line of one kind.
+fn column(process: HostProcess, kind: Str, index: Int) -> List<Text> {
+  logged(process, kind).map(line => copy line.words().list()[index])
+}
+
+// Returns the kind of each line.
+fn first_words(process: HostProcess) -> List<Text> {
+  process.stderr().lines().map(line => copy line.cut(' ').0)
+}
+
+// ## Reading the pages
+
+fn window_number(post: PeerRequest) -> Int {
+  number_of(moment(post.text_at("start")), moment(post.text_at("end")))
+}
+
+// Returns the pages so far, as in "onset 1, clear 4".
+fn pages_so_far() -> Text {
+  Peers.pages.values().map(post => "{post.text_at("kind")} {window_number(post)}").join(", ")
+}
+
+fn page_at(index: Int) -> PeerRequest { Peers.pages.values()[index] }
+
+// Whether it came this long into the scene, or just after.
+fn was_posted_at(post: PeerRequest, elapsed: Duration) -> Bool {
+  0s <= post.at - (began + elapsed) < 50ms
+}
+
+fn posted_clears() -> List<PeerRequest> {
+  Peers.posted.filter(post => post.text_at("kind") == "clear")
+}
+
+// Returns the JSON of each entry in a page's `sites`, in the order of their names.
+fn entries(post: PeerRequest) -> List<Text> {
+  json.parse(post.body).at("sites").items().map(entry => "{entry.json()}").sorted()
 }
 
 // ## Gathering
@@ -258,7 +305,7 @@ test "a packet for another window or station is logged as stray, and doesn't cou
     process = start_monitor()
     wait_until(19s)
     strays = logged(process, "stray")
-    expect strays.size == 2 * Peers.asked.count(request => request.query["station"] == "F1")
+    expect strays.size == 2 * Peers.asked_for("F1").size
     expect strays[0].starts_with(expected) and strays[0].ends_with(" asked=F1")
     expect logged(process, "missing")
       == ["missing window=00:00 station=F1: the gateway had no packet"]
@@ -282,7 +329,7 @@ test "a damaged entry is logged, and neither counts nor costs the packet beside 
     expect post.body.ends_with(
       `[{"site":"rim","station":"R1","peak":900},{"site":"flank","station":"F1","peak":501}]}`
     )
-    expect logged(process, "damaged").map(line => copy line.cut_text(": ").0).sorted()
+    expect headings(process, "damaged").sorted()
       == ["damaged window=00:00 station=F1", "damaged window=00:00 station=R1"]
   })
 }
@@ -312,7 +359,7 @@ test "a stalled station is retried until the deadline, and then logged as missin
   with_stations([("T1", stalled)], () => {
     process = start_monitor()
     wait_until(19s)
-    expect Peers.asked.count(request => request.query["station"] == "T1") == 3
+    expect Peers.asked_for("T1").size == 3
     expect logged(process, "missing") is [line]
       and line.contains("station=T1: ")
       and line.contains("no response arrived in time")
@@ -329,7 +376,7 @@ test "a gateway that's slower than the timeout is heard, if it meets the deadlin
   with_stations(all_stations(Habit { delay }), () => {
     process = start_monitor()
     wait_until(19s)
-    expect Peers.posted is [post] and delay <= post.at - (began + 10s) < delay + 50ms
+    expect Peers.posted is [post] and was_posted_at(post, 10s + delay)
     expect logged(process, "closed") == ["closed window=00:00 reporting=3/3 shaking=3"]
   })
 }
@@ -338,7 +385,7 @@ test "a gateway that's slower than the grace has its readings logged as late" {
   with_stations(all_stations(Habit { delay: 5500ms }), () => {
     process = start_monitor()
     wait_until(19s)
-    expect logged(process, "late").map(line => copy line.words().list()[2]).sorted()
+    expect column(process, "late", 2).sorted()
       == ["station=F1", "station=R1", "station=R2", "station=T1"]
     expect logged(process, "blind").size == 1 and Peers.posted.is_empty()
   })
@@ -351,7 +398,7 @@ test "an answer of 64 KiB is read, and a longer one is dropped and retried" {
     expect logged(process, "closed") == ["closed window=00:00 reporting=2/3 shaking=1"]
     expect logged(process, "missing") is [line]
       and line.contains("station=F1: the response was too large")
-    expect Peers.asked.count(request => request.query["station"] == "F1") > 1
+    expect Peers.asked_for("F1").size > 1
     expect Peers.posted.is_empty()
   })
 }
@@ -378,7 +425,7 @@ test "the alert goes out as the quorum completes, while other stations are stall
     process = start_monitor()
     wait_until(19s)
     [post] = Peers.posted else panic("there should be one alert")
-    expect 10300ms <= post.at - began < 10350ms
+    expect was_posted_at(post, 10300ms)
     expect post.header("idempotency-key") == first_event
     expect post.body
       == "\{\"event\":\"{first_event}\","
@@ -488,8 +535,8 @@ test "a pager that takes 3.3 s confirms the second attempt" {
     wait_until(39s)
     expect Peers.posted.size == 2 and Peers.pages.keys() == [first_event]
 
-    words = process.stderr().lines().map(line => copy line.cut(' ').0)
-    expect words.filter(word => word is "retrying" | "paged") == ["retrying", "paged"]
+    expect first_words(process).filter(word => word is "retrying" | "paged")
+      == ["retrying", "paged"]
     process.signal(:term)
     expect process.wait_for_exit(100ms) == 0
   })
@@ -590,8 +637,7 @@ test "an alert's last chance lasts 10 s, and the log tells all that happened" {
     expect process.wait_for_exit(9900ms) is none and process.wait_for_exit(200ms) == 1
 
     // The simulated machine can't open standard error again, so its log begins with `blocking`.
-    words = process.stderr().lines().map(line => copy line.cut(' ').0)
-    expect words.filter(word => word != "retrying").join(" ")
+    expect first_words(process).filter(word => word != "retrying").join(" ")
       == "blocking started alert missing closed stopping unconfirmed stopped"
   })
 }
@@ -729,11 +775,9 @@ test "with 8 MiB of the log waiting, a reader who catches up is told of every wi
     expect process.wait_for_exit(1s) == 3
 
     // Only the four `missing` lines were dropped.
-    log = process.stderr()
-    words = log.lines().filter(line => not line.starts_with("x")).map(line => copy line.cut(' ').0)
-    expect words.join(" ")
+    expect first_words(process).filter(word => not word.starts_with("x")).join(" ")
       == "started rationed closed blind skipped rewound stopping stopped blocking dropped"
-    expect log.contains("dropped lines=4:")
+    expect headings(process, "dropped") == ["dropped lines=4"]
   })
 }
 
@@ -854,7 +898,7 @@ test "the page is sent when the quorum's last site answers in time, and otherwis
     _ = start_command("etna.json --threshold 500 --quorum {needed} --timeout 6s")
     wait_until(19s)
     if site_times.get(needed - 1) is some(due) {
-      expect Peers.posted is [post] and due <= post.at - (began + 10s) < due + 50ms
+      expect Peers.posted is [post] and was_posted_at(post, 10s + due)
     } else {
       expect Peers.posted.is_empty()
     }
@@ -1111,15 +1155,6 @@ fn habit_in(word: Str, station: Str) -> Habit {
   }
 }
 
-fn window_number(post: PeerRequest) -> Int {
-  number_of(moment(post.text_at("start")), moment(post.text_at("end")))
-}
-
-// Returns the pages so far, as in "onset 1, clear 4".
-fn pages_so_far() -> Text {
-  Peers.pages.values().map(post => "{post.text_at("kind")} {window_number(post)}").join(", ")
-}
-
 const long_tremor = "RF RF RFD RF - - RF RFD - - - RF"
 
 test "without --clear-after, every shaking window pages, with no kind or episode" {
@@ -1183,12 +1218,6 @@ test "a rewind leaves its episode unfinished, and a window from before it puts o
   })
 }
 
-fn page_at(index: Int) -> PeerRequest { Peers.pages.values()[index] }
-
-fn was_posted_at(post: PeerRequest, elapsed: Duration) -> Bool {
-  0s <= post.at - (began + elapsed) < 50ms
-}
-
 test "a window is judged once it has closed, and gives no clear if a later one has shaken" {
   // The monitor starts 6 s in, so the shaking begins in window 7.
   with_story("t t t t t t RFt t t t t RFt t t t t t t t t t t t t t", () => {
@@ -1197,7 +1226,7 @@ test "a window is judged once it has closed, and gives no clear if a later one h
     expect pages_so_far() == "onset 7, clear 15"
     expect was_posted_at(page_at(0), 7s) and was_posted_at(page_at(1), 22s)
     expect logged(process, "held") == ["held window=00:11 episode=etna/00:06/00:07/2/500"]
-    expect page_at(1).body.replace("2027-03-01T09:", "").replace(".000Z", "")
+    expect shorten_times(page_at(1).body)
       == `{"event":"etna/00:14/00:15/2/500/clear","network":"etna","start":"00:14","end":"00:15",`
         + `"threshold":500,"quorum":2,"sites":[],"kind":"clear","episode":"etna/00:06/00:07/2/500",`
         + `"silent":["town"]}`
@@ -1278,10 +1307,6 @@ test "a window that finishes during a stop can send a blind page" {
   })
 }
 
-fn posted_clears() -> List<PeerRequest> {
-  Peers.posted.filter(post => post.text_at("kind") == "clear")
-}
-
 test "an onset withdraws a clear that's unconfirmed, and a stop leaves its episode unfinished" {
   with_story("RF - - - RF", () => {
     Peers.refused = ["/clear"]
@@ -1344,8 +1369,7 @@ test "a long tremor pages its onset, its first spread, reminders and its end" {
     expect page_at(1).body.count(`"site":`) == 3 and page_at(1).int_at("quorum") == 2
     expect page_at(1).text_at("event").ends_with("/2/500/escalation/3")
     expect Peers.posted.count(post => post.body.contains("silent")) == 1
-    expect logged(process, "held").map(line => copy line.words().list()[1])
-      == ["window=00:10", "window=00:20", "window=01:10"]
+    expect column(process, "held", 1) == ["window=00:10", "window=00:20", "window=01:10"]
     expect logged(process, "alert").map(line => copy (line.cut_text(" kind=").1 else ""))
       == Peers.posted.map(post => post.text_at("kind"))
   })
@@ -1656,11 +1680,6 @@ fn with_noisy_town(scene: fn()) {
   })
 }
 
-// Returns the JSON of each entry in a page's `sites`, in the order of their names.
-fn entries(post: PeerRequest) -> List<Text> {
-  json.parse(post.body).at("sites").items().map(entry => "{entry.json()}").sorted()
-}
-
 test "a listed site shakes only above its own threshold, be that higher or lower" {
   with_noisy_town(() => {
     in_window(1, [("R1", shaking), ("T1", Habit { peak: 2000 })])
@@ -1669,8 +1688,7 @@ test "a listed site shakes only above its own threshold, be that higher or lower
     in_window(4, [("F1", Habit { peak: 501 }), ("D1", Habit { peak: 101 })])
     process = start_monitor()
     wait_until(49s)
-    expect logged(process, "closed").map(line => copy line.words().list()[3])
-      == ["shaking=1", "shaking=2", "shaking=1", "shaking=2"]
+    expect column(process, "closed", 3) == ["shaking=1", "shaking=2", "shaking=1", "shaking=2"]
     expect Peers.posted.map(post => window_number(post)) == [2, 4]
     expect Peers.posted.all(post => post.int_at("threshold") == 500)
 
@@ -1730,7 +1748,7 @@ test "with no thresholds, or empty ones, a page and the log have no trace of the
         + `"network":"etna","start":"2027-03-01T09:00:00.000Z","end":"2027-03-01T09:00:10.000Z",`
         + `"threshold":500,"quorum":2,"sites":[{"site":"rim","station":"R1","peak":900},`
         + `{"site":"town","station":"T1","peak":1500}]}`
-    expect process.stderr().replace("2027-03-01T09:", "").replace(".000Z", "").lines()[1..] == [
+    expect shorten_times(process.stderr()).lines()[1..] == [
       "started window=00:00 sites=4 stations=5",
       "closed window=00:00 reporting=4/4 shaking=2",
       `alert window=00:00 sites="rim,town"`,
@@ -1800,11 +1818,6 @@ test "for any thresholds and peaks, the sites that shook are counted, and a page
 }
 
 // ## However a packet is spelled
-
-// Returns the start of each line of one kind, up to its colon.
-fn headings(process: HostProcess, kind: Str) -> List<Text> {
-  logged(process, kind).map(line => copy line.cut_text(": ").0)
-}
 
 // The habit of sending a peak that's written this way.
 fn writing(peak: Str) -> Habit { sending(["\{$own,\"peak\":{peak}\}"]) }
