@@ -794,12 +794,23 @@ test "the handshakes that are needed grow with the stations and the windows that
   expect handshakes_needed(stations + 1, schedule, timeout) > 250
 }
 
+// Expects the command to exit with 2 at once, and to say this. `network` is the text of etna.json.
+fn check_refusal(arguments: Str, message: Str, network: Str = etna) {
+  with_stations([], () => {
+    scenarios.write_file("etna.json", network)
+    run = run_command(arguments)
+    expect run.exit_code == 2 and run.stderr.contains(message) and run.stdout.is_empty()
+    expect Clock.now() - began < 1s
+  })
+}
+
 test "a setting that can't work is refused at the start" {
   (arguments, message) = each(
     ("etna.json --threshold 5 --quorum 4", "the number of sites, which is 3"),
     ("etna.json --threshold 5 --quorum 0", "must be at least 1"),
     ("etna.json --threshold -5 --quorum 2", "can't be negative"),
     ("etna.json --threshold 5 --quorum 2 --window 0s", "must be more than zero"),
+    ("etna.json --threshold 500 --quorum 2 --grace 0s", "must be more than zero"),
     ("etna.json --threshold 5 --quorum 2 --window 1ms --grace 1000h", "open files"),
     ("etna.json --threshold 500 --quorum 2 --handshakes 0", "must be at least 1"),
     ("etna.json --threshold 500 --quorum 2 --clear-after 0", "must be at least 1"),
@@ -811,42 +822,54 @@ test "a setting that can't work is refused at the start" {
     ("etna.json --threshold 500 --quorum 2 --clear-after 3 --blind-after 0", "must be at least 1"),
     ("fuji.json --threshold 5 --quorum 2", "fuji.json"),
   )
-  with_stations([], () => {
-    run = run_command(arguments)
-    expect run.exit_code == 2 and run.stderr.contains(message) and run.stdout.is_empty()
-  })
+  check_refusal(arguments, message)
 }
 
-test "sites whose names look alike are refused, and no others are" {
-  (sites, quorum, message) = each(
-    (`{"rim": ["R1"], "rim ": ["R2"], "town": ["T1"]}`, 2, `sites rim and "rim " are alike`),
+fn with_sites(sites: Str) -> Text { "\{\"name\": \"etna\", \"sites\": {sites}\}" }
+
+test "a network's file that can't work is refused at the start" {
+  (network, message) = each(
+    (etna.replace("etna", " "), "blank"),
+    (with_sites(`{"rim": ["R1", "R2"], "flank": ["F1", "R2"]}`), "twice"),
+    (with_sites(`{"rim": ["R1"], "flank": ["F1"], "summit": []}`), "summit"),
     (
-      `{" North Rim": ["R1"], "town": ["T1"], "north rIM": ["R2"]}`,
-      2,
+      with_sites(`{"rim": ["R1"], "rim ": ["R2"], "town": ["T1"]}`),
+      `sites rim and "rim " are alike`,
+    ),
+    (
+      with_sites(`{" North Rim": ["R1"], "town": ["T1"], "north rIM": ["R2"]}`),
       `sites " North Rim" and "north rIM" are alike`,
     ),
-    (`{"rim": ["R1"], "rim 2": ["r1"], "rim2": ["R1 "]}`, 4, "--quorum"),
+    (with_thresholds(etna, `{"town": 2000, "summit": 100}`), "summit"),
+    (with_thresholds(etna, `{"Town": 2000}`), "Town"),
+    (with_thresholds(etna, `{"town": -1}`), "negative"),
+    (with_thresholds(etna, `{"town": 2e3}`), "exponent"),
+    (with_thresholds(etna, `{"town": NaN}`), "NaN"),
   )
-  with_stations([], () => {
-    scenarios.write_file("net.json", "\{\"name\": \"etna\", \"sites\": {sites}\}")
-    process = start_command("net.json --threshold 500 --quorum {quorum}")
-    expect process.wait_for_exit(1s) == 2
-    expect process.stderr().contains(message) and process.stdout().is_empty()
-  })
+  check_refusal("etna.json --threshold 500 --quorum 2", message, network)
 }
 
-test "a station that's listed twice, an empty site, a blank name and no grace are refused" {
-  (file, options, message) = each(
-    (etna.replace(`["F1"]`, `["F1", "R2"]`), "", "twice"),
-    (etna.replace(`"town": ["T1"]`, `"summit": []`), "", "summit"),
-    (etna.replace("etna", " "), "", "blank"),
-    (copy etna, "--grace 0s", "zero"),
+// The quorum is checked once the file has been read, so its refusal shows that the file was sound.
+test "a network's file that's only close to one of those is accepted" {
+  network = each(
+    with_sites(`{"rim": ["R1"], "rim 2": ["r1"], "rim2": ["R1 "]}`),
+    with_thresholds(etna, `{"rim": 0, "town": 2000}`),
+    with_thresholds(etna, `{"rim": 500, "town": 2000.0}`),
   )
-  with_stations([], () => {
-    scenarios.write_file("net.json", file)
-    run = run_command("net.json --threshold 500 --quorum 2 {options}")
-    expect run.exit_code == 2 and run.stderr.contains(message) and run.stdout.is_empty()
-  })
+  check_refusal("etna.json --threshold 500 --quorum 4", "--quorum", network)
+}
+
+test "the check on open files allows for each kind of page" {
+  (options, needed) = each(
+    ("", 18_038_128),
+    ("--clear-after 1", 18_038_130),
+    ("--clear-after 1 --escalate 3", 18_038_132),
+    ("--clear-after 1 --blind-after 5", 18_440_130),
+  )
+  check_refusal(
+    "etna.json --threshold 5 --quorum 2 --window 1ms --grace 1000s {options}",
+    "up to {needed} open files",
+  )
 }
 
 test "it doesn't start without both addresses and the token, or with a distant pager on plain http" {
@@ -1436,19 +1459,6 @@ test "a skip or a rewind breaks a blind row, even while a window is open" {
   })
 }
 
-test "the check on open files allows for each kind of page" {
-  (options, needed) = each(
-    ("", 18_038_128),
-    ("--clear-after 1", 18_038_130),
-    ("--clear-after 1 --escalate 3", 18_038_132),
-    ("--clear-after 1 --blind-after 5", 18_440_130),
-  )
-  with_stations([], () => {
-    run = run_command("etna.json --threshold 5 --quorum 2 --window 1ms --grace 1000s {options}")
-    expect run.exit_code == 2 and run.stderr.contains("up to {needed} open files")
-  })
-}
-
 test "whatever fails, each onset is followed by one clear for a later window, or the log says why" {
   set_time_limit(120s)
   with_story("RF - RF", () => {
@@ -1656,20 +1666,6 @@ test "from its signal a run posts no clear, and the log says how its episode end
 
 fn with_thresholds(network: Str, thresholds: Str) -> Text {
   "{network.trim_suffix("\}")}, \"thresholds\": {thresholds}\}"
-}
-
-test "a threshold for no site, or a negative one, is refused at the start" {
-  (thresholds, quorum, message) = each(
-    (`{"town": 2000, "summit": 100}`, 2, "summit"),
-    (`{"Town": 2000}`, 2, "Town"),
-    (`{"town": -1}`, 2, "negative"),
-    (`{"rim": 0, "town": 2000}`, 4, "--quorum"),
-  )
-  with_stations([], () => {
-    scenarios.write_file("net.json", with_thresholds(etna, thresholds))
-    run = run_command("net.json --threshold 500 --quorum {quorum}")
-    expect run.exit_code == 2 and run.stderr.contains(message) and run.stdout.is_empty()
-  })
 }
 
 // The town's threshold is high and the ridge's is low. Every station is still.
@@ -1928,19 +1924,6 @@ test "a station that's named NaN reports as any other does" {
     _ = start_monitor()
     wait_until(19s)
     expect Peers.posted is [post] and post.body.contains("\"station\":{json.quote(name)}")
-  })
-}
-
-test "the network's file may have neither an exponent nor a NaN" {
-  (thresholds, quorum, message) = each(
-    (`{"town": 2e3}`, 2, "exponent"),
-    (`{"town": NaN}`, 2, "NaN"),
-    (`{"rim": 500, "town": 2000.0}`, 4, "--quorum"),
-  )
-  with_stations([], () => {
-    scenarios.write_file("net.json", with_thresholds(etna, thresholds))
-    run = run_command("net.json --threshold 500 --quorum {quorum}")
-    expect run.exit_code == 2 and run.stderr.contains(message) and run.stdout.is_empty()
   })
 }
 
