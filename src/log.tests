@@ -1,6 +1,18 @@
 import exec { FakeExec }
 import system
 
+// Keeps the lines from their writer until the work is done, as if it were stuck on an earlier
+// batch.
+pub shared data HeldBack {}
+
+pub HeldBack is Lines {
+  fn next_batch(edit self) -> Batch? {
+    if Lines.is_closed() { Lines.next_batch() } else { none }
+  }
+
+  forward add, close, is_closed
+}
+
 shared port Output = Reader { receive, text, set_room }
 
 // Like a disk, it keeps the part of a write that fits.

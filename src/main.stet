@@ -142,6 +142,11 @@ fn configure(options: Options) -> Monitor {
 }
 
 fn main() -> u8 {
+  with Lines = log.Pending.new() { run_until_stopped() }
+}
+
+// Returns the exit code. It's apart from `main` so that a test can give it a log that's behind.
+fn run_until_stopped() -> u8 {
   options = cli.read<Options>("tremor") catch e { return cli.report(e) }
   watcher = configure(options) catch e { return io.report(2, "tremor: {e}") }
 
@@ -150,7 +155,7 @@ fn main() -> u8 {
 
   // The pool is quiet because a station's trouble is logged once a window, and not at each retry.
   var connections = client.new_pool(handshake_limit: watcher.rationing is :on(_), quiet: true)
-  with Pools = edit connections.pool, Http = client.Sender {}, Lines = log.Pending.new() {
+  with Pools = edit connections.pool, Http = client.Sender {} {
     ((unconfirmed, is_log_whole), _) = sockets.until_signal(
       [:int, :term, :hup],
       longest_stop,

@@ -750,14 +750,10 @@ test "a clock that's put right is followed to a window that can still be gathere
 // The simulated standard error never fills. So this begins with 8 MiB waiting, and writes none of
 // the log until the monitor has stopped.
 fn main_with_log_behind() -> u8 {
-  options = cli.read<Options>("tremor") catch e { return cli.report(e) }
-  watcher = configure(options) catch e { return io.report(2, "tremor: {e}") }
-  var connections = client.new_pool(quiet: true)
-  with Pools = edit connections.pool, Http = client.Sender {}, Lines = log.Pending.new() {
+  with Lines = log.Pending.new(), Lines = log.HeldBack {} {
     noise = system.unquoted_line("x".repeat(511))
     for _ in 0..8192 { log.detail("{noise} {noise}") }
-    _ = sockets.until_signal([:term], 1m, () => watcher.run())
-    if log.write_during(() => {}).1 { 0 } else { 3 }
+    run_until_stopped()
   }
 }
 
@@ -776,7 +772,7 @@ test "with 8 MiB of the log waiting, a reader who catches up is told of every wi
 
     // Only the four `missing` lines were dropped.
     expect first_words(process).filter(word => not word.starts_with("x")).join(" ")
-      == "started rationed closed blind skipped rewound stopping stopped blocking dropped"
+      == "blocking started rationed closed blind skipped rewound stopping stopped dropped"
     expect headings(process, "dropped") == ["dropped lines=4"]
   })
 }
