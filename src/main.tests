@@ -1,224 +1,26 @@
-// These tests run the real main against fake services, on a simulated network and clock.
+// These tests run the real main against fake services, on a simulated network and clock. So do
+// those in scenarios/, which has a file for each other subject.
 import json
-import sim
 import system
-import time
 import server/scenarios {
-  Behavior, set_peer_behavior, FakeResponse, HostProcess, PeerRequest, Peers, move_clock,
-  peer_address, run_command, set_peer, start_command, wait,
+  Behavior, FakeResponse, PeerRequest, Peers, move_clock, run_command, set_peer, set_peer_behavior,
+  start_command, wait,
+}
+import ./scenarios/scene {
+  FewSites, Level, Tenths, column, entries, etna, first_event, first_words, five_stations,
+  four_sites, headings, logged, page_at, pages_so_far, posted_clears, shorten_times, start_monitor,
+  two_sites, wait_until, was_posted_at, window_number, with_program, with_story, with_thresholds,
+}
+import ./scenarios/services {
+  Decoy, Entry, Habit, Habits, Services, began, in_window, moment, quiet, sending, shaking, stalled,
+  still,
 }
 
 with scenarios
-
-// ## The fake services
-
-// Every scene begins at this moment, so its first window ends 10 s in, with a deadline at 15 s.
-const began = time.parse("2027-03-01T09:00:00Z") else panic("that's a time")
-
-// A packet that the gateway sends both before and after a station's own.
-type Decoy = last_window | next_window | other_station | disagreeing
-
-// How a station behaves in a window.
-data Habit {
-  peak: Int = 900,
-  first_peak: Int? = none,     // the peak in the first answer alone
-  ready_after: Duration = 0s,  // from the window's end until the gateway has the packet
-  delay: Duration = 0s,        // how long each answer takes
-  copies: Size = 1,
-  windows_behind: Int = 0,
-  decoy: Decoy? = none,
-  prefix: Text = "",    // what comes before an answer's JSON
-  padded_to: Size = 0,  // the least size of an answer, in bytes
-
-  // JSON that comes before the packets in every answer. In it, $own stands for the station and the
-  // times of its own packet, and $old for those of the one before.
-  first_entries: List<Text> = [],
-}
-
-// Each is a station's name and its habit.
-type Habits = List<(Text, Habit)>
-
-const shaking = Habit {}
-const quiet = Habit { peak: 500 }
-const still = Habit { peak: 10 }
-const stalled = Habit { delay: 1h }
-
-// The habit of answering with these entries alone.
-fn sending(entries: List<Text>) -> Habit { Habit { first_entries: entries, copies: 0 } }
-
-// Gives these stations other habits for one window.
-fn in_window(number: Int, habits: Habits) {
-  for (station, habit) in habits { Peers.script[(number, station)] = habit }
-}
-
-// Window 1 begins with the scene.
-fn number_of(start: Moment, end: Moment) -> Int { (end - began) / (end - start) }
-
-shared type Services {
-  habits: Map<Text, Habit> = Map(),  // A station with no habit is quiet.
-  script: Map<(Int, Text), Habit> = Map(),  // a station's habit in the window with this number
-  refused: List<Text> = [],  // The pager answers 500 to a key that has one of these in it.
-  asked: List<PeerRequest> = [],  // the calls to the gateway
-  posted: List<PeerRequest> = [],  // the calls to the pager
-  replies: List<FakeResponse> = [],  // the pager's next ones, after which it confirms at once
-  pages: Map<Text, PeerRequest> = Map(),  // the first call with each key, which wakes someone
-}
-
-Services is Peers {
-  fn respond(edit self, request: PeerRequest) -> FakeResponse {
-    if request.peer == "pager" { return @page(request) }
-
-    expect request.route == ["GET", "packets"] and request.header("authorization") is none
-    @asked.push(request)
-    station = request.query["station"]
-    window = number_of(moment(request.query["start"]), moment(request.query["end"]))
-    habit = @script.get((window, station)) else @habits.get(station) else quiet
-    if habit.first_peak is some(peak) and @asked_for(station).size == 1 {
-      return packets_for(request, station, Habit { ..habit, peak })
-    }
-
-    packets_for(request, station, habit)
-  }
-}
-
-fn Services.asked_for(self, station: Str) -> List<PeerRequest> {
-  @asked.filter(request => request.query["station"] == station)
-}
-
-fn Services.page(edit self, request: PeerRequest) -> FakeResponse {
-  expect request.route == ["POST", "alerts"]
-  expect request.header("authorization") == "Bearer placeholder-token"
-  @posted.push(request)
-
-  key = request.header("idempotency-key") else panic("an alert has no key")
-  if not @pages.has(key) {
-    // Nobody is paged twice for one window, except by its escalation.
-    expect @pages.all(
-      (earlier_key, earlier) => earlier.text_at("start") != request.text_at("start")
-        or earlier_key.contains("/escalation/") != key.contains("/escalation/")
-    )
-    @pages[key] = request
-  }
-
-  if @refused.any(part => key.contains(part)) { return FakeResponse { status: 500 } }
-  if @replies.is_empty() { FakeResponse { status: 202 } } else { @replies.remove(0) }
-}
-
 with Peers = Services {}
 
-fn moment(text: Str) -> Moment { time.parse(text) else panic("the monitor sent a bad time") }
-
-// Unlike a Packet, this can have any peak.
-data Entry is json.Json { station: Text, start: Moment, end: Moment, peak: Int }
-
-fn packets_for(request: PeerRequest, station: Str, habit: Habit) -> FakeResponse {
-  start = moment(request.query["start"])
-  end = moment(request.query["end"])
-  lag = (end - start) * habit.windows_behind
-  packet = Entry { station, start: start - lag, end: end - lag, peak: habit.peak }
-  copies = if request.at - end >= habit.ready_after or habit.ready_after == 0s {
-    habit.copies
-  } else {
-    0
-  }
-
-  decoys: List<Entry> = match habit.decoy {
-    none => []
-    some(:last_window) => [Entry { ..packet, start: start - (end - start), end: start }]
-    some(:next_window) => [Entry { ..packet, start: end, end: end + (end - start) }]
-    some(:other_station) => [Entry { ..packet, station: "T1" }]
-    some(:disagreeing) => [Entry { ..packet, peak: 0 }]
-  }
-
-  packets = (decoys + List.filled(copies, packet) + decoys).map(entry => json.encode(entry))
-  own = fields_for(station, start, end)
-  earlier = fields_for(station, start - (end - start), start)
-  list = (habit.first_entries + packets).join(",").replace("$own", own).replace("$old", earlier)
-  body = "{habit.prefix}\{\"packets\":[{list}]\}"
-  FakeResponse { body: body.pad_end(habit.padded_to), delay_ms: habit.delay.ms() }
-}
-
-fn fields_for(station: Str, start: Moment, end: Moment) -> Text {
-  "\"station\":{json.quote(station)},\"start\":\"{start}\",\"end\":\"{end}\""
-}
-
-// ## Running the monitor
-
-const etna = `{"name": "etna", "sites": {"rim": ["R1", "R2"], "flank": ["F1"], "town": ["T1"]}}`
-
-fn with_stations(habits: Habits, scene: fn()) { with_program(main, habits, scene) }
-
-fn with_program(program: concurrent fn() -> u8, habits: Habits, scene: fn()) {
-  sim.set_max_delay(0ms)
-  Peers.habits = Map.of_pairs(habits)
-  variables: [Str] = [
-    "GATEWAY_URL={peer_address("gateway")}",
-    "PAGER_URL={peer_address("pager")}",
-    "PAGER_TOKEN=placeholder-token",
-  ]
-  scenarios.run(program, autostart: false, settings: variables, files: [("etna.json", etna)], scene)
-}
-
-// It starts 6 s in, when the deadline of the window before has passed.
-fn start_monitor(options: Str = "") -> HostProcess {
-  wait_until(6s)
-  start_command("etna.json --threshold 500 --quorum 2 {options}")
-}
-
-fn wait_until(elapsed: Duration) { wait(max(began + elapsed - Clock.now(), 0s)) }
-
-// ## Reading the log
-
-// Leaves out the date and the hour.
-fn shorten_times(text: Str) -> Text { text.replace("2027-03-01T09:", "").replace(".000Z", "") }
-
-// Returns the log's lines of one kind, with their times shortened.
-fn logged(process: HostProcess, kind: Str) -> List<Text> {
-  log = shorten_times(process.stderr())
-  log.lines().filter(line => line.starts_with("{kind} ")).map(line => copy line)
-}
-
-// Returns the start of each line of one kind, up to its colon.
-fn headings(process: HostProcess, kind: Str) -> List<Text> {
-  logged(process, kind).map(line => copy line.cut_text(": ").0)
-}
-
-// Returns the word at `index` in each line of one kind.
-fn column(process: HostProcess, kind: Str, index: Int) -> List<Text> {
-  logged(process, kind).map(line => copy line.words().list()[index])
-}
-
-// Returns the kind of each line.
-fn first_words(process: HostProcess) -> List<Text> {
-  process.stderr().lines().map(line => copy line.cut(' ').0)
-}
-
-// ## Reading the pages
-
-fn window_number(post: PeerRequest) -> Int {
-  number_of(moment(post.text_at("start")), moment(post.text_at("end")))
-}
-
-// Returns the pages so far, as in "onset 1, clear 4".
-fn pages_so_far() -> Text {
-  Peers.pages.values().map(post => "{post.text_at("kind")} {window_number(post)}").join(", ")
-}
-
-fn page_at(index: Int) -> PeerRequest { Peers.pages.values()[index] }
-
-// Whether it came this long into the scene, or just after.
-fn was_posted_at(post: PeerRequest, elapsed: Duration) -> Bool {
-  0s <= post.at - (began + elapsed) < 50ms
-}
-
-fn posted_clears() -> List<PeerRequest> {
-  Peers.posted.filter(post => post.text_at("kind") == "clear")
-}
-
-// Returns the JSON of each entry in a page's `sites`, in the order of their names.
-fn entries(post: PeerRequest) -> List<Text> {
-  json.parse(post.body).at("sites").items().map(entry => "{entry.json()}").sorted()
-}
+// The stations have these habits in every window, unless `in_window` gives them others.
+pub fn with_stations(habits: Habits, scene: fn()) { with_program(main, habits, scene) }
 
 // ## Gathering
 
@@ -416,9 +218,6 @@ test "a window with no gateway is logged as blind, and the next one is watched" 
 }
 
 // ## Paging
-
-const two_sites: Habits = [("R1", shaking), ("F1", Habit { peak: 501, delay: 300ms })]
-const first_event = "etna/2027-03-01T09:00:00.000Z/2027-03-01T09:00:10.000Z/2/500"
 
 test "the alert goes out as the quorum completes, while other stations are stalled" {
   with_stations(two_sites + [("R2", stalled), ("T1", stalled)], () => {
@@ -897,8 +696,6 @@ table Character | habit: Habit                   | answers_at: Duration? {
   stuck         | stalled                        | none
 }
 
-type FewSites = Int where 1 <= it <= 3
-
 test "the page is sent when the quorum's last site answers in time, and otherwise never" (
   r1: Character,
   r2: Character,
@@ -1077,8 +874,6 @@ test "a slow pager confirms during a stop, whenever that comes" {
   })
 }
 
-type Tenths = Int where 0 <= it <= 400
-
 // The clock is read once a second, so a step has to be longer than that, and takes as long to
 // notice.
 test "after any jump of the clock, each window that's open or still to come is paged" (
@@ -1145,34 +940,6 @@ test "with flaky services, each alert that's raised is paged once" {
 }
 
 // ## Episodes
-
-const four_sites = `{"name": "etna", "sites": {"rim": ["R1", "R2"], "flank": ["F1"], "ridge": ["D1"], "town": ["T1"]}}`
-const five_stations: List<Text> = ["R1", "R2", "F1", "D1", "T1"]
-
-// Watches four sites. `story` is short for a call of `in_window` for each of its words, from window
-// 1. The first letter of a station's name makes it shake, or in lower case stall. The others are
-//    still.
-fn with_story(story: Str, scene: fn()) {
-  with_stations([], () => {
-    scenarios.write_file("etna.json", four_sites)
-    for index, word in story.words().list() {
-      in_window(index + 1, five_stations.map(station => (copy station, habit_in(word, station))))
-    }
-
-    scene()
-  })
-}
-
-fn habit_in(word: Str, station: Str) -> Habit {
-  letter = station.first_bytes(1)
-  if word.contains(letter) {
-    shaking
-  } else if word.contains(letter.lower_ascii()) {
-    stalled
-  } else {
-    still
-  }
-}
 
 const long_tremor = "RF RF RFD RF - - RF RFD - - - RF"
 
@@ -1660,10 +1427,6 @@ test "from its signal a run posts no clear, and the log says how its episode end
 
 // ## A threshold for each site
 
-fn with_thresholds(network: Str, thresholds: Str) -> Text {
-  "{network.trim_suffix("\}")}, \"thresholds\": {thresholds}\}"
-}
-
 // The town's threshold is high and the ridge's is low. Every station is still.
 fn with_noisy_town(scene: fn()) {
   with_stations(five_stations.map(station => (copy station, copy still)), () => {
@@ -1760,9 +1523,6 @@ test "a restart pages nobody twice if the new thresholds judge every site as bef
     expect Peers.posted.size == 2 and Peers.pages.keys() == [first_event]
   })
 }
-
-// These are few, so that peaks and thresholds often tie.
-type Level = Int where 0 <= it <= 3
 
 // A site's own threshold, and the peaks of its two stations.
 data Ground { threshold: Level?, first: Level, second: Level }
