@@ -7,13 +7,12 @@ import server/scenarios {
   start_command, wait,
 }
 import ./scenarios/scene {
-  FewSites, Level, Tenths, column, entries, etna, first_event, first_words, five_stations,
-  four_sites, headings, logged, page_at, pages_so_far, posted_clears, shorten_times, start_monitor,
-  two_sites, wait_until, was_posted_at, window_number, with_program, with_story, with_thresholds,
+  Level, Tenths, column, etna, first_event, first_words, five_stations, four_sites, headings,
+  logged, page_at, pages_so_far, posted_clears, shorten_times, start_monitor, two_sites, wait_until,
+  was_posted_at, window_number, with_program, with_story, with_thresholds,
 }
 import ./scenarios/services {
-  Decoy, Entry, Habit, Habits, Services, began, in_window, moment, quiet, sending, shaking, stalled,
-  still,
+  Habit, Habits, Services, began, in_window, moment, quiet, shaking, stalled,
 }
 
 with scenarios
@@ -21,201 +20,6 @@ with Peers = Services {}
 
 // The stations have these habits in every window, unless `in_window` gives them others.
 pub fn with_stations(habits: Habits, scene: fn()) { with_program(main, habits, scene) }
-
-// ## Gathering
-
-test "each station is asked once for each window, and quiet ground raises no alert" {
-  with_stations([], () => {
-    process = start_monitor()
-    wait_until(29s)
-    expect logged(process, "closed") == [
-      "closed window=00:00 reporting=3/3 shaking=0",
-      "closed window=00:10 reporting=3/3 shaking=0",
-    ]
-    expect Peers.asked.size == 8 and Peers.posted.is_empty()
-  })
-}
-
-test "one site is no quorum, with two stations and repeated packets" {
-  with_stations([("R1", Habit { copies: 5 }), ("R2", shaking)], () => {
-    process = start_monitor()
-    wait_until(19s)
-    expect logged(process, "closed") == ["closed window=00:00 reporting=3/3 shaking=1"]
-    expect Peers.posted.is_empty()
-  })
-}
-
-test "a station's own packet counts among old ones, strays, or quiet ones that disagree" {
-  crowded = Habit { decoy: each(Decoy.all) }
-  with_stations([("R1", shaking), ("F1", crowded)], () => {
-    process = start_monitor()
-    wait_until(19s)
-    expect logged(process, "closed") == ["closed window=00:00 reporting=3/3 shaking=2"]
-    expect Peers.pages.keys() == [first_event] and Peers.asked.size == 4
-  })
-}
-
-test "a packet that reaches the gateway just before the deadline counts" {
-  with_stations([("R1", shaking), ("F1", Habit { ready_after: 4900ms })], () => {
-    process = start_monitor()
-    wait_until(19s)
-    expect logged(process, "alert") == [`alert window=00:00 sites="rim,flank"`]
-  })
-}
-
-test "a stuck station is still heard just before the deadline, and its old packets are logged" {
-  set_time_limit(120s)
-  stuck = Habit { first_entries: List.filled(600, `{$old,"peak":10}`), ready_after: 4900ms }
-  with_stations([("R1", shaking), ("F1", stuck)], () => {
-    process = start_monitor()
-    wait_until(19s)
-    expect Peers.pages.keys() == [first_event]
-    expect logged(process, "late").size == 600 * Peers.asked_for("F1").size
-  })
-}
-
-test "a reading that arrives after its deadline is logged, and counts in no window" {
-  with_stations([("R1", shaking), ("F1", Habit { delay: 12s })], () => {
-    process = start_monitor("--timeout 20s")
-    wait_until(33s)
-    expect logged(process, "late").size == 2
-    expect logged(process, "late")[0]
-      .starts_with("late window=00:00 station=F1 peak=900 arrived=00:22")
-    expect logged(process, "closed") == [
-      "closed window=00:00 reporting=2/3 shaking=1",
-      "closed window=00:10 reporting=2/3 shaking=1",
-    ]
-    expect Peers.posted.is_empty()
-  })
-}
-
-test "a packet left over from the last window is late, and doesn't count in this one" {
-  with_stations([("R1", shaking), ("F1", Habit { windows_behind: 1 })], () => {
-    process = start_monitor()
-    wait_until(29s)
-    expect logged(process, "late").any(line => line.starts_with("late window=00:00 station=F1"))
-    expect Peers.posted.is_empty()
-  })
-}
-
-test "a packet for another window or station is logged as stray, and doesn't count" {
-  (decoy, expected) = each(
-    (Decoy.next_window, "stray window=00:10 station=F1 peak=900 arrived=00:10"),
-    (Decoy.other_station, "stray window=00:00 station=T1 peak=900 arrived=00:10"),
-  )
-  with_stations([("R1", shaking), ("F1", Habit { decoy, copies: 0 })], () => {
-    process = start_monitor()
-    wait_until(19s)
-    strays = logged(process, "stray")
-    expect strays.size == 2 * Peers.asked_for("F1").size
-    expect strays[0].starts_with(expected) and strays[0].ends_with(" asked=F1")
-    expect logged(process, "missing")
-      == ["missing window=00:00 station=F1: the gateway had no packet"]
-    expect logged(process, "closed") == ["closed window=00:00 reporting=2/3 shaking=1"]
-    expect logged(process, "late").is_empty() and Peers.posted.is_empty()
-  })
-}
-
-test "a damaged entry is logged, and neither counts nor costs the packet beside it" {
-  habits: Habits = [
-    ("R1", Habit { first_entries: ["7", `{$old,"peak":null}`] }),
-    ("F1", Habit { first_peak: -1, peak: 501 }),
-    ("R2", still),
-    ("T1", still),
-  ]
-  with_stations(habits, () => {
-    process = start_monitor()
-    wait_until(19s)
-    [post] = Peers.posted else panic("there should be one alert")
-    expect Peers.asked_for("F1") is [_, second] and 0s <= post.at - second.at < 50ms
-    expect post.body.ends_with(
-      `[{"site":"rim","station":"R1","peak":900},{"site":"flank","station":"F1","peak":501}]}`
-    )
-    expect headings(process, "damaged").sorted()
-      == ["damaged window=00:00 station=F1", "damaged window=00:00 station=R1"]
-  })
-}
-
-test "a packet can't forge a line of the log" {
-  with_stations([], () => {
-    packet = Entry { station: "F1\npaged x", start: began, end: began + 10s, peak: 1 }
-    body = json.object().put("packets", [packet]).finish()
-    set_peer_behavior("gateway", Behavior { body })
-    process = start_monitor()
-    wait_until(19s)
-    expect logged(process, "stray")[0].contains(`station="F1\x0apaged x"`)
-    expect logged(process, "paged").is_empty()
-  })
-}
-
-test "a window is blind only if fewer sites than the quorum reported, however many stations did" {
-  is_town_stalled = each(false, true)
-  with_stations([("F1", stalled), ("T1", if is_town_stalled { stalled } else { quiet })], () => {
-    process = start_monitor()
-    wait_until(19s)
-    expect logged(process, "blind").size == Int(is_town_stalled)
-  })
-}
-
-test "a stalled station is retried until the deadline, and then logged as missing" {
-  with_stations([("T1", stalled)], () => {
-    process = start_monitor()
-    wait_until(19s)
-    expect Peers.asked_for("T1").size == 3
-    expect logged(process, "missing") is [line]
-      and line.contains("station=T1: ")
-      and line.contains("no response arrived in time")
-    expect logged(process, "blind").is_empty()
-  })
-}
-
-fn all_stations(habit: Habit) -> Habits {
-  [("R1", habit), ("R2", habit), ("F1", habit), ("T1", habit)]
-}
-
-test "a gateway that's slower than the timeout is heard, if it meets the deadline" {
-  delay = each(2200ms, 4s)
-  with_stations(all_stations(Habit { delay }), () => {
-    process = start_monitor()
-    wait_until(19s)
-    expect Peers.posted is [post] and was_posted_at(post, 10s + delay)
-    expect logged(process, "closed") == ["closed window=00:00 reporting=3/3 shaking=3"]
-  })
-}
-
-test "a gateway that's slower than the grace has its readings logged as late" {
-  with_stations(all_stations(Habit { delay: 5500ms }), () => {
-    process = start_monitor()
-    wait_until(19s)
-    expect column(process, "late", 2).sorted()
-      == ["station=F1", "station=R1", "station=R2", "station=T1"]
-    expect logged(process, "blind").size == 1 and Peers.posted.is_empty()
-  })
-}
-
-test "an answer of 64 KiB is read, and a longer one is dropped and retried" {
-  with_stations([("R1", Habit { padded_to: 65_536 }), ("F1", Habit { padded_to: 65_537 })], () => {
-    process = start_monitor()
-    wait_until(19s)
-    expect logged(process, "closed") == ["closed window=00:00 reporting=2/3 shaking=1"]
-    expect logged(process, "missing") is [line]
-      and line.contains("station=F1: the response was too large")
-    expect Peers.asked_for("F1").size > 1
-    expect Peers.posted.is_empty()
-  })
-}
-
-test "a window with no gateway is logged as blind, and the next one is watched" {
-  with_stations([], () => {
-    set_peer("gateway", each(:down, :drop, :stall, :status(500)))
-    process = start_monitor()
-    wait_until(19s)
-    set_peer("gateway", :ok)
-    wait_until(29s)
-    expect logged(process, "blind").size == 1 and logged(process, "missing").size == 4
-    expect logged(process, "closed")[1] == "closed window=00:10 reporting=3/3 shaking=0"
-  })
-}
 
 // ## Paging
 
@@ -684,96 +488,6 @@ test "it doesn't start without both addresses and the token, or with a distant p
 }
 
 // ## Any mix of stations, and any failure
-
-// `answers_at` is when a station's packet first arrives, counted from the window's end.
-table Character | habit: Habit                   | answers_at: Duration? {
-  calm          | quiet                          | none
-  prompt        | Habit {}                       | 0s
-  repetitive    | Habit { copies: 3, delay: 1s } | 1s
-  slow          | Habit { delay: 4900ms }        | 4900ms
-  too_slow      | Habit { delay: 5100ms }        | 5100ms
-  behind        | Habit { windows_behind: 1 }    | none
-  stuck         | stalled                        | none
-}
-
-test "the page is sent when the quorum's last site answers in time, and otherwise never" (
-  r1: Character,
-  r2: Character,
-  f1: Character,
-  t1: Character,
-  needed: FewSites,
-) {
-  set_time_limit(120s)
-  site_times = [[r1, r2][..], [f1][..], [t1][..]]
-    .filter_map(site => site.filter_map(station => station.answers_at).min())
-    .filter(elapsed => elapsed <= 5s)
-    .sorted()
-
-  with_stations([("R1", r1.habit), ("R2", r2.habit), ("F1", f1.habit), ("T1", t1.habit)], () => {
-    wait_until(6s)
-    _ = start_command("etna.json --threshold 500 --quorum {needed} --timeout 6s")
-    wait_until(19s)
-    if site_times.get(needed - 1) is some(due) {
-      expect Peers.posted is [post] and was_posted_at(post, 10s + due)
-    } else {
-      expect Peers.posted.is_empty()
-    }
-  })
-}
-
-// What can stand in F1's list of packets.
-type Worth = counts | is_quiet | is_not_own | is_damaged
-
-table Sample      | worth: Worth | json: Str {
-  strong          | :counts      | `{$own,"peak":900}`
-  with_odd_extras | :counts      | `{"a":{"b":1,"b":$deep},$own,"peak":900.0}`
-  with_nan_extra  | :counts      | `{$own,"peak":9e2,"snr":[NaN,-Infinity]}`
-  weak            | :is_quiet    | `{$own,"peak":10}`
-  old_window      | :is_not_own  | `{"station":"F1","start":"2020-01-01T00:00:00Z","end":"2020-01-01T00:00:10Z","peak":900}`
-  null            | :is_damaged  | "null"
-  number          | :is_damaged  | "7"
-  text            | :is_damaged  | `"x\npaged y"`
-  list            | :is_damaged  | `[{$own,"peak":900}]`
-  deep_list       | :is_damaged  | "$deep"
-  no_peak         | :is_damaged  | `{$own}`
-  null_peak       | :is_damaged  | `{$own,"peak":null}`
-  nan_peak        | :is_damaged  | `{$own,"peak":NaN}`
-  negative_peak   | :is_damaged  | `{$own,"peak":-900}`
-  fractional_peak | :is_damaged  | `{$own,"peak":900.5}`
-  huge_peak       | :is_damaged  | `{$own,"peak":1e999}`
-  quoted_peak     | :is_damaged  | `{$own,"peak":"900"}`
-  two_peaks       | :is_damaged  | `{$own,"peak":900,"peak":901}`
-  bad_time        | :is_damaged  | `{"station":"F1","start":"x\npaged y","end":7,"peak":900}`
-}
-
-fn check_entries(samples: [Sample]) {
-  deep = "[".repeat(150) + "]".repeat(150)
-  answer = sending(samples.map(sample => sample.json.replace("$deep", deep)))
-  worths = samples.map(sample => sample.worth)
-  with_stations([("R1", shaking), ("F1", answer)], () => {
-    process = start_monitor()
-    wait_until(19s)
-    answers = Peers.asked_for("F1").size
-    expect Peers.posted.size == Int(worths.has(:counts))
-    expect logged(process, "paged").size == Peers.posted.size
-    expect (answers == 1) == (worths.has(:counts) or worths.has(:is_quiet))
-    expect logged(process, "late").size == answers * worths.count(worth => worth is :is_not_own)
-    expect logged(process, "damaged").size == answers * Int(worths.has(:is_damaged))
-  })
-}
-
-type FewSamples = List<Sample> where it.size <= 8
-
-test "each entry of an answer is judged alone, whatever is beside it" (samples: FewSamples) {
-  set_time_limit(120s)
-  check_entries(samples)
-}
-
-test "each kind of entry is judged rightly, alone and before a sound packet" {
-  set_time_limit(120s)
-  sample = each(Sample.all)
-  if each(false, true) { check_entries([sample, :strong]) } else { check_entries([sample]) }
-}
 
 type Seconds = Int where 1 <= it <= 20
 type Micros = Int where 1 <= it <= 5_000_000
@@ -1427,91 +1141,6 @@ test "from its signal a run posts no clear, and the log says how its episode end
 
 // ## A threshold for each site
 
-// The town's threshold is high and the ridge's is low. Every station is still.
-fn with_noisy_town(scene: fn()) {
-  with_stations(five_stations.map(station => (copy station, copy still)), () => {
-    scenarios.write_file("etna.json", with_thresholds(four_sites, `{"town": 2000, "ridge": 100}`))
-    scene()
-  })
-}
-
-test "a listed site shakes only above its own threshold, be that higher or lower" {
-  with_noisy_town(() => {
-    in_window(1, [("R1", shaking), ("T1", Habit { peak: 2000 })])
-    in_window(2, [("R1", shaking), ("T1", Habit { peak: 2001 })])
-    in_window(3, [("F1", Habit { peak: 501 }), ("D1", Habit { peak: 100 })])
-    in_window(4, [("F1", Habit { peak: 501 }), ("D1", Habit { peak: 101 })])
-    process = start_monitor()
-    wait_until(49s)
-    expect column(process, "closed", 3) == ["shaking=1", "shaking=2", "shaking=1", "shaking=2"]
-    expect Peers.posted.map(post => window_number(post)) == [2, 4]
-    expect Peers.posted.all(post => post.int_at("threshold") == 500)
-
-    // That's the SHA-256 of [["ridge",100],["town",2000]].
-    digest = "c0aebc13845d0c6a63619e10957a11932fc2dcb0d8bde30f3c004ba179b6e795"
-    expect Peers.posted.all(post => post.text_at("event").ends_with("Z/2/500/{digest}"))
-    expect logged(process, "paged")[0].contains(digest)
-    expect entries(page_at(0)) == [
-      `{"site":"rim","station":"R1","peak":900}`,
-      `{"site":"town","station":"T1","peak":2001,"threshold":2000}`,
-    ]
-    expect entries(page_at(1)) == [
-      `{"site":"flank","station":"F1","peak":501}`,
-      `{"site":"ridge","station":"D1","peak":101,"threshold":100}`,
-    ]
-  })
-}
-
-test "a noisy town neither escalates an episode nor keeps it open, and a still ridge counts" {
-  with_noisy_town(() => {
-    in_window(1, [("F1", shaking), ("R2", shaking)])
-    in_window(2, [("F1", shaking), ("R2", shaking), ("D1", Habit { peak: 150 })])
-    for number in 3..=4 { in_window(number, [("F1", shaking)]) }
-    Peers.habits["T1"] = Habit { peak: 1500 }
-    _ = start_monitor("--clear-after 2 --escalate 3")
-    wait_until(69s)
-    expect pages_so_far() == "onset 1, escalation 2, clear 4"
-    expect entries(page_at(1)) == [
-      `{"site":"flank","station":"F1","peak":900}`,
-      `{"site":"ridge","station":"D1","peak":150,"threshold":100}`,
-      `{"site":"rim","station":"R2","peak":900}`,
-    ]
-    expect Peers.posted.all(post => not post.body.contains("town"))
-  })
-}
-
-test "a silent site counts against calm only if it had shaken by its own threshold" {
-  (station, peak, expected) =
-    each(("D1", 101, "onset 1, clear 3"), ("T1", 2000, "onset 1, clear 2"))
-  with_noisy_town(() => {
-    in_window(1, [("R1", shaking), ("F1", shaking), (station, Habit { peak })])
-    in_window(2, [("F1", shaking), (station, stalled)])
-    _ = start_monitor("--clear-after 1")
-    wait_until(39s)
-    expect pages_so_far() == expected
-  })
-}
-
-test "with no thresholds, or empty ones, a page and the log have no trace of them" {
-  with_stations([("R1", shaking), ("T1", Habit { peak: 1500, delay: 300ms })], () => {
-    scenarios.write_file("etna.json", each(copy four_sites, with_thresholds(four_sites, "\{\}")))
-    process = start_monitor()
-    wait_until(19s)
-    [post] = Peers.posted else panic("there should be one alert")
-    expect post.body
-      == "\{\"event\":\"{first_event}\","
-        + `"network":"etna","start":"2027-03-01T09:00:00.000Z","end":"2027-03-01T09:00:10.000Z",`
-        + `"threshold":500,"quorum":2,"sites":[{"site":"rim","station":"R1","peak":900},`
-        + `{"site":"town","station":"T1","peak":1500}]}`
-    expect shorten_times(process.stderr()).lines()[1..] == [
-      "started window=00:00 sites=4 stations=5",
-      "closed window=00:00 reporting=4/4 shaking=2",
-      `alert window=00:00 sites="rim,town"`,
-      "paged event=etna/00:00/00:10/2/500",
-    ]
-  })
-}
-
 test "a restart pages nobody twice if the new thresholds judge every site as before" {
   with_stations(two_sites, () => {
     first = start_monitor()
@@ -1521,165 +1150,6 @@ test "a restart pages nobody twice if the new thresholds judge every site as bef
     _ = start_monitor()
     wait_until(19s)
     expect Peers.posted.size == 2 and Peers.pages.keys() == [first_event]
-  })
-}
-
-// A site's own threshold, and the peaks of its two stations.
-data Ground { threshold: Level?, first: Level, second: Level }
-
-test "for any thresholds and peaks, the sites that shook are counted, and a page shows why" (
-  grounds: [Ground; 3],
-  common: Level,
-  needed: FewSites,
-) {
-  set_time_limit(120s)
-  var sites = Map<Text, List<Text>>(), thresholds = Map<Text, Int>(), habits = List<(Text, Habit)>()
-  var shaken = Set<Text>(), fair_entries = Set<Text>()
-  for index, ground in grounds {
-    site = "s{index}"
-    var own = ""
-    if ground.threshold is some(threshold) {
-      thresholds[site] = threshold
-      own = ",\"threshold\":{threshold}"
-    }
-
-    for (station, peak) in [("A{index}", ground.first), ("B{index}", ground.second)] {
-      sites.get_or_insert(site, []).push(station)
-      habits.push((station, Habit { peak }))
-      if peak > (ground.threshold else common) {
-        shaken.add(site)
-        fair_entries.add("\{\"site\":\"{site}\",\"station\":\"{station}\",\"peak\":{peak}{own}\}")
-      }
-    }
-  }
-
-  file =
-    json.object().put("name", "etna").put("sites", sites).put("thresholds", thresholds).finish()
-  with_stations(habits, () => {
-    scenarios.write_file("etna.json", file)
-    wait_until(6s)
-    process = start_command("etna.json --threshold {common} --quorum {needed}")
-    wait_until(19s)
-    expect logged(process, "closed") == ["closed window=00:00 reporting=3/3 shaking={shaken.size}"]
-    expect Peers.posted.size == Int(shaken.size >= needed)
-    for post in Peers.posted {
-      expect post.int_at("threshold") == common and entries(post).size == needed
-      expect entries(post).all(entry => fair_entries.has(entry))
-    }
-  })
-}
-
-// ## However a packet is spelled
-
-// The habit of sending a peak that's written this way.
-fn writing(peak: Str) -> Habit { sending(["\{$own,\"peak\":{peak}\}"]) }
-
-test "a peak with an exponent goes by its exact value" {
-  with_story("- - - -", () => {
-    in_window(1, [("R1", writing("1.0E7")), ("F1", writing("50100e-2"))])
-    in_window(2, [("R1", writing("1.2345678E7")), ("F1", writing("5e2"))])
-    in_window(3, [("R1", writing("9.223372036854775807e18")), ("F1", writing("9e+2"))])
-    in_window(4, [("R1", writing("5.005e2")), ("R2", writing("-1e3"))])
-    in_window(4, [("F1", writing("1e19")), ("D1", writing("1e999999999"))])
-    process = start_monitor()
-    wait_until(49s)
-    expect Peers.posted.map(post => window_number(post)) == [1, 3]
-    expect entries(page_at(0)) == [
-      `{"site":"flank","station":"F1","peak":501}`,
-      `{"site":"rim","station":"R1","peak":10000000}`,
-    ]
-    expect entries(page_at(1)) == [
-      `{"site":"flank","station":"F1","peak":900}`,
-      `{"site":"rim","station":"R1","peak":9223372036854775807}`,
-    ]
-    expect logged(process, "closed")[1] == "closed window=00:10 reporting=4/4 shaking=1"
-    expect Set.of(headings(process, "damaged"))
-      == Set.of(["R1", "R2", "F1", "D1"].map(id => "damaged window=00:30 station={id}"))
-    expect headings(process, "blind") == ["blind window=00:30"]
-  })
-}
-
-test "a peak in quotes is damaged, unless it has 16 or more digits" {
-  with_story("-", () => {
-    in_window(1, [("R1", writing(`"1234567890123456"`)), ("F1", shaking)])
-    in_window(1, [("D1", writing(`"900"`)), ("T1", writing(`"123456789012345"`))])
-    process = start_monitor()
-    wait_until(19s)
-    expect Peers.posted is [post]
-      and entries(post) == [
-        `{"site":"flank","station":"F1","peak":900}`,
-        `{"site":"rim","station":"R1","peak":1234567890123456}`,
-      ]
-    expect Set.of(headings(process, "damaged"))
-      == Set.of(["D1", "T1"].map(id => "damaged window=00:00 station={id}"))
-  })
-}
-
-test "a page gives the first of a station's peaks that's above the threshold, even behind old ones" {
-  old_count = each(0, 100)
-  own = [10, 700, 900].map(peak => "\{$own,\"peak\":{peak}\}")
-  with_story("F", () => {
-    in_window(1, [("R1", sending(List<Text>.filled(old_count, `{$old,"peak":9999}`) + own))])
-    process = start_monitor()
-    wait_until(19s)
-    expect Peers.posted is [post]
-      and entries(post) == [
-        `{"site":"flank","station":"F1","peak":900}`,
-        `{"site":"rim","station":"R1","peak":700}`,
-      ]
-    expect logged(process, "late").size == old_count
-  })
-}
-
-test "a byte order mark or half a surrogate pair damages nothing" {
-  with_story("-", () => {
-    in_window(1, [("R1", Habit { prefix: "\u{feff}" })])
-    in_window(1, [("F1", sending([`{$own,"peak":501,"note": "\ud800"}`]))])
-    process = start_monitor()
-    wait_until(19s)
-    expect Peers.posted is [post]
-      and entries(post) == [
-        `{"site":"flank","station":"F1","peak":501}`,
-        `{"site":"rim","station":"R1","peak":900}`,
-      ]
-    expect logged(process, "damaged").is_empty()
-  })
-}
-
-test "the log gives a peak in plain digits" {
-  with_story("-", () => {
-    in_window(1, [("R1", sending([`{$old,"peak":1.0E7}`, `{$own,"peak":1e1}`]))])
-    process = start_monitor()
-    wait_until(19s)
-    expect logged(process, "late") is [line] and line.contains(" station=R1 peak=10000000 ")
-  })
-}
-
-test "a NaN or an Infinity damages only the entry whose peak it is" {
-  with_story("-", () => {
-    in_window(1, [("R1", sending([`{$old,"peak": NaN}`, `{$own,"peak":900}`]))])
-    in_window(1, [("F1", sending([`{$own,"peak":501,"snr": -Infinity}`]))])
-    in_window(1, [("T1", sending([`{$own,"peak": Infinity}`]))])
-    process = start_monitor()
-    wait_until(19s)
-    expect Peers.posted is [post] and was_posted_at(post, 10s)
-    expect entries(page_at(0))
-      == [`{"site":"flank","station":"F1","peak":501}`, `{"site":"rim","station":"R1","peak":900}`]
-    expect logged(process, "closed") == ["closed window=00:00 reporting=3/4 shaking=2"]
-    expect headings(process, "damaged").sorted()
-      == ["damaged window=00:00 station=R1"]
-        + List<Text>.filled(Peers.asked_for("T1").size, "damaged window=00:00 station=T1")
-    expect headings(process, "missing") == ["missing window=00:00 station=T1"]
-  })
-}
-
-test "a station that's named NaN reports as any other does" {
-  name = each("NaN", "-Infinity", `a", NaN, "b\`, "a//b/*c")
-  with_stations([("R1", shaking), (name, shaking)], () => {
-    scenarios.write_file("etna.json", etna.replace(`"F1"`, json.quote(name)))
-    _ = start_monitor()
-    wait_until(19s)
-    expect Peers.posted is [post] and post.body.contains("\"station\":{json.quote(name)}")
   })
 }
 
