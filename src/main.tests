@@ -1,15 +1,13 @@
 // These tests run the real main against fake services, on a simulated network and clock. So do
 // those in scenarios/, which has a file for each other subject.
-import json
 import system
 import server/scenarios {
-  Behavior, FakeResponse, PeerRequest, Peers, move_clock, run_command, set_peer, set_peer_behavior,
-  start_command, wait,
+  Behavior, Peers, move_clock, run_command, set_peer, set_peer_behavior, wait,
 }
 import ./scenarios/scene {
-  Level, Tenths, column, etna, first_event, first_words, five_stations, four_sites, headings,
-  logged, page_at, pages_so_far, posted_clears, shorten_times, start_monitor, two_sites, wait_until,
-  was_posted_at, window_number, with_program, with_story, with_thresholds,
+  Tenths, column, etna, first_event, first_words, four_sites, headings, logged, page_at,
+  pages_so_far, posted_clears, shorten_times, start_monitor, two_sites, wait_until, was_posted_at,
+  window_number, with_program, with_story, with_thresholds,
 }
 import ./scenarios/services {
   Habit, Habits, Services, began, in_window, moment, quiet, shaking, stalled,
@@ -20,278 +18,6 @@ with Peers = Services {}
 
 // The stations have these habits in every window, unless `in_window` gives them others.
 pub fn with_stations(habits: Habits, scene: fn()) { with_program(main, habits, scene) }
-
-// ## Paging
-
-test "the alert goes out as the quorum completes, while other stations are stalled" {
-  with_stations(two_sites + [("R2", stalled), ("T1", stalled)], () => {
-    process = start_monitor()
-    wait_until(19s)
-    [post] = Peers.posted else panic("there should be one alert")
-    expect was_posted_at(post, 10300ms)
-    expect post.header("idempotency-key") == first_event
-    expect post.body
-      == "\{\"event\":\"{first_event}\","
-        + `"network":"etna","start":"2027-03-01T09:00:00.000Z","end":"2027-03-01T09:00:10.000Z",`
-        + `"threshold":500,"quorum":2,"sites":[{"site":"rim","station":"R1","peak":900},`
-        + `{"site":"flank","station":"F1","peak":501}]}`
-    expect logged(process, "paged").size == 1
-  })
-}
-
-test "a station that's stalled in earlier windows doesn't delay the alerts of later ones" {
-  with_stations(two_sites + [("T1", stalled)], () => {
-    _ = start_monitor("--timeout 5m")
-    wait_until(59s)
-    expect Peers.posted.size == 5
-    expect Peers.posted.all(post => post.at - moment(post.text_at("end")) < 350ms)
-  })
-}
-
-test "an alert whose reply is lost is sent again as the same event" {
-  with_stations(two_sites + [("T1", Habit { delay: 1s })], () => {
-    set_peer_behavior("pager", Behavior { delay: 1m })
-    _ = start_monitor()
-    wait_until(19s)
-    Peers.habits = Map()
-    wait_until(29s)
-    expect Peers.posted.size == 3 and Peers.pages.keys() == [first_event]
-    expect Peers.posted.all(post => post.body == Peers.posted[0].body)
-  })
-}
-
-test "alerts outlast a pager that's out of order, and the watch goes on meanwhile" {
-  with_stations(two_sites, () => {
-    set_peer("pager", each(:down, :stall, :status(401), :status(500)))
-    process = start_monitor()
-    wait_until(39s)
-    expect logged(process, "closed").size == 3 and logged(process, "paged").is_empty()
-
-    Peers.habits = Map()
-    set_peer("pager", :ok)
-    wait(20s)
-    expect Peers.pages.size == 3 and logged(process, "paged").size == 3
-    expect not process.stderr().contains("placeholder-token")
-  })
-}
-
-test "resends go from 250 ms to 15 s apart for an hour, whatever the pager's refusal says" {
-  set_time_limit(120s)
-  (status, header) = each((429, ("retry-after", "600")), (302, ("location", "/alerts")))
-  with_stations([("R1", shaking)], () => {
-    in_window(1, [("F1", shaking)])
-    set_peer_behavior("pager", Behavior { response: :status(status), headers: [header] })
-    calls = scenarios.checkpoint()
-    process = start_monitor("--window 10m")
-
-    // The alert is raised at 10 m. A wait of over ten minutes would move the clock in jumps.
-    for step in 1..=7 { wait_until(10m * step - 1s) }
-    expect logged(process, "unconfirmed").is_empty()
-    wait(2s)
-    expect logged(process, "unconfirmed").size == 1
-
-    times = calls.outgoing_calls("POST /alerts").map(call => call.at)
-    expect times.size > 240 and logged(process, "retrying").size == times.size
-    var pause_ms = 250
-    for at in 1..times.size {
-      expect pause_ms / 2 <= times[at] - times[at - 1] <= pause_ms + 10
-      pause_ms = min(pause_ms * 2, 15_000)
-    }
-  })
-}
-
-test "however many alerts are waiting for the pager, new windows are watched" {
-  set_time_limit(120s)
-  with_stations(two_sites, () => {
-    set_peer("pager", :down)
-    process = start_monitor("--window 1s --grace 1s")
-    wait_until(105500ms)
-    expect logged(process, "alert").size == 100 and logged(process, "skipped").is_empty()
-  })
-}
-
-test "an alert that's never confirmed is given up in the log" {
-  with_stations(two_sites, () => {
-    set_peer("pager", :status(500))
-    process = start_monitor("--keep-paging 5s")
-    wait_until(15s)
-    expect logged(process, "unconfirmed").is_empty()
-    wait_until(16s)
-    expect logged(process, "unconfirmed").size == 1
-  })
-}
-
-test "a short --keep-paging doesn't cut off an alert's first attempt" {
-  with_stations(two_sites, () => {
-    set_peer_behavior("pager", Behavior { delay: 2s })
-    process = start_monitor("--keep-paging 1ms")
-    wait_until(19s)
-    expect logged(process, "paged").size == 1 and Peers.posted.size == 1
-  })
-}
-
-test "a pager that takes 3.3 s confirms the second attempt" {
-  with_stations([("R1", shaking)], () => {
-    in_window(1, [("F1", shaking)])
-    set_peer_behavior("pager", Behavior { delay: 3300ms })
-    process = start_monitor()
-    wait_until(39s)
-    expect Peers.posted.size == 2 and Peers.pages.keys() == [first_event]
-
-    expect first_words(process).filter(word => word is "retrying" | "paged")
-      == ["retrying", "paged"]
-    process.signal(:term)
-    expect process.wait_for_exit(100ms) == 0
-  })
-}
-
-test "a restart, or a second monitor, pages nobody twice" {
-  with_stations(two_sites, () => {
-    first = start_monitor()
-    _ = start_monitor()
-    wait_until(12s)
-    first.signal(:kill)
-    Peers.habits = Map.of_pairs([("R2", shaking), ("T1", shaking)])
-    _ = start_monitor()
-    wait_until(19s)
-    expect Peers.posted.size == 3 and Peers.pages.keys() == [first_event]
-  })
-}
-
-test "the network's name is encoded in the event's id, so that any name can go in a header" {
-  with_stations(two_sites, () => {
-    scenarios.write_file("etna.json", etna.replace("etna", `Etna/süd 100%\n`))
-    _ = start_monitor()
-    wait_until(19s)
-    [post] = Peers.posted else panic("there should be one alert")
-    event = first_event.replace("etna", "Etna%2Fs%C3%BCd%20100%25%0A")
-    expect post.header("idempotency-key") == event and post.text_at("event") == event
-    expect post.text_at("network") == "Etna/süd 100%\n"
-  })
-}
-
-// ## Stopping
-
-test "a stop between windows is immediate, and says where the watch ends" {
-  with_stations([], () => {
-    process = start_monitor()
-    wait_until(17s)
-    process.signal(each(:term, :int, :hup))
-    expect process.wait_for_exit(100ms) == 0
-    expect logged(process, "stopped") == ["stopped unwatched_from=00:10 unconfirmed=0"]
-  })
-}
-
-test "a stop lets an open window reach its quorum, and opens no other" {
-  with_stations([("R1", shaking), ("F1", Habit { ready_after: 20s }), ("T1", stalled)], () => {
-    process = start_monitor("--grace 25s")
-    wait_until(11s)
-    process.signal(:term)
-    expect process.wait_for_exit(30s) == 0
-
-    // With this grace, the two windows before the start were still open too.
-    expect Peers.pages.size == 3 and Peers.pages.has(first_event)
-    expect logged(process, "closed").size == 3
-    expect logged(process, "stopped") == ["stopped unwatched_from=00:10 unconfirmed=0"]
-  })
-}
-
-test "a stop just as a window ends either pages for it or says that it wasn't watched" {
-  with_stations(two_sites, () => {
-    process = start_monitor()
-    wait_until(10s + 1ms * each(-2..3))
-    simulate(only: [], () => process.signal(:term))
-    expect process.wait_for_exit(20s) == 0
-
-    unwatched = if Peers.pages.has(first_event) { "00:10" } else { "00:00" }
-    expect logged(process, "stopped") == ["stopped unwatched_from={unwatched} unconfirmed=0"]
-  })
-}
-
-test "a stop gives an unconfirmed alert a last chance" {
-  with_stations(two_sites, () => {
-    set_peer("pager", :down)
-    process = start_monitor()
-    wait_until(12s)
-    process.signal(:term)
-    wait(3s)
-    set_peer("pager", :ok)
-    expect process.wait_for_exit(7s) == 0 and Peers.pages.keys() == [first_event]
-  })
-}
-
-test "a stop that leaves an alert unconfirmed names it, and exits with 1" {
-  with_stations(two_sites, () => {
-    set_peer("pager", each(:down, :stall))
-    process = start_monitor()
-    wait_until(each(10100ms, 12s))  // before the quorum, and after it
-    process.signal(:term)
-    expect process.wait_for_exit(11s) == 1
-    expect logged(process, "unconfirmed") is [line] and line.contains("event=etna/00:00/00:10/")
-  })
-}
-
-test "an alert's last chance lasts 10 s, and the log tells all that happened" {
-  with_stations(two_sites + [("T1", stalled)], () => {
-    set_peer("pager", :down)
-    process = start_monitor()
-    wait_until(18s)
-    process.signal(:term)
-    expect process.wait_for_exit(9900ms) is none and process.wait_for_exit(200ms) == 1
-
-    // The simulated machine can't open standard error again, so its log begins with `blocking`.
-    expect first_words(process).filter(word => word != "retrying").join(" ")
-      == "blocking started alert missing closed stopping unconfirmed stopped"
-  })
-}
-
-test "a stop waits for a request that's under way, however long its timeout is" {
-  with_stations([("T1", Habit { delay: 50s })], () => {
-    process = start_monitor("--timeout 1m")
-    wait_until(11s)
-    process.signal(:term)
-    expect process.wait_for_exit(50s) == 0 and logged(process, "late").size == 1
-  })
-}
-
-test "a run that starts after a stop watches the window that was left, for what's left of its grace" {
-  with_stations(two_sites, () => {
-    first = start_monitor()
-    wait_until(9900ms)
-    first.signal(:term)
-    wait(4500ms)
-    expect first.exit_code() == 0 and Peers.posted.is_empty()
-    _ = start_monitor()
-    wait_until(19s)
-    expect Peers.pages.keys() == [first_event]
-  })
-}
-
-test "an alert that was given up makes a later stop exit with 1, even if others were paged" {
-  with_stations(two_sites, () => {
-    set_peer("pager", :status(500))
-    process = start_monitor("--keep-paging 5s")
-    wait_until(19s)
-    set_peer("pager", :ok)
-    wait_until(29s)
-    process.signal(:term)
-    expect process.wait_for_exit(100ms) == 1
-    expect logged(process, "unconfirmed") is [lost] and lost.contains("event=etna/00:00/00:10/")
-    expect logged(process, "paged") is [paged] and paged.contains("event=etna/00:10/00:20/")
-    expect logged(process, "stopped") == ["stopped unwatched_from=00:20 unconfirmed=1"]
-  })
-}
-
-test "a second Ctrl-C ends it at once" {
-  with_stations([("T1", stalled)], () => {
-    process = start_monitor()
-    wait_until(11s)
-    process.signal(:int)
-    wait(1s)
-    process.signal(:int)
-    expect process.wait_for_exit(100ms) == 130
-  })
-}
 
 // ## The clock and the settings
 
@@ -514,80 +240,6 @@ test "a run logs that it's rationed exactly when --handshakes is less than it ne
   })
 }
 
-type Millis = Int where 1 <= it <= 5000
-type PagerMillis = Int where 0 <= it <= 2900
-
-test "a pager that answers within 3 s confirms the alert, whatever the limit on resends or the stop" (
-  keep_paging: Millis,
-  answers_in: PagerMillis,
-  stop_after: Millis,
-) {
-  set_time_limit(120s)
-  with_stations(two_sites, () => {
-    set_peer_behavior("pager", Behavior { delay: 1ms * answers_in })
-    process = start_monitor("--keep-paging {keep_paging}ms")
-    wait_until(10050ms + 1ms * stop_after)
-    process.signal(:term)
-    expect process.wait_for_exit(20s) == 0
-    expect Peers.pages.keys() == [first_event] and logged(process, "paged").size == 1
-  })
-}
-
-table Speed | ms: Int {
-  instant   | 0
-  under_3s  | 2900
-  over_3s   | 3100
-  under_10s | 9900
-  over_10s  | 10_100
-}
-
-data Handling { speed: Speed, confirms: Bool }
-
-type FewHandlings = List<Handling> where it.size <= 5
-
-fn check_attempts(plan: [Handling]) {
-  var posts = 1, limit_ms = 3000
-  for handling in plan {
-    if handling.speed.ms > limit_ms { limit_ms = 10_000 } else if handling.confirms { break }
-    posts += 1
-  }
-
-  with_stations([("R1", shaking)], () => {
-    in_window(1, [("F1", shaking)])
-    Peers.replies = plan.map(handling => FakeResponse {
-      status: if handling.confirms { 202 } else { 500 },
-      delay_ms: handling.speed.ms,
-    })
-
-    process = start_monitor()
-    wait_until(70s)
-    expect Peers.posted.size == posts and Peers.pages.keys() == [first_event]
-    expect logged(process, "retrying").size == posts - 1 and logged(process, "paged").size == 1
-  })
-}
-
-test "an attempt has 3 s until one has timed out, and 10 s from then on" (plan: FewHandlings) {
-  set_time_limit(120s)
-  check_attempts(plan)
-}
-
-test "a refusal neither lengthens nor shortens the attempts after it" {
-  refusal = Handling { speed: :instant, confirms: false }
-  slow = Handling { speed: :under_10s, confirms: true }
-  check_attempts([refusal, slow, refusal, Handling { ..slow, speed: :over_10s }, slow])
-}
-
-test "a slow pager confirms during a stop, whenever that comes" {
-  (answers_in, stop_at) = each((3300ms, 11s), (3300ms, 13400ms), (9s, 13400ms), (9s, 19s))
-  with_stations(two_sites, () => {
-    set_peer_behavior("pager", Behavior { delay: answers_in })
-    process = start_monitor()
-    wait_until(stop_at)
-    process.signal(:term)
-    expect process.wait_for_exit(10s) == 0 and logged(process, "paged").size == 1
-  })
-}
-
 // The clock is read once a second, so a step has to be longer than that, and takes as long to
 // notice.
 test "after any jump of the clock, each window that's open or still to come is paged" (
@@ -614,42 +266,6 @@ test "after any jump of the clock, each window that's open or still to come is p
       end = began + 10s * n
       if earliest_end < end < jumped_to + 19s { expect paged.has(end) }
     }
-  })
-}
-
-test "whatever fails, a window that a quorum reported is paged once, and no other is" {
-  set_time_limit(120s)
-  slow = Habit { peak: 0, delay: 300ms }
-  with_stations([("R1", Habit { copies: 2 }), ("R2", shaking), ("F1", slow)], () => {
-    in_window(1, [("F1", Habit { ..slow, peak: 900 })])
-    process = start_monitor()
-    wait_until(9s)
-    simulate(() => wait_until(19s))
-    wait(1m)
-    expect Peers.pages.keys().all(key => key == first_event)
-
-    // A fault may keep the readings away, or end the process, but can't lose an alert otherwise.
-    was_quorate = logged(process, "closed").any(line => line.ends_with("shaking=2"))
-    if was_quorate and process.exit_code() is none { expect Peers.pages.size == 1 }
-  })
-}
-
-test "with flaky services, each alert that's raised is paged once" {
-  set_time_limit(120s)
-  with_stations(two_sites, () => {
-    set_peer("gateway", :flaky(30))
-    set_peer("pager", :flaky(50))
-    process = start_monitor()
-    wait_until(5m - 1s)
-    set_peer("gateway", :ok)
-    set_peer("pager", :ok)
-    Peers.habits = Map()
-    wait(1m)
-    process.signal(:term)
-    expect process.wait_for_exit(20s) == 0
-
-    quorate = logged(process, "closed").count(line => line.ends_with("shaking=2"))
-    expect quorate >= 25 and Peers.pages.size == quorate and Peers.posted.size > quorate
   })
 }
 
@@ -1136,111 +752,5 @@ test "from its signal a run posts no clear, and the log says how its episode end
     expect posted_clears().all(post => post.at <= began + stop_at)
     expect logged(process, "withdrawn").size == Int(was_due)
     expect logged(process, "unfinished").size == Int(not was_due)
-  })
-}
-
-// ## A threshold for each site
-
-test "a restart pages nobody twice if the new thresholds judge every site as before" {
-  with_stations(two_sites, () => {
-    first = start_monitor()
-    wait_until(12s)
-    first.signal(:kill)
-    scenarios.write_file("etna.json", with_thresholds(etna, `{"rim": 500}`))
-    _ = start_monitor()
-    wait_until(19s)
-    expect Peers.posted.size == 2 and Peers.pages.keys() == [first_event]
-  })
-}
-
-// ## Monitors that share a pager
-
-// Runs a monitor through windows 1 and 2, and returns its pages. The scene then begins again.
-fn pages_of_run(network: Str, options: Str) -> List<PeerRequest> {
-  scenarios.write_file("etna.json", network)
-  wait_until(6s)
-  process = start_command("etna.json --quorum 2 {options}")
-  wait_until(21s)
-  process.signal(:kill)
-  move_clock(-20s)
-  replace(edit Peers.pages, Map()).values()
-}
-
-fn episode_ids(network: Str) -> List<Text> {
-  pages = pages_of_run(network, "--threshold 500 --clear-after 1 --escalate 3")
-  ids = pages.map(post => post.text_at("event")).sorted()
-  [onset, escalation, clear] = ids else panic("there should be three pages")
-  expect escalation == "{onset}/escalation/3" and clear.ends_with("/clear")
-  expect pages.all(post => post.text_at("episode") == onset)
-  expect pages.all(post => post.header("idempotency-key") == post.text_at("event"))
-  ids
-}
-
-test "monitors share an episode's ids only if they judge every site by the same threshold" {
-  set_time_limit(120s)
-  with_story("", () => {
-    in_window(1, five_stations.map(station => (copy station, Habit { peak: 9000 })))
-    plain = episode_ids(four_sites)
-    expect plain[0] == first_event
-    for thresholds in [`{}`, `{"town": 500}`] {
-      expect episode_ids(with_thresholds(four_sites, thresholds)) == plain
-    }
-
-    listed = episode_ids(with_thresholds(four_sites, `{"town": 2000, "ridge": 100}`))
-    expect episode_ids(with_thresholds(four_sites, `{"ridge": 100, "rim": 500, "town": 2000.0}`))
-      == listed
-
-    var seen = Set.of(plain + listed)
-    for thresholds in [
-      `{"town": 100, "ridge": 2000}`,
-      `{"town": 2000}`,
-      `{"town": 2001}`,
-      `{"rim": 2000}`,
-    ] {
-      seen.extend(episode_ids(with_thresholds(four_sites, thresholds)))
-    }
-
-    expect seen.size == 3 * 6
-  })
-}
-
-// A monitor's --threshold, its sites' own, and whether its file lists everything backward.
-data Judge { common: Level, own: [Level?; 3], is_reversed: Bool }
-
-fn Judge.event(self) -> Text {
-  var sites = Map<Text, List<Text>>(), thresholds = Map<Text, Int>()
-  for index in if @is_reversed { [2, 1, 0] } else { [0, 1, 2] } {
-    // These would run together in a careless list of names and numbers.
-    site = ["a", "a1", `a",1],["a1`][index]
-    sites[site] = ["S{index}"]
-    if @own[index] is some(threshold) { thresholds[site] = threshold }
-  }
-
-  file = json.object().put("name", "etna").put("sites", sites).put("thresholds", thresholds)
-  pages_of_run(file.finish(), "--threshold {@common}")[0].text_at("event")
-}
-
-fn Judge.levels(self) -> List<Int> { @own.map(own => own else @common) }
-
-test "for any thresholds, two monitors share an event exactly if they judge alike" (
-  judge: Judge,
-  other: Judge,
-) {
-  set_time_limit(120s)
-  with_stations([], () => {
-    event = judge.event()
-    plain = first_event.replace("/500", "/{judge.common}")
-    expect (event == plain) == judge.levels().all(level => level == judge.common)
-    expect event.size <= plain.size + 70
-
-    // Drawn ones seldom agree, so it's also compared with its nearest neighbors.
-    var spelled_out = Judge { ..judge, is_reversed: not judge.is_reversed }
-    for index, level in judge.levels() { spelled_out.own[index] = level }
-    var changed = copy judge
-    changed.own[other.common % 3] = (judge.levels()[other.common % 3] + 1) % 4
-    for second in [other, spelled_out, changed] {
-      expect (second.event() == event)
-        == (second.common == judge.common and second.levels() == judge.levels())
-    }
   })
 }
