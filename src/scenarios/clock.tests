@@ -2,7 +2,7 @@
 import server/scenarios { Peers, move_clock, set_peer, wait }
 import ../main { with_stations }
 import ./scene {
-  Tenths, etna, first_event, logged, page_at, pages_so_far, start_monitor, two_sites, wait_until,
+  Tenths, first_event, logged, page_at, pages_so_far, start_monitor, two_sites, wait_until,
   with_story,
 }
 import ./services { Habit, Services, began, in_window, moment, shaking }

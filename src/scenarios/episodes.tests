@@ -1,8 +1,8 @@
 // Paging by episode, within one run.
 import server/scenarios { Behavior, Peers, set_peer, set_peer_behavior, wait }
 import ./scene {
-  column, etna, first_event, logged, page_at, pages_so_far, posted_clears, shorten_times,
-  start_monitor, wait_until, was_posted_at, window_number, with_story,
+  column, first_event, logged, page_at, pages_so_far, posted_clears, shorten_times, start_monitor,
+  wait_until, was_posted_at, window_number, with_story,
 }
 import ./services { Habit, Services, in_window, shaking }
 

@@ -1,8 +1,8 @@
 // Stops and restarts during an episode.
 import server/scenarios { Behavior, Peers, set_peer_behavior, wait }
 import ./scene {
-  Tenths, etna, logged, page_at, pages_so_far, posted_clears, start_monitor, wait_until,
-  was_posted_at, window_number, with_story,
+  Tenths, logged, page_at, pages_so_far, posted_clears, start_monitor, wait_until, was_posted_at,
+  window_number, with_story,
 }
 import ./services { Habit, Services, began, in_window, quiet, shaking, stalled }
 

@@ -1,7 +1,7 @@
 // Stopping with windows or pages still open. restarts.tests has what a stop does to an episode.
 import server/scenarios { Behavior, Peers, set_peer, set_peer_behavior, wait }
 import ../main { with_stations }
-import ./scene { etna, first_event, first_words, logged, start_monitor, two_sites, wait_until }
+import ./scene { first_event, first_words, logged, start_monitor, two_sites, wait_until }
 import ./services { Habit, Services, shaking, stalled }
 
 with scenarios

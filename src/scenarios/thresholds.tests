@@ -3,7 +3,7 @@ import json
 import server/scenarios { Peers, start_command }
 import ../main { with_stations }
 import ./scene {
-  FewSites, Level, column, entries, etna, first_event, five_stations, four_sites, logged, page_at,
+  FewSites, Level, column, entries, first_event, five_stations, four_sites, logged, page_at,
   pages_so_far, shorten_times, start_monitor, wait_until, window_number, with_thresholds,
 }
 import ./services { Habit, Services, in_window, shaking, stalled, still }
