@@ -1,6 +1,6 @@
 #!/bin/sh
 # Runs test/stuck_stations.py with every kind of long answer, which takes about six minutes. As for
-# any script, run it in an empty folder, with PROGRAM, PORT and URL set.
+# any script, run it in an empty folder, with the built program's path in PROGRAM.
 set -e
 script="$(dirname "$0")/../test/stuck_stations.py"
 kinds="exponents nans strays bad_times scraps history cut_short too_long"

@@ -5,37 +5,28 @@
 # The arguments say what the 4,000 answer with, in one window after another.
 # STUCK sets their number, and LAG the two others' seconds.
 import asyncio
-import datetime
 import json
 import os
-import resource
 import sys
 import time
-import urllib.parse
+
+from harness import MOST_FILES, Monitor, Services, sleep_until
 
 WINDOW = 10
 KINDS = sys.argv[1:] or ["damaged", "sound"]
 LAG = float(os.environ.get("LAG", 3))
-
-_, most_files = resource.getrlimit(resource.RLIMIT_NOFILE)
-resource.setrlimit(resource.RLIMIT_NOFILE, (most_files, most_files))
-STUCK = min(int(os.environ.get("STUCK", 4000)), (most_files - 200) // 4)
+STUCK = min(int(os.environ.get("STUCK", 4000)), (MOST_FILES - 200) // 4)
 
 stations = ["S1", *(f"X{n:04}" for n in range(STUCK)), "S2"]
-with open("network.json", "w") as file:
-    json.dump({"name": "etna", "sites": {f"site-{station}": [station] for station in stations}}, file)
+network = {"name": "etna", "sites": {f"site-{station}": [station] for station in stations}}
 
 began = (time.time() + 6) // WINDOW * WINDOW
 given = {}
 paged = {}
 
 
-def seconds(text):
-    return datetime.datetime.fromisoformat(text.replace("Z", "+00:00")).timestamp()
-
-
-def number(window):
-    return round((seconds(window["end"]) - began) / WINDOW)
+def window_number(call):
+    return round((call.window_end - began) / WINDOW)
 
 
 def old_packets(peak):
@@ -62,62 +53,40 @@ ENTRIES = {
 }
 
 
-def entries(query):
-    station, window = query["station"], number(query)
+def entries(call):
+    window, quiet = window_number(call), json.dumps(call.packet(10))
     if not 1 <= window <= len(KINDS):
-        return json.dumps({**query, "peak": 10})
-    if station not in ("S1", "S2"):
-        own = json.dumps({**query, "peak": 10})
-        return ENTRIES[KINDS[window - 1]].replace("$own", own)
-    if time.time() < seconds(query["end"]) + LAG:
+        return quiet
+    if call.station not in ("S1", "S2"):
+        return ENTRIES[KINDS[window - 1]].replace("$own", quiet)
+    if call.at < call.window_end + LAG:
         return ""
 
-    given.setdefault((window, station), time.time())
-    shaking = json.dumps({**query, "peak": 900})
-    return shaking if station == "S1" else f"{SOUND},{shaking}"
+    given.setdefault((window, call.station), call.at)
+    shaking = json.dumps(call.packet(900))
+    return shaking if call.station == "S1" else f"{SOUND},{shaking}"
 
 
-async def serve(reader, writer):
-    try:
-        while True:
-            request_line, *lines = (await reader.readuntil(b"\r\n\r\n")).decode().strip().split("\r\n")
-            method, target, _ = request_line.split()
-            if method == "POST":
-                headers = dict(line.lower().split(": ", 1) for line in lines)
-                page = json.loads(await reader.readexactly(int(headers["content-length"])))
-                paged.setdefault(number(page), time.time())
-                body = b""
-            else:
-                query = dict(urllib.parse.parse_qsl(urllib.parse.urlsplit(target).query))
-                body = b'{"packets":[%s]}' % entries(query).encode()
-
-            writer.write(b"HTTP/1.1 200 OK\r\nContent-Length: %d\r\n\r\n%s" % (len(body), body))
-    except (asyncio.IncompleteReadError, ConnectionError):
-        writer.close()
+async def gateway(call):
+    call.answer(b'{"packets":[%s]}' % entries(call).encode(), keep_alive=True)
 
 
-async def main():
-    await asyncio.start_server(serve, "127.0.0.1", int(os.environ["PORT"]), backlog=8192)
-    await asyncio.sleep(began + 5.2 - time.time())
-    url = os.environ["URL"]
+async def pager(call):
+    paged.setdefault(window_number(call), call.at)
+    call.confirm()
+
+
+async def watch():
+    services = Services(gateway, pager)
+    await sleep_until(began + 5.2)
 
     # The log has hundreds of megabytes for each window.
-    monitor = await asyncio.create_subprocess_exec(
-        os.environ["PROGRAM"],
-        *"network.json --threshold 500 --quorum 2 --handshakes 100000".split(),
-        env={**os.environ, "GATEWAY_URL": url, "PAGER_URL": url, "PAGER_TOKEN": "placeholder-token"},
-        stderr=asyncio.subprocess.DEVNULL,
-    )
-    try:
-        await asyncio.sleep(began + WINDOW * len(KINDS) + 6 - time.time())
-        monitor.terminate()
-        return await asyncio.wait_for(monitor.wait(), 60)
-    finally:
-        if monitor.returncode is None:
-            monitor.kill()
+    async with Monitor(network, services, "--handshakes 100000", stderr=asyncio.subprocess.DEVNULL) as monitor:
+        await sleep_until(began + WINDOW * len(KINDS) + 6)
+        return await monitor.stop(limit=60)
 
 
-code = asyncio.run(main())
+code = asyncio.run(watch())
 
 delays = []
 for window, kind in enumerate(KINDS, 1):
