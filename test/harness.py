@@ -10,9 +10,14 @@ import socket
 import time
 import urllib.parse
 
+
+def limit_open_files(count):
+    resource.setrlimit(resource.RLIMIT_NOFILE, (count, count))
+
+
 # The fakes need a file for each of the monitor's connections, and the monitor inherits the limit.
 _, MOST_FILES = resource.getrlimit(resource.RLIMIT_NOFILE)
-resource.setrlimit(resource.RLIMIT_NOFILE, (MOST_FILES, MOST_FILES))
+limit_open_files(MOST_FILES)
 
 
 def seconds(text):
@@ -143,7 +148,7 @@ class Services:
 # Runs the built monitor for the length of an `async with`, with a threshold of 500 and a quorum of 2.
 # `services` is its pager too, unless it's given another. Its log goes to a file, or else to `stderr`.
 class Monitor:
-    def __init__(self, network, services, options="", pager=None, stderr=None, most_files=MOST_FILES):
+    def __init__(self, network, services, options="", pager=None, stderr=None, most_files=None):
         self.network, self.options, self.stderr, self.most_files = network, options, stderr, most_files
         self.name = network["name"]
         self.settings = {
@@ -162,7 +167,7 @@ class Monitor:
                 *f"{self.name}.json --threshold 500 --quorum 2 {self.options}".split(),
                 env={**os.environ, **self.settings},
                 stderr=log if self.stderr is None else self.stderr,
-                preexec_fn=lambda: resource.setrlimit(resource.RLIMIT_NOFILE, (self.most_files, self.most_files)),
+                preexec_fn=self.most_files and (lambda: limit_open_files(self.most_files)),
             )
         return self
 

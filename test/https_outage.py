@@ -2,20 +2,15 @@
 # Runs the built monitor over https. The gateway is at the end of a slow link, and is out of order for
 # the first second after a window's end, in each of several ways. Most stations are stalled, and two
 # shake. Beside those, a network that's too large for its gateway has to be paged for too.
-import concurrent.futures
-import datetime
-import functools
-import http.server
-import json
+import asyncio
 import os
-import resource
 import shutil
 import ssl
 import subprocess
 import sys
-import threading
 import time
-import urllib.parse
+
+from harness import Monitor, Services, sleep_until, wait_for_fresh_window
 
 WINDOW, GRACE, TIMEOUT = 10, 8, 3
 STALLED = [f"stalled{n}" for n in range(100)]
@@ -25,9 +20,6 @@ if not shutil.which("openssl"):
         file.write("it needs openssl to make a certificate")
     sys.exit()
 
-_, most_files = resource.getrlimit(resource.RLIMIT_NOFILE)
-resource.setrlimit(resource.RLIMIT_NOFILE, (most_files, most_files))
-
 subprocess.run(
     "openssl req -x509 -newkey ec -pkeyopt ec_paramgen_curve:P-256 -nodes -keyout key.pem -out cert.pem"
     " -subj /CN=test -addext subjectAltName=IP:127.0.0.1 -addext basicConstraints=critical,CA:FALSE".split(),
@@ -36,179 +28,122 @@ subprocess.run(
 )
 tls = ssl.SSLContext(ssl.PROTOCOL_TLS_SERVER)
 tls.load_cert_chain("cert.pem", "key.pem")
+os.environ["SSL_CERT_FILE"] = "cert.pem"
 
 
-def seconds(text):
-    return datetime.datetime.fromisoformat(text.replace("Z", "+00:00")).timestamp()
+# Watches the window that ends at `end`. Returns how long after that each page for it came, and the log.
+async def watch(name, end, stations, gateway, pager=None, options=f"--grace {GRACE}s --timeout {TIMEOUT}s"):
+    network = {"name": name, "sites": {station: [station] for station in stations}}
+    pager = pager or Services(tls=tls)
+    async with Monitor(network, gateway, f"--window {WINDOW}s {options}", pager) as monitor:
+        await sleep_until(end + GRACE)
+        assert await monitor.stop() == 0, name
+
+    return [post.at - end for post in pager.posted if post.window_end == end], monitor.log()
 
 
-def wait_for_hang_up(connection):
-    while connection.recv(4096):
-        pass
+async def stall_in_handshake(connection):
+    await connection.open()
+    await connection.wait_for_hang_up()
 
 
-class Handler(http.server.BaseHTTPRequestHandler):
-    protocol_version = "HTTP/1.1"
-
-    def do_GET(self):
-        query = dict(urllib.parse.parse_qsl(urllib.parse.urlsplit(self.path).query))
-        self.server.calls.append((time.time(), query))
-        if query["station"].startswith("stalled"):
-            return wait_for_hang_up(self.connection)
-        self.answer(json.dumps({"packets": [{**query, "peak": 900}]}).encode())
-
-    def do_POST(self):
-        self.server.calls.append((time.time(), json.loads(self.rfile.read(int(self.headers["content-length"])))))
-        self.answer(b"")
-
-    def answer(self, body):
-        self.wfile.write(b"HTTP/1.1 200 OK\r\nContent-Length: %d\r\n\r\n%s" % (len(body), body))
+async def stall_after_handshake(connection):
+    await connection.open(tls)
+    await connection.wait_for_hang_up()
 
 
-# `admits` is called before each handshake, and says whether to go on with it.
-class Service(http.server.ThreadingHTTPServer):
-    request_queue_size = 4096
-
-    def __init__(self, admits):
-        super().__init__(("127.0.0.1", 0), Handler)
-        self.admits, self.calls, self.url = admits, [], f"https://127.0.0.1:{self.server_port}"
-        threading.Thread(target=self.serve_forever, daemon=True).start()
-
-    def finish_request(self, connection, address):
-        try:
-            if self.admits(connection):
-                with tls.wrap_socket(connection, server_side=True) as secured:
-                    super().finish_request(secured, address)
-        except OSError:
-            pass  # The monitor timed out first.
+async def hang_up(connection):
+    connection.close()
 
 
-# Watches the window that ends at `end`, and returns how long after that each page for it came.
-def watch(name, stations, gateway, pager=None, options=f"--grace {GRACE}s --timeout {TIMEOUT}s"):
-    with open(f"{name}.json", "w") as file:
-        json.dump({"name": name, "sites": {station: [station] for station in stations}}, file)
-
-    pager = pager or Service(lambda _: True)
-    options = f"--threshold 500 --quorum 2 --window {WINDOW}s {options}"
-    settings = {"GATEWAY_URL": gateway.url, "PAGER_URL": pager.url, "PAGER_TOKEN": "placeholder-token"}
-    with open(f"{name}.log", "w") as log:
-        monitor = subprocess.Popen(
-            [os.environ["PROGRAM"], f"{name}.json", *options.split()],
-            env={**os.environ, **settings, "SSL_CERT_FILE": "cert.pem"},
-            stderr=log,
-        )
-    try:
-        time.sleep(end + GRACE - time.time())
-        monitor.terminate()
-        assert monitor.wait(30) == 0, name
-    finally:
-        monitor.kill()
-
-    return [at - end for at, page in pager.calls if seconds(page["end"]) == end]
+async def answer_in_plain_http(connection):
+    connection.socket.sendall(b"HTTP/1.1 400 Bad Request\r\n\r\n")
 
 
-def stall_after_handshake(connection):
-    with tls.wrap_socket(connection, server_side=True) as secured:
-        wait_for_hang_up(secured)
+OUTAGES = [stall_in_handshake, stall_after_handshake, hang_up, answer_in_plain_http]
 
 
-OUTAGES = {
-    "stalls_in_handshake": wait_for_hang_up,
-    "stalls_after_handshake": stall_after_handshake,
-    "hangs_up": lambda _: None,
-    "answers_in_plain_http": lambda connection: connection.sendall(b"HTTP/1.1 400 Bad Request\r\n\r\n"),
-}
-
-
-def check_outage(name):
-    def admits(connection):
+# Returns a gateway that has this outage until a second after `end`, and slow handshakes from then on.
+def gateway_with(outage, end, handshake_time):
+    async def admits(connection):
         if time.time() < end + 1:
-            OUTAGES[name](connection)
+            await outage(connection)
             return False
 
-        time.sleep(1)
+        await asyncio.sleep(handshake_time)
         return True
 
-    stations, gateway = STALLED + ["R1", "F1"], Service(admits)
-    delays = watch(name, stations, gateway)
+    return Services(admits=admits, tls=tls)
+
+
+async def check_outage(outage, end):
+    name, stations, gateway = outage.__name__, STALLED + ["R1", "F1"], gateway_with(outage, end, handshake_time=1)
+    delays, _ = await watch(name, end, stations, gateway)
 
     # The first requests may time out. No station waits for another, so all are asked again, and the
     # alert comes, before any of the second ones could.
-    asked = {query["station"] for at, query in gateway.calls if at - end < 2 * TIMEOUT}
+    asked = {call.station for call in gateway.asked if call.at - end < 2 * TIMEOUT}
     assert asked == set(stations), f"{name}: only {len(asked)} of {len(stations)} stations were asked in time"
     assert len(delays) == 1 and delays[0] < 2 * TIMEOUT, (name, delays)
     print(f"{name}: the alert came {delays[0]:.3f} s after the window's end")
 
 
 # This gateway finishes no handshake while over 100 are waiting, so asking everyone at once never works.
-def check_overload():
+async def check_overload(end):
     waiting = set()
 
-    def admits(connection):
+    async def admits(connection):
         waiting.add(connection)
         try:
-            time.sleep(0.5)
+            await asyncio.sleep(0.5)
             is_overloaded = len(waiting) > 100
             if is_overloaded:
-                wait_for_hang_up(connection)
+                await stall_in_handshake(connection)
             return not is_overloaded
         finally:
             waiting.remove(connection)
 
-    delays = watch("overload", [f"S{n}" for n in range(400)], Service(admits))
+    delays, _ = await watch("overload", end, [f"S{n}" for n in range(400)], Services(admits=admits, tls=tls))
     assert len(delays) == 1, ("overload", delays)
 
 
 # The gateway's handshakes are limited by --timeout, but the pager's have the whole of an attempt.
-def check_slow_pager():
-    def admits(_):
-        time.sleep(1.5)
+async def check_slow_pager(end):
+    async def admits(_):
+        await asyncio.sleep(1.5)
         return True
 
-    delays = watch("slow_pager", ["R1", "F1"], Service(lambda _: True), Service(admits), "--timeout 1s")
+    pager = Services(admits=admits, tls=tls)
+    delays, _ = await watch("slow_pager", end, ["R1", "F1"], Services(tls=tls), pager, "--timeout 1s")
     assert len(delays) == 1, ("slow_pager", delays)
 
 
-# These are two stations too many for the default of --handshakes. Returns the delays and the log.
-def watch_large_network(name, options):
-    def admits(connection):
-        if time.time() < end + 1:
-            wait_for_hang_up(connection)
-            return False
-
-        time.sleep(0.4)  # With instant handshakes, rationing would end in time for the alert anyway.
-        return True
-
-    stations = [f"stalled{n}" for n in range(500)] + ["R1", "F1"]
-    delays = watch(name, stations, Service(admits), options=options)
-    with open(f"{name}.log") as log:
-        return delays, log.read().splitlines()
+# These are two stations too many for the default of --handshakes.
+async def watch_large_network(name, end, options):
+    # With instant handshakes, rationing would end in time for the alert anyway.
+    gateway = gateway_with(stall_in_handshake, end, handshake_time=0.4)
+    return await watch(name, end, [f"stalled{n}" for n in range(500)] + ["R1", "F1"], gateway, options=options)
 
 
-def check_rationed():
-    _, log = watch_large_network("rationed", "")
+async def check_rationed(end):
+    _, log = await watch_large_network("rationed", end, "")
     assert log[0].startswith("started ") and log[1] == "rationed needs=251", log[:2]
 
 
-def check_unrationed():
-    delays, log = watch_large_network("unrationed", "--handshakes 251")
+async def check_unrationed(end):
+    delays, log = await watch_large_network("unrationed", end, "--handshakes 251")
     assert not any(line.startswith("rationed") for line in log), log[:2]
     assert len(delays) == 1 and delays[0] < 5, ("unrationed", delays)
+    print(f"unrationed: the alert came {delays[0]:.3f} s after the window's end")
 
 
-def check_in_one_window(checks):
-    global end
+# The checks are spread over two windows, so that the fakes themselves aren't swamped.
+async def main():
+    end = await wait_for_fresh_window(WINDOW, GRACE)
+    await asyncio.gather(*(check_outage(outage, end) for outage in OUTAGES), check_overload(end), check_slow_pager(end))
 
-    # Start when the last window's deadline has passed, so that the first one is watched in full.
-    time.sleep((GRACE + 0.1 - time.time()) % WINDOW)
-    end = (time.time() // WINDOW + 1) * WINDOW
-    with concurrent.futures.ThreadPoolExecutor(len(checks)) as pool:
-        results = [pool.submit(check) for check in checks]
-
-    for result in results:
-        result.result()
+    end = await wait_for_fresh_window(WINDOW, GRACE)
+    await asyncio.gather(check_rationed(end), check_unrationed(end))
 
 
-# These take turns, so that the fakes themselves aren't swamped.
-check_in_one_window([functools.partial(check_outage, name) for name in OUTAGES] + [check_overload, check_slow_pager])
-check_in_one_window([check_rationed, check_unrationed])
+asyncio.run(main())
