@@ -1,7 +1,8 @@
 // Proves that events and their ids match one to one.
-part of pages
+part of event_ids
 
 import time
+import ./network { Station }
 
 spec fn is_same_event(news: News, other: News) -> Bool {
   news.window().start == other.window().start
@@ -17,26 +18,41 @@ spec fn is_same_event(news: News, other: News) -> Bool {
 }
 
 // Nobody is paged twice for one event, whichever sites answered first.
-pub proof fn one_event_has_one_id(network: Str, page: Page, other: Page) {
+pub proof fn one_event_has_one_id(ids: EventIds, page: Page, other: Page) {
   require is_same_event(page.news, other.news)
-  claim page.id(network) == other.id(network)
+  claim ids.of_page(page) == ids.of_page(other)
 }
 
 // No event is taken for a repeat of another, which would page nobody.
-pub proof fn one_id_has_one_event(network: Str, page: Page, other_network: Str, other: Page) {
+pub proof fn one_id_has_one_event(ids: EventIds, page: Page, other_ids: EventIds, other: Page) {
   require has_four_digit_years(page.news.window()), has_four_digit_years(other.news.window())
-  claim if page.id(network) == other.id(other_network) {
-    network == other_network and is_same_event(page.news, other.news)
+  claim if ids.of_page(page) == other_ids.of_page(other) {
+    ids.network == other_ids.network
+      and ids.digest == other_ids.digest
+      and is_same_event(page.news, other.news)
   }
 
-  page_id_splits(network, page)
-  page_id_splits(other_network, other)
-  id_splits_into_fields(network, page.news.window(), page.news.rule())
-  id_splits_into_fields(other_network, other.news.window(), other.news.rule())
+  page_id_splits(ids, page)
+  page_id_splits(other_ids, other)
+  id_splits_into_fields(ids, page.news.window(), page.news.rule())
+  id_splits_into_fields(other_ids, other.news.window(), other.news.rule())
   moments_print_differently(page.news.window().start, other.news.window().start)
   moments_print_differently(page.news.window().end, other.news.window().end)
-  if page.news.rule().exceptions is some(digest) { codec.hex_round_trip(digest) }
-  if other.news.rule().exceptions is some(digest) { codec.hex_round_trip(digest) }
+  if ids.digest is some(digest) { codec.hex_round_trip(digest) }
+  if other_ids.digest is some(digest) { codec.hex_round_trip(digest) }
+}
+
+// Monitors that judge a site by different thresholds never hash the same text.
+pub proof fn hashed_texts_differ(
+  common: Peak,
+  network: Network,
+  station: Station,
+  other: Network,
+  twin: Station,
+) {
+  require network.stations.has(station), other.stations.has(twin), station.site == twin.site
+  require (station.threshold else common) != (twin.threshold else common)
+  claim json.encode(exceptions(network, common)) != json.encode(exceptions(other, common))
 }
 
 spec fn suffix_fields(news: News) -> [[u8]] {
@@ -48,9 +64,9 @@ spec fn suffix_fields(news: News) -> [[u8]] {
   }
 }
 
-proof fn page_id_splits(network: Str, page: Page) {
-  spec base = event_id(network, page.news.window(), page.news.rule()).bytes
-  claim page.id(network).bytes.parts('/') == base.parts('/') + suffix_fields(page.news)
+proof fn page_id_splits(ids: EventIds, page: Page) {
+  spec base = ids.of_window(page.news.window(), page.news.rule()).bytes
+  claim ids.of_page(page).bytes.parts('/') == base.parts('/') + suffix_fields(page.news)
 
   match page.news {
     :plain(_) | :onset(_) | :reminder(_) => {}
@@ -67,21 +83,21 @@ proof fn one_more_field(fields: [u8], last: [u8]) {
   claim (fields + ['/'] + last).parts('/') == fields.parts('/') + [last]
 }
 
-proof fn id_splits_into_fields(network: Str, window: Window, rule: Rule) {
+proof fn id_splits_into_fields(ids: EventIds, window: Window, rule: Rule) {
   require has_four_digit_years(window)
 
-  spec name = network.bytes.url_coded()
+  spec name = ids.network.bytes.url_coded()
   spec start = "{window.start}".bytes
   spec end = "{window.end}".bytes
   spec quorum = signed_decimal(rule.quorum)
   spec threshold = signed_decimal(rule.threshold)
-  claim event_id(network, window, rule).bytes.parts('/')
-    == [name, start, end, quorum, threshold] + digest_fields(rule)
+  claim ids.of_window(window, rule).bytes.parts('/')
+    == [name, start, end, quorum, threshold] + digest_fields(ids)
 
   moment_reads_back(window.start)
   moment_reads_back(window.end)
   five_fields_split(name, start, end, quorum, threshold)
-  if rule.exceptions is some(digest) {
+  if ids.digest is some(digest) {
     codec.hex_digits_match_bytes(digest)
     one_more_field(
       name + ['/'] + start + ['/'] + end + ['/'] + quorum + ['/'] + threshold,
@@ -90,8 +106,8 @@ proof fn id_splits_into_fields(network: Str, window: Window, rule: Rule) {
   }
 }
 
-spec fn digest_fields(rule: Rule) -> [[u8]] {
-  if rule.exceptions is some(digest) { [codec.hex_of(digest)] } else { [] }
+spec fn digest_fields(ids: EventIds) -> [[u8]] {
+  if ids.digest is some(digest) { [codec.hex_of(digest)] } else { [] }
 }
 
 proof fn five_fields_split(a: [u8], b: [u8], c: [u8], d: [u8], e: [u8]) {

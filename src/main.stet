@@ -7,6 +7,7 @@ import sockets
 import unix { Process }
 import web { Http }
 import ./episodes { Count, Policy }
+import ./event_ids { EventIds }
 import ./gateway
 import ./log { Lines }
 import ./monitor { Monitor }
@@ -127,11 +128,8 @@ fn configure(options: Options) -> Monitor {
   Monitor {
     network: watched,
     schedule,
-    rule: Rule {
-      threshold: options.threshold,
-      quorum: options.quorum,
-      exceptions: watched.digest_of_exceptions(options.threshold),
-    },
+    rule: Rule { threshold: options.threshold, quorum: options.quorum },
+    ids: EventIds.new(watched, options.threshold),
     gateway: gateway.at(gateway_url, options.timeout),
     rationing: if options.handshakes < needs { :on(needs) } else { :off },
     pager: pager.at(pager_url),

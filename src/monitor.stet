@@ -2,11 +2,11 @@
 import client
 import queue
 import semaphore { Semaphore }
-import system
 import tasks
 import tls { Tls }
 import web { Http }
 import ./episodes { Episodes, Mark, Policy, Tracker }
+import ./event_ids { EventIds }
 import ./gateway { Gateway }
 import ./gathering { Milestone }
 import ./handshakes
@@ -31,13 +31,14 @@ pub data Monitor {
   network: Network,
   schedule: Schedule,
   rule: Rule,
+  ids: EventIds,
   gateway: Gateway,
   rationing: Rationing,
   pager: Pager,
   keep_paging: Duration,
   max_resends: Size,  // at one time
   policy: Policy?,    // none for a run without episodes
-}
+} where ids.network == network.name
 
 shared port Run = Progress {
   planned,
@@ -93,12 +94,10 @@ pub fn Monitor.run(self) -> Int {
   }
 }
 
-fn Monitor.logged_id(self, episode: EpisodeId) -> LogLine {
-  "episode={system.unquoted_line(pages.event_id(@network.name, episode.onset, @rule))}"
-}
-
 fn Monitor.log_unfinished(self, left_open: EpisodeId?) {
-  if left_open is some(episode) { log.event("unfinished {@logged_id(episode)}") }
+  if left_open is some(episode) {
+    log.event("unfinished {@ids.logged_episode(episode, @rule)}")
+  }
 }
 
 // Returns the next window and its number once it has ended, or :done at a stop.
@@ -172,7 +171,7 @@ fn Monitor.page_for(self, number: Int, milestone: Milestone, take alert: Alert) 
   match Episodes.shake(policy, number, alert) {
     :send(page) => page
     :hold(episode) => {
-      log.event("held window={start} {@logged_id(episode)}")
+      log.event("held window={start} {@ids.logged_episode(episode, @rule)}")
       none
     }
   }
@@ -199,8 +198,8 @@ fn Monitor.close(self, number: Int, take summary: Summary) -> List<Page> {
 fn Monitor.page(self, page: Page) {
   // The page is counted as unconfirmed from before it's sent until the pager has confirmed it, or
   // it's withdrawn.
-  claim before Pager.send_until_confirmed(_, network, sent, _) {
-    Run.note_alert called and network == @network.name and sent == page
+  claim before Pager.send_until_confirmed(_, ids, sent, _) {
+    Run.note_alert called and ids == @ids and ids.network == @network.name and sent == page
   }
 
   claim before Run.note_confirmation() { Pager.send_until_confirmed returned true }
@@ -217,7 +216,7 @@ fn Monitor.page(self, page: Page) {
   log.event(line)
   Run.note_alert()
 
-  event = page.logged_id(@network.name)
+  event = @ids.logged_page(page)
   is_confirmed = @deliver(page)
   Episodes.finish(page, is_confirmed)
   if is_confirmed {
@@ -249,14 +248,12 @@ fn Monitor.send_unless_withdrawn(self, page: Page, edit history: History) -> Boo
     sent.news is not :clear(_) or last Episodes.is_withdrawn(sent) returned false
   }
 
-  if page.news is not :clear(_) {
-    return @pager.send_until_confirmed(@network.name, page, edit history)
-  }
+  if page.news is not :clear(_) { return @pager.send_until_confirmed(@ids, page, edit history) }
 
   while not tasks.is_canceled() and not Episodes.is_withdrawn(page) {
     is_confirmed = tasks.cancel_on_wake(
       episodes.opened,
-      () => @pager.send_until_confirmed(@network.name, page, edit history),
+      () => @pager.send_until_confirmed(@ids, page, edit history),
     )
     if is_confirmed { return true }
   }

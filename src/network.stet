@@ -2,7 +2,6 @@
 import error
 import json { Json }
 import settings
-import sha256
 import ./quorum { Peak }
 
 pub type Name = Text where not it.is_blank(), "can't be blank"
@@ -36,55 +35,6 @@ spec fn are_distinct(stations: [Station]) -> Bool {
   every i in 0..stations.size {
     every j in 0..i { stations[i].id != stations[j].id }
   }
-}
-
-pub type Digest = [u8; 32]
-
-// Returns the sites that aren't judged by `common`, in the order of their names.
-fn Network.exceptions(self, common: Peak) -> List<(Text, Peak)> {
-  claim every station in @stations {
-    (station.threshold else common) == common
-      or result.has((station.site, station.threshold else common))
-  }
-
-  claim every entry in result {
-    entry.1 != common
-      and any station in @stations { station.site == entry.0 and station.threshold == entry.1 }
-  }
-
-  var found = Set<(Text, Peak)>()
-  for at, station in @stations {
-    invariant every done in @stations[..at] {
-      (done.threshold else common) == common or found.has((done.site, done.threshold else common))
-    }
-
-    if station.threshold is some(own) and own != common { found.add((station.site, own)) }
-  }
-
-  found.keys().sorted()
-}
-
-// This is part of an event's id, so a change to what's hashed would page people again at an
-// upgrade.
-pub fn Network.digest_of_exceptions(self, common: Peak) -> Digest? {
-  claim (result is none) == every station in @stations { (station.threshold else common) == common }
-  claim if result is some(digest) { digest == sha256.sha256(json.encode(@exceptions(common))) }
-
-  exceptions = @exceptions(common)
-  if exceptions.is_empty() { none } else { sha256.sha256(json.encode(exceptions)) }
-}
-
-// Monitors that judge a site by different thresholds never hash the same text.
-pub proof fn hashed_texts_differ(
-  common: Peak,
-  network: Network,
-  station: Station,
-  other: Network,
-  twin: Station,
-) {
-  require network.stations.has(station), other.stations.has(twin), station.site == twin.site
-  require (station.threshold else common) != (twin.threshold else common)
-  claim json.encode(network.exceptions(common)) != json.encode(other.exceptions(common))
 }
 
 // The file, as in {"name": "etna", "sites": {"rim": ["R1", "R2"]}, "thresholds": {"rim": 100}}.

@@ -1,13 +1,10 @@
 import io
 import json
 import system { FakeDisk }
-import ./pages { event_id }
-import ./quorum { Rule }
-import ./windows { Schedule }
 
 with Fs, Disk, FileInfo, FileControl = FakeDisk.new()
 
-fn read_sites(sites: Str) -> Network {
+pub fn read_sites(sites: Str) -> Network {
   io.save("etna.json", "\{\"name\": \"etna\", \"sites\": {sites}\}")
   read("etna.json")
 }
@@ -43,20 +40,6 @@ test "each station of a listed site has that site's threshold, and no other has 
   expected: List<Peak?> = [2000, 2000, none, 0]
   network = read_sites(sites_and(each(`{"Süd": 0, "rim": 2000}`, `{"rim": 2000.0, "Süd": -0}`)))
   expect network.stations.map(station => station.threshold) == expected
-}
-
-test "a threshold for each of 2,000 sites adds 65 characters to an event's id" {
-  var sites = Map<Text, List<Text>>(), thresholds = Map<Text, Int>()
-  for index in 0..2000 {
-    sites["site{index}"] = ["S{index}"]
-    thresholds["site{index}"] = index
-  }
-
-  network = read_sites("{json.encode(sites)}, \"thresholds\": {json.encode(thresholds)}")
-  window = Schedule { length: 10s, grace: 5s }.window_at(Moment.epoch())
-  plain = Rule { threshold: 500, quorum: 2 }
-  rule = Rule { ..plain, exceptions: network.digest_of_exceptions(500) }
-  expect event_id("etna", window, rule).size == event_id("etna", window, plain).size + 65
 }
 
 test "a threshold that isn't for exactly a site's name is refused by that name, whatever its value" {

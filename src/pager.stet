@@ -3,6 +3,7 @@ import backoff
 import semaphore
 import tasks
 import web
+import ./event_ids { EventIds }
 import ./log
 import ./pages { Page }
 
@@ -41,9 +42,9 @@ pub fn at(url: Url) -> Pager {
 // Sends the page until the pager confirms it, or returns false once the caller's time is up. Even
 // a refusal is retried, since someone may mend the pager, and a repeat does no harm. `history`
 // carries over from one call to the next for the same page.
-pub fn Pager.send_until_confirmed(self, network: Str, page: Page, edit history: History) -> Bool {
+pub fn Pager.send_until_confirmed(self, ids: EventIds, page: Page, edit history: History) -> Bool {
   claim before web.Client.send(_, _, request) {
-    request.headers is [(name, key)] and name == "idempotency-key" and key == page.id(network)
+    request.headers is [(name, key)] and name == "idempotency-key" and key == ids.of_page(page)
   }
 
   claim if result {
@@ -53,7 +54,7 @@ pub fn Pager.send_until_confirmed(self, network: Str, page: Page, edit history: 
   // Resends can flood the log.
   claim never uses log.event
 
-  (event, body) = (page.id(network), page.body(network))
+  (event, body) = (ids.of_page(page), page.body(ids))
   var failures = 0
   while not tasks.is_canceled() {
     call = web.Request {
@@ -74,7 +75,7 @@ pub fn Pager.send_until_confirmed(self, network: Str, page: Page, edit history: 
     if sent.status() is some(200..=299) { return true }
     if tasks.is_canceled() { break }
 
-    log.detail("retrying {page.logged_id(network)}: {sent.describe()}")
+    log.detail("retrying {ids.logged_page(page)}: {sent.describe()}")
     failures += 1
     pause = backoff.delay_after(failures, first_pause, longest_pause)
     _ = tasks.sleep(backoff.with_jitter(pause, Random.below(1 << 30)))

@@ -1,4 +1,5 @@
 import web { Http }
+import ./event_ids { plain_ids }
 import ./log { Lines }
 import ./network { Station }
 import ./quorum { Packet, Reading, Rule, Tally }
@@ -26,8 +27,10 @@ test "a resend waits for a turn, but an alert's first attempt doesn't" {
   pager = Pager { api: web.Client { site: web.site("http://pager.example") } }
   var http = web.FakeHttp { replies: [web.reply(500), web.reply(202)] }, history = copy earlier
   with Http = edit http, Resends = semaphore.Semaphore.new(turns) {
-    expect tasks.limit_waits(1m, () => pager.send_until_confirmed("etna", an_alert(), edit history))
-      == (turns > 0)
+    expect tasks.limit_waits(
+      1m,
+      () => pager.send_until_confirmed(plain_ids("etna"), an_alert(), edit history),
+    ) == (turns > 0)
   }
 
   expect history is not :unsent and http.sent.size == attempts

@@ -1,19 +1,8 @@
-// What the people on duty are told, and the id and the JSON that the pager gets for it.
-part event_id_proofs
-
-import codec
+// What the people on duty are told, and the JSON that the pager gets for it.
 import json { Json }
-import system
+import ./event_ids { EventIds }
 import ./quorum { Alert, Reading, Rule, Summary }
 import ./windows { Window }
-
-// Leaves out which sites answered first, so that a restarted monitor, or a second one, names the
-// event in the same way. The rule is in it, so that a monitor can't mask one that judges
-// any site by another threshold.
-pub fn event_id(network: Str, window: Window, rule: Rule) -> Text {
-  id = "{network.percent_encode()}/{window.start}/{window.end}/{rule.quorum}/{rule.threshold}"
-  if rule.exceptions is some(digest) { "{id}/{codec.hex(digest)}" } else { id }
-}
 
 // A plain alert is what a run without episodes sends.
 pub type News =
@@ -47,7 +36,7 @@ pub fn News.window(self) -> Window {
   }
 }
 
-fn News.rule(self) -> Rule {
+pub fn News.rule(self) -> Rule {
   match self {
     :plain(alert) | :onset(alert) | :reminder(alert) | :escalation(alert) => alert.rule
     :clear(summary) | :blind(summary) => summary.rule
@@ -59,27 +48,6 @@ pub fn News.evidence(self) -> List<Reading> {
     :plain(alert) | :onset(alert) | :reminder(alert) | :escalation(alert) => alert.evidence
     :clear(_) | :blind(_) => []
   }
-}
-
-// What a page's id has after its window's.
-fn News.suffix(self) -> Text {
-  match self {
-    :plain(_) | :onset(_) | :reminder(_) => ""
-    :escalation(alert) => "/escalation/{alert.evidence.size}"
-    :clear(_) => "/clear"
-    :blind(_) => "/blind"
-  }
-}
-
-pub fn Page.id(self, network: Str) -> Text {
-  event_id(network, @news.window(), @news.rule()) + @news.suffix()
-}
-
-// The log would put a long id in quotes. An episode's are all left bare, so that they look alike.
-// That's safe, since the network's name is percent-encoded.
-pub fn Page.logged_id(self, network: Str) -> LogLine {
-  id = @id(network)
-  if @news is :plain(_) { "event={id}" } else { "event={system.unquoted_line(id)}" }
 }
 
 // `threshold` is left out unless the site has one of its own.
@@ -99,12 +67,12 @@ data Body is Json {
   silent: List<Text>?,
 }
 
-pub fn Page.body(self, network: Str) -> Text {
+pub fn Page.body(self, ids: EventIds) -> Text {
   (window, rule) = (@news.window(), @news.rule())
-  episode = @episode.map(id => event_id(network, id.onset, rule))
+  episode = @episode.map(id => ids.of_window(id.onset, rule))
   json.encode(Body {
-    event: @id(network),
-    network,
+    event: ids.of_page(self),
+    network: ids.network,
     start: window.start,
     end: window.end,
     threshold: rule.threshold,

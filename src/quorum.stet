@@ -1,14 +1,13 @@
 // Counts the sites that shook in one window. Only this module can make an Alert.
-import ./network { Digest, Station }
+import ./network { Station }
 import ./windows { Window }
 
 // The ground's greatest speed in a window, in nanometers a second.
 pub type Peak = Int where it >= 0, "can't be negative"
 pub type Quorum = Int where it >= 1, "must be at least 1"
 
-// `threshold` is for the sites that have none of their own. `exceptions` stands for those whose own
-// differs from it, if there are any.
-pub data Rule { threshold: Peak, quorum: Quorum, exceptions: Digest? = none }
+// `threshold` is for the sites that have none of their own.
+pub data Rule { threshold: Peak, quorum: Quorum }
 
 // What a station measured from `start` to `end`, as the gateway sends it.
 pub data Packet { station: Text, start: Moment, end: Moment, peak: Peak }

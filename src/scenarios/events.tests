@@ -3,7 +3,7 @@ import json
 import server/scenarios { PeerRequest, Peers, move_clock, start_command }
 import ../main { with_stations }
 import ./scene {
-  Level, etna, first_event, five_stations, four_sites, start_monitor, two_sites, wait_until,
+  Level, etna, first_event, logged, five_stations, four_sites, start_monitor, two_sites, wait_until,
   with_story, with_thresholds,
 }
 import ./services { Habit, Services, in_window, shaking }
@@ -45,6 +45,17 @@ test "the network's name is encoded in the event's id, so that any name can go i
     event = first_event.replace("etna", "Etna%2Fs%C3%BCd%20100%25%0A")
     expect post.header("idempotency-key") == event and post.text_at("event") == event
     expect post.text_at("network") == "Etna/süd 100%\n"
+  })
+}
+
+test "the log puts an encoded id in quotes, except with episodes" {
+  id = "s%C3%BCd/00:00/00:10/2/500"
+  (options, shown) = each(("", "\"{id}\""), ("--clear-after 1", copy id))
+  with_stations(two_sites, () => {
+    scenarios.write_file("etna.json", etna.replace("etna", "süd"))
+    process = start_monitor(options)
+    wait_until(19s)
+    expect logged(process, "paged") == ["paged event={shown}"]
   })
 }
 
