@@ -1,7 +1,7 @@
 // Holds the log's lines until they can be written. Adding one never waits, and memory is bounded.
 
 // A line is dropped if it would take the backlog past `room` bytes. Details have less room, so that
-// no flood of them can crowd out the word of an alert or a window.
+// no flood of them can crowd out the word of a page or a window.
 pub table Kind | room: Size {
   detail       | 8 << 20
   event        | 16 << 20

@@ -46,11 +46,13 @@ pub fn gather(
     )
   )
 
-  log_summary(network, tally, outcomes)
+  summary = summarize(network, tally, outcomes)
+  log_closing(network, summary, outcomes)
+  summary
 }
 
 fn count(edit tally: Tally, reading: Reading, raise: fn(Milestone, take Alert)) {
-  // A late or stray reading is logged, but not in the room that's kept for alerts and windows.
+  // A late or stray reading is logged, but not in the room that's kept for pages and windows.
   claim after Tally.record(_, _) returned :late | :stray { log.detail called }
   claim never uses log.event except [raise]
 
@@ -68,40 +70,38 @@ fn describe(reading: Reading) -> LogLine {
   "window={packet.start} station={packet.station} peak={packet.peak} arrived={reading.arrived}"
 }
 
-fn log_summary(network: Network, tally: Tally, outcomes: [Outcome]) -> Summary {
+// `outcomes` has one for each of the network's stations, in order.
+fn summarize(network: Network, tally: Tally, outcomes: [Outcome]) -> Summary {
+  var reporting = Set<Text>()
+  for index, station in network.stations {
+    if outcomes[index] is :in_time { reporting.add(station.site) }
+  }
+
+  var silent = network.stations.map(station => station.site).filter(site => not reporting.has(site))
+  silent.dedup()  // A site's stations are next to each other.
+  shaking = tally.shaking.map(reading => reading.asked.site)
+  Summary { window: tally.window, rule: tally.rule, reporting: reporting.size, shaking, silent }
+}
+
+// A late station isn't among the lines, since its reading was logged as it came.
+fn log_closing(network: Network, summary: Summary, outcomes: [Outcome]) {
   // However many stations are missing, only `closed` and `blind` are events.
   claim 1 <= log.event.calls.size <= 2
 
   // The only lines that a flood can crowd out are the missing stations'.
   claim log.detail.calls.size <= outcomes.count(outcome => outcome is :missing(_))
 
-  start = tally.window.start
-  var reporting = Set<Text>()
+  start = summary.window.start
   for index, station in network.stations {
-    match outcomes[index] {
-      :in_time => { reporting.add(station.site) }
-      :late => {}  // It was logged as it came.
-      :missing(why) => log.detail("missing window={start} station={station.id}: {why}")
+    if outcomes[index] is :missing(why) {
+      log.detail("missing window={start} station={station.id}: {why}")
     }
   }
 
-  var silent = network.stations.map(station => station.site).filter(site => not reporting.has(site))
-  silent.dedup()  // A site's stations are next to each other.
-  shaking = tally.shaking.map(reading => reading.asked.site)
-  summary = Summary {
-    window: tally.window,
-    rule: tally.rule,
-    reporting: reporting.size,
-    shaking,
-    silent,
-  }
-
   log.event(
-    "closed window={start} reporting={reporting.size}/{network.site_count} shaking={tally.shaking.size}"
+    "closed window={start} reporting={summary.reporting}/{network.site_count} shaking={summary.shaking.size}"
   )
   if summary.is_blind() {
     log.event("blind window={start}: too few sites reported for a quorum to be possible")
   }
-
-  summary
 }

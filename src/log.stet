@@ -36,7 +36,7 @@ fn Pending.next_batch(edit self) -> Batch? {
   Batch { lines: replace(edit @backlog, Backlog.new()), is_last: @closed }
 }
 
-// Logs what became of the run, a window or an alert.
+// Logs what became of the run, a window or a page.
 pub fn event(line: LogLine) { Lines.add(:event, line) }
 
 // Logs something that can come in floods, as it does from a station that's stuck.

@@ -69,7 +69,7 @@ fn files_needed(stations: Size, schedule: Schedule, timeout: Span, policy: Polic
 }
 
 // The pool can ration new connections once TLS handshakes have timed out. Stalled stations then
-// take turns from the ones that shook, so that's only worth it if the gateway manages fewer
+// use up the ration of the ones that shook, so that's only worth it if the gateway manages fewer
 // handshakes a second than this. A station that's stalled makes one new connection in each timeout.
 fn handshakes_needed(stations: Size, schedule: Schedule, timeout: Span) -> i128 {
   polls = most_polls(stations, schedule, timeout)

@@ -21,7 +21,7 @@ import ./windows { Schedule, Window }
 // A sleep doesn't notice a suspend or a change of the clock, so the clock is read this often.
 const longest_sleep = 1s
 
-// How long an alert is still resent once the monitor is stopping.
+// How long a page is still resent once the monitor is stopping.
 pub const last_chance = 10s
 
 // Whether new connections to the gateway may be rationed, and the least --handshakes that stops it.
@@ -45,25 +45,25 @@ shared port Run = Progress {
   plan,
   open_window,
   opened,
-  note_alert,
+  note_page,
   note_confirmation,
   note_withdrawal,
   unconfirmed,
 }
 
-type Progress { next_window: Window, opened_windows: Int = 0, unconfirmed_alerts: Int = 0 }
+type Progress { next_window: Window, opened_windows: Int = 0, unconfirmed_pages: Int = 0 }
 
 fn Progress.planned(self) -> Window { @next_window }
 fn Progress.plan(edit self, window: Window) { @next_window = window }
 fn Progress.open_window(edit self) { @opened_windows += 1 }
 fn Progress.opened(self) -> Int { @opened_windows }
-fn Progress.note_alert(edit self) { @unconfirmed_alerts += 1 }
-fn Progress.note_confirmation(edit self) { @unconfirmed_alerts -= 1 }
-fn Progress.note_withdrawal(edit self) { @unconfirmed_alerts -= 1 }
-fn Progress.unconfirmed(self) -> Int { @unconfirmed_alerts }
+fn Progress.note_page(edit self) { @unconfirmed_pages += 1 }
+fn Progress.note_confirmation(edit self) { @unconfirmed_pages -= 1 }
+fn Progress.note_withdrawal(edit self) { @unconfirmed_pages -= 1 }
+fn Progress.unconfirmed(self) -> Int { @unconfirmed_pages }
 
 // Runs until it's canceled, finishes the windows that are being gathered, and returns how many
-// alerts the pager never confirmed. Each window has a task of its own, so one that's still open
+// pages the pager never confirmed. Each window has a task of its own, so one that's still open
 // never holds up the next.
 pub fn Monitor.run(self) -> Int {
   // These stop every task while nobody reads them. The pool behind Http is told not to log.
@@ -177,9 +177,9 @@ fn Monitor.page_for(self, number: Int, milestone: Milestone, take alert: Alert) 
   }
 }
 
-// Puts the signal to stop on record if it has come, and returns whether it has. It cancels every
-// task at once, and they wake in any order. So the one that logs `stopping` can't record it for the
-// others, and each has to call this before it asks for a decision that a stop changes.
+// Puts the signal to stop on record if it has come, and returns whether it has. The signal cancels
+// every task at once, and they wake in any order. So the one that logs `stopping` can't record it
+// for the others, and each has to call this before it asks for a decision that a stop changes.
 fn record_any_stop() -> Bool {
   is_stopping = tasks.is_canceled()
   if is_stopping { Episodes.stop() }
@@ -199,12 +199,12 @@ fn Monitor.page(self, page: Page) {
   // The page is counted as unconfirmed from before it's sent until the pager has confirmed it, or
   // it's withdrawn.
   claim before Pager.send_until_confirmed(_, ids, sent, _) {
-    Run.note_alert called and ids == @ids and ids.network == @network.name and sent == page
+    Run.note_page called and ids == @ids and ids.network == @network.name and sent == page
   }
 
   claim before Run.note_confirmation() { Pager.send_until_confirmed returned true }
   claim before Run.note_withdrawal() { Episodes.is_withdrawn(page) returned true }
-  claim Run.note_alert.calls.size == 1
+  claim Run.note_page.calls.size == 1
   claim Run.note_confirmation.calls.size + Run.note_withdrawal.calls.size <= 1
 
   // It's logged as it's raised and as it ends, in lines that no flood can crowd out.
@@ -214,7 +214,7 @@ fn Monitor.page(self, page: Page) {
   var line: LogLine = "alert window={page.news.window().start} sites={sites}"
   if page.news.kind() is some(kind) { line.add(" kind={kind}") }
   log.event(line)
-  Run.note_alert()
+  Run.note_page()
 
   event = @ids.logged_page(page)
   is_confirmed = @deliver(page)
@@ -237,12 +237,12 @@ fn Monitor.deliver(self, page: Page) -> Bool {
   var history = History.unsent
   if tasks.limit_waits(patience, () => @send_unless_withdrawn(page, edit history)) { return true }
 
-  // Once it's on record, the stop withdraws a clear, which so gets no last attempt.
+  // A stop that's on record withdraws a clear, so a clear gets no last attempt.
   if not record_any_stop() { return false }
   tasks.uncanceled(last_chance, () => @send_unless_withdrawn(page, edit history))
 }
 
-// An onset stops a clear wherever it's waiting: for its turn, a connection, an answer or a pause.
+// An onset stops a clear wherever it's waiting: for a permit, a connection, an answer or a pause.
 fn Monitor.send_unless_withdrawn(self, page: Page, edit history: History) -> Bool {
   claim before Pager.send_until_confirmed(_, _, sent, _) {
     sent.news is not :clear(_) or last Episodes.is_withdrawn(sent) returned false

@@ -12,11 +12,11 @@ const slow_attempt_timeout = 10s
 const first_pause = 250ms
 const longest_pause = 15s
 
-// Alerts pile up while the pager is stalled, and their resends could take every connection that the
-// process may open. So they take turns. An alert's first attempt never waits for one.
+// Pages pile up while the pager is stalled, and their resends could take every connection that the
+// process may open. So each resend waits for a permit. A page's first attempt never does.
 pub shared port Resends = semaphore.Semaphore
 
-// What has become of an alert's attempts, and so how long the next one gets.
+// What has become of a page's attempts, and so how long the next one gets.
 pub table History | next_timeout: Duration {
   unsent          | attempt_timeout
   sent            | attempt_timeout

@@ -16,8 +16,8 @@ fn an_alert() -> Page {
 
 with Lines = log.Pending.new()
 
-test "a resend waits for a turn, but an alert's first attempt doesn't" {
-  (turns, earlier, attempts) = each(
+test "a resend waits for a permit, but a page's first attempt doesn't" {
+  (permits, earlier, attempts) = each(
     (0, History.unsent, 1),
     (0, History.sent, 0),
     (0, History.timed_out, 0),
@@ -26,11 +26,11 @@ test "a resend waits for a turn, but an alert's first attempt doesn't" {
   )
   pager = Pager { api: web.Client { site: web.site("http://pager.example") } }
   var http = web.FakeHttp { replies: [web.reply(500), web.reply(202)] }, history = copy earlier
-  with Http = edit http, Resends = semaphore.Semaphore.new(turns) {
+  with Http = edit http, Resends = semaphore.Semaphore.new(permits) {
     expect tasks.limit_waits(
       1m,
       () => pager.send_until_confirmed(plain_ids("etna"), an_alert(), edit history),
-    ) == (turns > 0)
+    ) == (permits > 0)
   }
 
   expect history is not :unsent and http.sent.size == attempts

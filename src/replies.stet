@@ -52,7 +52,7 @@ fn read_reply(take reply: Reply, asked: Station, window: Window, arrived: Moment
   claim Reply.read(old reply) called
   claim after Reply.read(_) returned answer { result == answer.packets }
 
-  // An answer with damage is logged once, but not in the room that's kept for alerts and windows.
+  // An answer with damage is logged once, but not in the room that's kept for pages and windows.
   claim after Reply.read(_) returned answer { answer.damage is none or log.detail called }
   claim log.detail.calls.size <= 1
   claim never uses log.event
