@@ -35,6 +35,9 @@
   fields are ignored.
 - If one answer has packets that disagree about a station's peak, the first that's above its site's threshold
   counts, and a page gives that one.
+- Pages and the log give a peak in plain digits, however the gateway wrote it.
+- A station's oldest unanswered request stays open until `--timeout` after the deadline. Once its packet has
+  come, its other request is dropped.
 - What a request brings after the deadline is logged as late. So a window with a stalled station is
   closed `--timeout` after its deadline, and a stop waits for that.
 - A request becomes the oldest, and stays open, if the one before it ends before its own timeout.
@@ -42,23 +45,31 @@
 - Retries to the gateway are 100 ms apart at first, double up to 1 s, and close up to 50 ms as the
   deadline nears. Those to the pager go from 250 ms to 15 s. Pauses are cut by up to half at random,
   and Retry-After is ignored.
+- A long answer's other packets are logged once it's through the line, and only then is its station asked
+  again, or the window closed.
 - After an answer of over 4 KiB without its packet, a station also stays away for as long as that answer
   took, times the network's stations in thousands. On a large network it may not be asked again in that window.
 - An attempt at the pager that runs out of time while it connects has timed out too. One that's refused,
   or that a stop interrupts, hasn't. `--keep-paging` and a stop can cut a 10 s attempt short.
 - `rationed` is logged whatever the gateway's address is, though over plain http nothing is held back.
   The pager's connections are never rationed.
-- Resends wait their turn if they'd otherwise take open files that the stations or a new alert need.
+- Resends wait if they'd otherwise take open files that the stations or a new alert need.
 - Any answer from the pager but a 2xx is retried, even a refusal.
+- The SHA-256 in an `event` is 64 hex digits. What's hashed is the sites whose thresholds differ from
+  `--threshold`, sorted by name, as in `[["ridge",100],["town",2000]]`.
 - With episodes, the log never puts an event's id in quotes. Without them it quotes a long or encoded one.
 - `--remind 0s` is allowed. It holds only a window that's earlier than the last onset's or reminder's.
 - Giving up an onset or reminder sends nothing by itself. The next shaking window sends the reminder.
   An escalation, clear or blind page that's given up isn't raised again.
-- A clear is withdrawn even if it's from before a rewind, and the pager may have received it already. Its
-  episode has ended, so it isn't logged as `unfinished` too.
+- Withdrawing a clear hangs up on an attempt that's under way, even for a clear from before a rewind. The pager
+  may have received it already. Its episode has ended, so it isn't logged as `unfinished` too.
+- With a `--grace` that's longer than a window, a new run may watch several that had ended before it began, and
+  that the last run paged for. So it withdraws a clear unsent if one of those is later than the clear's window.
+  And if `--clear-after` of them lie between a shaking window and the latest that's known to have shaken, the
+  last run may have sent a clear, so that window sends a reminder and isn't held.
 - A blind page's `episode` is the one that's open as its window is judged, even if that began later.
-- A `skipped` line breaks a row where the skipped windows would have been. A window from before them
-  that closes afterward still adds to the earlier row.
+- A `skipped` line breaks a calm or blind row where the skipped windows would have been. A window from
+  before them that closes afterward still adds to the earlier row.
 - A window that's still being gathered at a `rewound` line counts toward no row. If it then reaches the
   quorum, it opens or joins the new episode, where it comes before the windows that are watched after the
   rewind. For those, `--remind` runs from the rewind's `to` at the latest. If it reaches `--escalate`,
