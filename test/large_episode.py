@@ -51,6 +51,7 @@ async def watch():
     network = {"name": "etna", "sites": sites, "thresholds": thresholds}
     async with Monitor(network, Services(gateway, pager), OPTIONS) as monitor:
         await monitor.run_until(lambda: (5, "onset") in posts, limit=8 * WINDOW)
+        await asyncio.sleep(1.5)  # A stop hangs up on the clear too, and mustn't pass for the onset's doing so.
         assert await monitor.stop() == 0
     return monitor.log()
 
