@@ -163,6 +163,8 @@ with about 60 KB while two others shook, on four cores that the gateway shared, 
 
 - A long answer that may have the window's packet is read at once, which is why the last three rows take longer.
   4,900 stuck stations, about the most that 20,000 open files allow, were no worse than 4,000. More weren't tried.
+- The last column depends on the machine. On a slower one, the first row took up to 0.8 s and the next two up to 2.7 s.
+  There slow/stuck_stations.sh fails on the second row, since it allows 1 s.
 - **A stuck station's own packet can be missed.** About 1,200 long answers get through the line in a second.
   So 500 stuck stations are each asked some ten times in a window, and 4,000 two or three times, the last perhaps
   2 s after its end. With more, or a slower gateway, some are asked only once.
